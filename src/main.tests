@@ -65,3 +65,41 @@ test "only editors change the catalog" {
     }
   })
 }
+
+test "a description that makes no sense is refused" {
+  with_server(() => {
+    for fields in [
+      `"slots":[{"name":"a","accepts":["x"]},{"name":"a","accepts":["y"]}]`,
+      `"slots":[{"name":"a","accepts":[]}]`,
+      `"slots":[{"name":"a","accepts":["x"],"disables":["a"]}]`,
+      `"slots":[{"name":"a","accepts":["x"],"disables":["b"]}]`,
+      `"plugs":[{"name":"a","connector":"x"},{"name":"a","connector":"y"}]`,
+      `"plugs":[{"name":"a","connector":"SATA"}]`,
+      `"consumes":{"watts":-1}`,
+      `"consumes":{"watts":1000000001}`,
+      `"consumes":{"watts":500,"watts":5}`,
+      `"consumes":{"":1}`,
+      `"consume":{"watts":1}`,
+    ] {
+      expect admin().post("/parts", `{"name":"Odd","kind":"fan",` + fields + `}`).status() == 400
+    }
+
+    expect admin().post("/parts", `{"name":"a\u0000b","kind":"fan"}`).status() == 400
+  })
+}
+
+test "a part is saved as it was described" {
+  with_server(() => {
+    described = """
+      \{"name":"Twin","kind":"adapter",
+       "slots":[\{"name":"a","accepts":["m2"],"disables":["b"]},\{"name":"b","accepts":["sata"]}],
+       "plugs":[\{"name":"edge","connector":"pcie"}],
+       "consumes":\{"watts":5},"measures":\{"card-length":120}}
+      """
+    added = admin().post("/parts", described)
+    expect added.status() == 201 and added.int_at("id") == 1
+    expect added.text_at("slots.0.disables.0") == "b"
+    expect added.text_at("plugs.0.connector") == "pcie"
+    expect added.int_at("consumes.watts") == 5 and added.int_at("measures.card-length") == 120
+  })
+}
