@@ -84,4 +84,6 @@ pub Parts is row_ids.Table {
   fn column() -> row_ids.Column { Parts.whole().ids_in("id") }
 }
 
+pub fn parts() -> sql.Rows<Parts> { Parts.rows().read_only() }
+
 pub fn parts_for_editor(_: Editor) -> sql.Writable<Parts, sql.Everyone> { Parts.rows() }

@@ -1,16 +1,24 @@
 // The routes for the catalog of parts.
+import error
 import format { Flat }
 import json { AsText, Json }
 import sql { Row }
-import server/db { Tx }
-import server/http { Created }
+import server/db { Page, Tx }
+import server/http { Created, SignedIn }
+import server/owned
 import server/row
 import server/row_ids { Id }
 import server/verbs { Verbs }
 import ./access { Editor, Parts }
-import ./parts { Part }
+import ./parts { Label, Part }
 
-pub fn add_routes(edit router: http.Router<Text>) { router.change("POST /parts", add_part) }
+pub fn add_routes(edit router: http.Router<Text>) {
+  router.read("GET /parts", list_parts)
+  router.query("GET /parts/:id", show_part)
+  router.change("POST /parts", add_part)
+  router.change("PUT /parts/:id", replace_part)
+  router.change("DELETE /parts/:id", delete_part)
+}
 
 data PartRow is Row { id: Id<Parts>, description: AsText<Part> }
 
@@ -21,9 +29,34 @@ ListedPart is row_ids.Searchable { skip part }
 
 fn PartRow.listed(self) -> ListedPart { ListedPart { id: @id, part: Flat(@description.value) } }
 
+data Filter is http.Query { kind: Label? = none }
+
+fn list_parts(_: SignedIn<Text>, filter: Filter, paging: owned.Wanted<100>) -> Page<ListedPart> {
+  var rows = access.parts()
+  if filter.kind is some(kind) { rows = rows.where("kind = {kind}") }
+  page = db.page<PartRow>(rows, "id", paging.page())
+  Page { items: page.items.map(found => found.listed()), next: page.next }
+}
+
+fn show_part(_: SignedIn<Text>, edit tx: Tx, id: Int) -> ListedPart {
+  error.found(tx.find<PartRow>(access.parts(), id)).listed()
+}
+
 fn add_part(editor: Editor, edit tx: Tx, part: Part) -> Created<ListedPart> {
   added = tx.execute_one<PartRow>("""
     insert into {access.parts_for_editor(editor)} (description) values ({AsText(part)}) returning *
     """)
   Created(row.required(added).listed())
+}
+
+fn replace_part(editor: Editor, edit tx: Tx, id: Int, part: Part) -> ListedPart {
+  replaced = tx.execute_one<PartRow>("""
+    update {access.parts_for_editor(editor)} set description = {AsText(part)}
+    where id = {id} returning *
+    """)
+  error.found(replaced).listed()
+}
+
+fn delete_part(editor: Editor, edit tx: Tx, id: Int) {
+  tx.must_change("delete from {access.parts_for_editor(editor)} where id = {id}")
 }

@@ -62,6 +62,9 @@ test "only editors change the catalog" {
     for role in ["customer", "support"] {
       user = add_user(role, role)
       expect user.post("/parts", fan).status() == 403
+      expect user.put("/parts/1", fan).status() == 403
+      expect user.delete("/parts/1").status() == 403
+      expect user.get("/parts/1").text_at("name") == "Breeze"
     }
   })
 }
@@ -101,5 +104,20 @@ test "a part is saved as it was described" {
     expect added.text_at("slots.0.disables.0") == "b"
     expect added.text_at("plugs.0.connector") == "pcie"
     expect added.int_at("consumes.watts") == 5 and added.int_at("measures.card-length") == 120
+  })
+}
+
+test "parts are listed by kind and in pages, and can be replaced or deleted" {
+  with_server(() => {
+    for _ in 0..3 { _ = admin().post("/parts", fan) }
+    expect admin().put("/parts/2", `{"name":"Box","kind":"case"}`).status() == 200
+    expect admin().get("/parts?kind=case").text_at("items.0.name") == "Box"
+
+    first = admin().get("/parts?kind=fan&limit=1")
+    expect first.int_at("items.size") == 1 and first.int_at("items.0.id") == 1
+    expect admin().get("/parts?kind=fan&after={first.text_at("next")}").int_at("items.0.id") == 3
+
+    expect admin().delete("/parts/2").status() == 204
+    expect admin().get("/parts/2").status() == 404 and admin().put("/parts/2", fan).status() == 404
   })
 }
