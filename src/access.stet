@@ -6,7 +6,7 @@ import json { Json }
 import keys
 import sql { Row }
 import server/auth
-import server/http { SignedIn }
+import server/http { MaybeStaff, SignedIn }
 import server/row_ids { Id }
 import server/tables
 import server/verbs
@@ -87,3 +87,51 @@ pub Parts is row_ids.Table {
 pub fn parts() -> sql.Rows<Parts> { Parts.rows().read_only() }
 
 pub fn parts_for_editor(_: Editor) -> sql.Writable<Parts, sql.Everyone> { Parts.rows() }
+
+// ## Builds
+
+pub type Builds {}
+
+Builds is tables.OfMember {
+  name = "build"
+  member_column = "customer_id"
+}
+
+pub Builds is row_ids.Table {
+  Key = Int
+  fn column() -> row_ids.Column { Builds.whole().ids_in("id") }
+}
+
+pub type Pieces {}
+
+Pieces is tables.OfParent {
+  Parent = Builds
+  name = "piece"
+  parent_column = "build_id"
+}
+
+pub fn own_builds(customer: SignedIn<Text>) -> sql.Writable<Builds> {
+  Builds.writable(customer.owner())
+}
+
+pub fn own_pieces(customer: SignedIn<Text>) -> sql.Writable<Pieces, sql.Children> {
+  Pieces.under(own_builds(customer).as_parents()).writable()
+}
+
+// Support staff see everyone's builds, and others only their own.
+pub fn visible_builds(user: MaybeStaff<Text>) -> sql.Rows<Builds> {
+  if user.staff is some(staff) { return Builds.whole().for_staff(staff).read_only() }
+  Builds.readable(user.caller.owner())
+}
+
+pub data Build is Json, Row { id: Id<Builds>, customer_id: Int, name: Text, parts: List<Int> }
+
+// Whoever may see a build may see its parts.
+pub fn with_parts(builds: sql.Rows<Builds>) -> sql.Rows<Build> {
+  pieces = Pieces.whole(Builds.whole()).shared()
+  """
+    select id, customer_id, name,
+      array(select part_id from {pieces} where build_id = build.id order by part_id) as parts
+    from {builds}
+    """
+}

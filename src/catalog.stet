@@ -60,3 +60,7 @@ fn replace_part(editor: Editor, edit tx: Tx, id: Int, part: Part) -> ListedPart 
 fn delete_part(editor: Editor, edit tx: Tx, id: Int) {
   tx.must_change("delete from {access.parts_for_editor(editor)} where id = {id}")
 }
+
+pub fn has_all(edit tx: Tx, ids: [Int]) -> Bool {
+  tx.all<Int>("select id from {access.parts()} where id = any({ids})").size == Set.of(ids).size
+}

@@ -1,5 +1,6 @@
 // The tables. `stet test` checks every statement in the program against them.
 import server/db
+import server/db_rules
 import server/idempotency_sql
 
 pub type Migrations {}
@@ -33,6 +34,34 @@ pub Migrations is db.Schema {
           kind text not null generated always as (description ->> 'kind') stored);
         create index part_by_kind on part (kind, id)
         """,
+    ),
+    db.step(
+      "create_build",
+      """
+        create table build (
+          id bigserial primary key,
+          customer_id bigint not null references account,
+          name text not null);
+        create index build_by_customer on build (customer_id, id);
+        create table piece (
+          id bigserial primary key,
+          build_id bigint not null references build on delete cascade,
+          part_id bigint not null references part);
+        create index piece_by_build on piece (build_id, part_id);
+        create index piece_by_part on piece (part_id)
+        """,
+    ),
+    db_rules.always(
+      "max_pieces",
+      "build",
+      "64 >= (select count(*) from piece where build_id = build.id)",
+      message: "A build can have up to 64 parts.",
+    ),
+    db_rules.always(
+      "max_builds",
+      "account",
+      "1000 >= (select count(*) from build where customer_id = account.id)",
+      message: "A customer can save up to 1,000 builds.",
     ),
   ]
 }

@@ -2,6 +2,7 @@
 import json
 import keys { FakeKeys }
 import tasks
+import server/access_test { Customer }
 import server/db { Schema }
 import server/scenarios {
   Reply, TestClient, anonymous, as_user, becomes_true, day, kill, start, wait,
@@ -120,4 +121,113 @@ test "parts are listed by kind and in pages, and can be replaced or deleted" {
     expect admin().delete("/parts/2").status() == 204
     expect admin().get("/parts/2").status() == 404 and admin().put("/parts/2", fan).status() == 404
   })
+}
+
+// ## Builds
+
+fn add_part(description: Str) -> Int { admin().post("/parts", description).int_at("id") }
+
+fn build_json(part_ids: [Int], name: Str = "Mine") -> Text {
+  json.object().put("name", name).put("parts", part_ids).finish()
+}
+
+// Returns the build's path.
+fn save_build(client: TestClient, part_ids: [Int], name: Str = "Mine") -> Text {
+  "/builds/{client.post("/builds", build_json(part_ids, name)).int_at("id")}"
+}
+
+fn add_to(client: TestClient, build: Str, part_id: Int) -> Reply {
+  client.post("{build}/parts", json.object().put("part_id", part_id).finish())
+}
+
+test "a build is saved, changed and deleted, and outlasts a restart" {
+  with_server(() => {
+    (ann, a, b) = (add_user("ann"), add_part(fan), add_part(fan))
+    build = save_build(ann, [b, a])
+    expect add_to(ann, build, a).json_at("parts") == "[1,1,2]"
+    kill()
+    start([])
+    expect ann.delete("{build}/parts/{a}").json_at("parts") == "[1,2]"
+    expect ann.put(build, build_json([b], "Small")).json_at("parts") == "[2]"
+    expect ann.delete("{build}/parts/{a}").status() == 404
+    expect ann.get("/builds").text_at("items.0.name") == "Small"
+    expect ann.delete(build).status() == 204 and ann.get(build).status() == 404
+  })
+}
+
+test "a build only has parts that are in the catalog" {
+  with_server(() => {
+    (ann, part_id) = (add_user("ann"), add_part(fan))
+    build = save_build(ann, [part_id])
+    expect ann.post("/builds", build_json([part_id, 99])).status() == 422
+    expect ann.put(build, build_json([99])).status() == 422
+    expect add_to(ann, build, 99).status() == 422
+    expect admin().delete("/parts/{part_id}").status() == 409
+    expect ann.get("/builds").int_at("items.size") == 1 and ann.get(build).json_at("parts") == "[1]"
+  })
+}
+
+test "support staff see every build, but only its owner changes it" {
+  with_server(() => {
+    (ann, sue, eve) = (add_user("ann"), add_user("sue", "support"), add_user("eve", "editor"))
+    part_id = add_part(fan)
+    build = save_build(ann, [part_id])
+    expect sue.get(build).json_at("parts") == "[1]" and eve.get(build).status() == 404
+    expect sue.get("/builds?customer_id=2").int_at("items.size") == 1
+    expect sue.get("/builds?customer_id=4").int_at("items.size") == 0
+    for other in [sue, eve, admin()] {
+      expect other.put(build, build_json([])).status() == 404
+      expect add_to(other, build, part_id).status() == 404
+      expect other.delete("{build}/parts/{part_id}").status() == 404
+      expect other.delete(build).status() == 404
+    }
+  })
+}
+
+test "when several requests race for a build's last places, it doesn't overfill" {
+  with_server(() => {
+    (ann, part_id) = (add_user("ann"), add_part(fan))
+    expect ann.post("/builds", build_json(List.filled(65, part_id))).status() == 400
+    build = save_build(ann, List.filled(62, part_id))
+    statuses = tasks.map_index(4, _ => add_to(ann, build, part_id).status())
+    expect statuses.sorted() == [200, 200, 409, 409]
+    expect ann.get(build).int_at("parts.size") == 64
+  })
+}
+
+test "a retry doesn't add a part twice, even if a reply is lost" {
+  with_server(() => {
+    (ann, part_id) = (add_user("ann"), add_part(fan))
+    build = save_build(ann, [])
+    retrying = ann.with_header("idempotency-key", "k")
+    _ = simulate(only: [:lost_reply], () => add_to(retrying, build, part_id))
+    expect add_to(retrying, build, part_id).status() == 200
+    expect ann.get(build).json_at("parts") == "[1]"
+  })
+}
+
+// The catalog is everyone's, so it's made before any customer is.
+fn with_catalog(scene: fn()) {
+  with_server(() => {
+    _ = add_part(fan)
+    scene()
+  })
+}
+
+fn set_up_customer(name: Str) -> Customer {
+  (customer, part_id) = (add_user(name), 1)
+  for _ in 0..2 {
+    build = save_build(customer, [part_id], name)
+    _ = add_to(customer, build, part_id)
+    _ = customer.delete("{build}/parts/{part_id}")
+  }
+
+  _ = customer.get("/builds?after={customer.get("/builds?limit=1").text_at("next")}")
+  Customer { people: [customer], staff: [admin()], staff_only: ["/accounts/*"] }
+}
+
+// This finds each route by itself, and fails if one customer can see or change another's data.
+test "each route keeps customers apart" {
+  set_time_limit(5m)
+  access_test.run(with_catalog, set_up_customer, [:shared("/parts/*")])
 }
