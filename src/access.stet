@@ -10,6 +10,7 @@ import server/http { MaybeStaff, SignedIn }
 import server/row_ids { Id }
 import server/tables
 import server/verbs
+import ./pieces { PartIds }
 
 // ## Callers
 
@@ -124,7 +125,7 @@ pub fn visible_builds(user: MaybeStaff<Text>) -> sql.Rows<Builds> {
   Builds.readable(user.caller.owner())
 }
 
-pub data Build is Json, Row { id: Id<Builds>, customer_id: Int, name: Text, parts: List<Int> }
+pub data Build is Json, Row { id: Id<Builds>, customer_id: Int, name: Text, parts: PartIds }
 
 // Whoever may see a build may see its parts.
 pub fn with_parts(builds: sql.Rows<Builds>) -> sql.Rows<Build> {

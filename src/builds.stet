@@ -10,7 +10,7 @@ import server/verbs { Verbs }
 import ./access { Build, Builds }
 import ./catalog
 import ./parts { Name }
-import ./pieces { PartIds }
+import ./pieces { PartIds, max_pieces }
 
 pub fn add_routes(edit router: http.Router<Text>) {
   router.read("GET /builds", list_builds)
@@ -69,6 +69,11 @@ fn delete_build(customer: SignedIn<Text>, edit tx: Tx, id: Int) {
 data NewPiece is Json, Row { part_id: Int }
 
 fn add_piece(customer: SignedIn<Text>, edit tx: Tx, id: Int, new: NewPiece) -> Build {
+  // The database has this rule too, but only checks it after the reply has been read.
+  if find_own(edit tx, customer, id).parts.size == max_pieces {
+    fail error.conflict("A build can have up to {max_pieces} parts.")
+  }
+
   insert_pieces(edit tx, customer, id, [new.part_id])
   find_own(edit tx, customer, id)
 }

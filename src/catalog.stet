@@ -11,6 +11,7 @@ import server/row_ids { Id }
 import server/verbs { Verbs }
 import ./access { Editor, Parts }
 import ./parts { Label, Part }
+import ./pieces { Catalog }
 
 pub fn add_routes(edit router: http.Router<Text>) {
   router.read("GET /parts", list_parts)
@@ -63,4 +64,12 @@ fn delete_part(editor: Editor, edit tx: Tx, id: Int) {
 
 pub fn has_all(edit tx: Tx, ids: [Int]) -> Bool {
   tx.all<Int>("select id from {access.parts()} where id = any({ids})").size == Set.of(ids).size
+}
+
+pub fn load(edit tx: Tx, ids: [Int]) -> Catalog {
+  as_catalog(tx.all<PartRow>("select * from {access.parts()} where id = any({ids})"))
+}
+
+fn as_catalog(rows: [PartRow]) -> Catalog {
+  Map.of(rows, found => (found.id.value, Frozen.of(found.description.value)))
 }

@@ -206,6 +206,28 @@ test "a retry doesn't add a part twice, even if a reply is lost" {
   })
 }
 
+// ## Checks
+
+test "a verdict follows the catalog as it is now" {
+  with_server(() => {
+    supply = add_part(`{"name":"Volt","kind":"supply","provides":{"watts":300}}`)
+    card = add_part(`{"name":"Blaze","kind":"card","consumes":{"watts":200}}`)
+    ann = add_user("ann")
+    build = save_build(ann, [card, supply, card])
+    verdict = ann.get("{build}/verdict")
+    expect verdict.json_at("fits") == "false"
+    expect verdict.json_at("shortfalls")
+      == `[{"type":"resource","name":"watts","needed":400,"available":300}]`
+
+    _ = admin().put("/parts/{supply}", `{"name":"Volt","kind":"supply","provides":{"watts":400}}`)
+    expect ann.get("{build}/verdict").json_at("fits") == "true"
+    expect add_user("sue", "support").get("{build}/verdict").json_at("fits") == "true"
+    expect add_user("bo").get("{build}/verdict").status() == 404
+  })
+}
+
+// ## Every route
+
 // The catalog is everyone's, so it's made before any customer is.
 fn with_catalog(scene: fn()) {
   with_server(() => {
