@@ -2,10 +2,11 @@
 import json { Json }
 import ./amounts
 import ./pieces { Catalog, PartIds, Piece }
+import ./placing { Connection }
 import ./rules
 import ./shortfalls { Shortfall }
 
-pub data Verdict is Json { fits: Bool, shortfalls: List<Shortfall> }
+pub data Verdict is Json { fits: Bool, shortfalls: List<Shortfall>, connections: List<Connection> }
 
 pub fn judge(catalog: Catalog, part_ids: PartIds) -> Verdict {
   judge_pieces(pieces.of(catalog, part_ids))
@@ -13,10 +14,15 @@ pub fn judge(catalog: Catalog, part_ids: PartIds) -> Verdict {
 
 fn judge_pieces(build: [Piece]) -> Verdict {
   claim result.fits == result.shortfalls.is_empty()
-  claim result.fits == (rules.has_enough_resources(build) and rules.has_enough_clearance(build))
+  claim if result.fits {
+    rules.has_enough_resources(build) and rules.has_enough_clearance(build)
+  }
 
-  shortfalls = amounts.resource_shortfalls(build) + amounts.clearance_shortfalls(build)
-  Verdict { fits: shortfalls.is_empty(), shortfalls }
+  placement = placing.place(build)
+  shortfalls = placement.unplaced.map(plug => Shortfall.slot(plug))
+    + amounts.resource_shortfalls(build)
+    + amounts.clearance_shortfalls(build)
+  Verdict { fits: shortfalls.is_empty(), shortfalls, connections: placement.connections }
 }
 
 // Nothing calls this. It's here for its claim.
