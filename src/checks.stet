@@ -1,6 +1,7 @@
 // The routes that check a saved build. Nothing that they work out is stored, so their answers
 // always follow the catalog as it is now. Each reads one snapshot, and lets its connection go
 // before it computes.
+import error
 import server/db
 import server/http { MaybeStaff }
 import server/verbs { Verbs }
@@ -19,5 +20,13 @@ fn show_verdict(user: MaybeStaff<Text>, request: http.Request, id: Int) -> Verdi
     (build.parts, catalog.load(edit tx, build.parts))
   })
 
-  request.compute(() => verdicts.judge(parts, part_ids))
+  request.compute(() => verdicts.try_judge(parts, part_ids)) else fail too_complex()
+}
+
+fn too_complex() -> error.Error {
+  error.new(
+    422,
+    "There are too many ways to place these parts to try them all.",
+    code: "too_complex",
+  )
 }

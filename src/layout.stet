@@ -1,12 +1,20 @@
 // Numbers a build's plugs and slots, so that the search can work without comparing names.
-import ./parts { Label }
+import ./bits { Bits, Position }
+import ./parts { Label, Slots }
 import ./pieces { Piece }
 
 // In both, `piece` is a position in the build, and `index` is one in that part's description.
-pub data PlugAt { piece: Size, index: Size, connector: Size }
-pub data SlotAt { piece: Size, index: Size }
+pub data PlugAt { piece: Position, index: Size, connector: Size }
+
+pub data SlotAt {
+  piece: Position,
+  index: Position,
+  // The piece's slots that can't be in use along with this one, whichever of the two said so.
+  rivals: Bits,
+}
 
 pub data Layout {
+  piece_count: Size,
   plugs: List<PlugAt> = [],
   slots: List<SlotAt> = [],
   // For each connector, the slots that accept it.
@@ -14,7 +22,7 @@ pub data Layout {
 }
 
 pub fn of(build: [Piece]) -> Layout {
-  var layout = Layout {}, connectors = Map<Label, Size>()
+  var layout = Layout { piece_count: build.size }, connectors = Map<Label, Size>()
   for at, piece in build {
     for index, plug in piece.part.plugs {
       unused = connectors.size
@@ -25,6 +33,7 @@ pub fn of(build: [Piece]) -> Layout {
 
   layout.accepting = List.filled(connectors.size, List<Size>())
   for at, piece in build {
+    rivals = rivals_among(piece.part.slots)
     for index, slot in piece.part.slots {
       for name in slot.accepts {
         if connectors.get(name) is some(connector) {
@@ -32,11 +41,38 @@ pub fn of(build: [Piece]) -> Layout {
         }
       }
 
-      layout.slots.push(SlotAt { piece: at, index })
+      layout.slots.push(SlotAt { piece: at, index, rivals: rivals[index] })
     }
   }
 
   layout
 }
+
+fn rivals_among(slots: Slots) -> List<Bits> {
+  var indexes = Map<Str, Position>(), rivals = List.filled(slots.size, bits.empty())
+  for index, slot in slots { indexes[slot.name] = index }
+  for index, slot in slots {
+    for name in slot.disables {
+      other = indexes.get(name) else panic("a part only disables its own slots")
+      rivals[index].add(other)
+      rivals[other].add(index)
+    }
+  }
+
+  rivals
+}
+
+// For each piece, its slots that serve a plug.
+pub fn Layout.slots_in_use(self, seats: [Size?]) -> List<Bits> {
+  var in_use = List.filled(@piece_count, bits.empty())
+  for seat in seats {
+    slot = @slots[seat else continue]
+    in_use[slot.piece].add(slot.index)
+  }
+
+  in_use
+}
+
+pub fn SlotAt.is_disabled(self, in_use: [Bits]) -> Bool { @rivals.overlaps(in_use[@piece]) }
 
 pub fn Layout.slots_for(self, plug: Size) -> [Size] { @accepting[@plugs[plug].connector] }

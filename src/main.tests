@@ -94,12 +94,12 @@ test "a description that makes no sense is refused" {
 
 test "a part is saved as it was described" {
   with_server(() => {
-    described = """
-      \{"name":"Twin","kind":"adapter",
-       "slots":[\{"name":"a","accepts":["m2"],"disables":["b"]},\{"name":"b","accepts":["sata"]}],
-       "plugs":[\{"name":"edge","connector":"pcie"}],
-       "consumes":\{"watts":5},"measures":\{"card-length":120}}
-      """
+    described = `
+      {"name":"Twin","kind":"adapter",
+       "slots":[{"name":"a","accepts":["m2"],"disables":["b"]},{"name":"b","accepts":["sata"]}],
+       "plugs":[{"name":"edge","connector":"pcie"}],
+       "consumes":{"watts":5},"measures":{"card-length":120}}
+      `
     added = admin().post("/parts", described)
     expect added.status() == 201 and added.int_at("id") == 1
     expect added.text_at("slots.0.disables.0") == "b"

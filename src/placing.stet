@@ -1,5 +1,6 @@
 // Places a build's pieces, and says what went where in the words of their descriptions.
 import json { Json }
+import ./bits { Bits }
 import ./layout { Layout }
 import ./parts { Label }
 import ./pieces { Piece, PieceId }
@@ -9,7 +10,13 @@ import ./shortfalls { Obstacle, Unplaced }
 // A piece's plug is in a slot of its host.
 pub data Connection is Json { piece: PieceId, plug: Label, host: PieceId, slot: Label }
 
-pub data Placement { connections: List<Connection> = [], unplaced: List<Unplaced> = [] }
+pub data DisabledSlot is Json { host: PieceId, slot: Label }
+
+pub data Placement {
+  connections: List<Connection> = [],
+  unplaced: List<Unplaced> = [],
+  disabled: List<DisabledSlot> = [],
+}
 
 pub fn place(build: [Piece]) -> Placement {
   numbered = layout.of(build)
@@ -17,6 +24,7 @@ pub fn place(build: [Piece]) -> Placement {
 }
 
 fn describe(build: [Piece], numbered: Layout, seats: [Size?]) -> Placement {
+  in_use = numbered.slots_in_use(seats)
   var placement = Placement {}
   for number, at in numbered.plugs {
     piece = build[at.piece]
@@ -35,19 +43,28 @@ fn describe(build: [Piece], numbered: Layout, seats: [Size?]) -> Placement {
         piece: piece.id,
         plug: plug.name,
         connector: plug.connector,
-        reason: obstacle(numbered, number),
+        reason: obstacle(numbered, number, in_use),
       })
     }
+  }
+
+  for slot in numbered.slots {
+    if not slot.is_disabled(in_use) { continue }
+    host = build[slot.piece]
+    placement.disabled.push(DisabledSlot { host: host.id, slot: host.part.slots[slot.index].name })
   }
 
   placement
 }
 
-fn obstacle(numbered: Layout, plug: Size) -> Obstacle {
-  own = numbered.plugs[plug].piece
-  if numbered.slots_for(plug).any(slot => numbered.slots[slot].piece != own) {
-    :taken
-  } else {
-    :missing
+fn obstacle(numbered: Layout, plug: Size, in_use: [Bits]) -> Obstacle {
+  var found = Obstacle.missing
+  for number in numbered.slots_for(plug) {
+    slot = numbered.slots[number]
+    if slot.piece == numbered.plugs[plug].piece { continue }
+    if slot.is_disabled(in_use) { return :disabled }
+    found = :taken
   }
+
+  found
 }

@@ -24,3 +24,30 @@ test "a small card moves over for one that only fits the long slot" {
   expect outcome(parts, [0, 1, 2]) == "1.p>0.short, 2.p>0.long"
   expect outcome(parts, [0, 2, 2, 3]) == "2.p>0.long, 2.p taken, 3.p missing"
 }
+
+const board = part(`
+  "slots":[
+    {"name":"m2-a","accepts":["m2"],"disables":["sata-1","sata-2"]},
+    {"name":"m2-b","accepts":["m2"]},
+    {"name":"sata-1","accepts":["sata"]},
+    {"name":"sata-2","accepts":["sata"]}]
+  `)
+
+test "a drive moves so as not to disable a port that's needed" {
+  parts = [board, needing("m2"), needing("sata")]
+  expect outcome(parts, [0, 1]) == "1.p>0.m2-a"
+  expect outcome(parts, [0, 1, 2, 2]) == "1.p>0.m2-b, 2.p>0.sata-1, 2.p>0.sata-2"
+  expect outcome(parts, [0, 1, 1, 2]) == "1.p>0.m2-a, 1.p>0.m2-b, 2.p disabled"
+}
+
+test "disabling works both ways, but only within one piece" {
+  parts = [board, needing("sata"), needing("m2")]
+  expect outcome(parts, [0, 1, 2, 2]) == "1.p>0.sata-1, 2.p>0.m2-b, 2.p disabled"
+  expect place(pieces.of(catalog_of(parts), [0, 0, 1, 1, 2, 2, 2])).unplaced == []
+  expect place(pieces.of(catalog_of(parts), [0, 1])).disabled.map(it => it.slot) == ["m2-a"]
+}
+
+test "a search that runs out of steps gives no answer" {
+  numbered = layout.of(pieces.of(catalog_of([board, needing("m2"), needing("sata")]), [0, 1, 1, 2]))
+  expect search.seat_plugs(numbered, steps: 20) fails search.TooComplex {}
+}

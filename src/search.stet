@@ -1,36 +1,111 @@
 // Finds slots for a build's plugs.
 //
 // The plugs are taken in order, and each is seated if there's any way at all to seat it along with
-// those that already are, which may have to move. That's bipartite matching, by augmenting paths.
+// those that already are, which may have to move.
+//
+// If no slot disabled another, that would be bipartite matching, which augmenting paths solve. So
+// the search matches plugs to slots as if none did, and looks for a clash in the result. If there's
+// one, it tries each way of banning that clash, and matches again. Every proper seating obeys one
+// of those bans, so none is missed.
+import ./bits { Bits }
 import ./layout { Layout }
 
+// That can take exponential time, so it gives up after this many steps. It counts steps and not
+// seconds, so that a build gets the same answer on any machine.
+pub const max_steps = 50_000_000
+
+pub data TooComplex {}
+
 // Returns each plug's slot, or none for one that can't be seated.
-pub fn seat_plugs(layout: Layout) -> List<Size?> {
+pub fn seat_plugs(layout: Layout, steps: Int = max_steps) -> List<Size?> {
   var search = Search {
     layout,
     seats: List.filled(layout.plugs.size, none),
     holders: List.filled(layout.slots.size, none),
+    steps_left: steps,
   }
 
-  for plug in 0..layout.plugs.size {
-    var tried = Set<Size>()
-    _ = search.seat(plug, edit tried)
-  }
-
+  for plug in 0..layout.plugs.size { search.try_adding(plug) }
   search.seats
 }
 
 type Search {
   layout: read Layout,
-  seats: List<Size?>,    // each plug's slot
-  holders: List<Size?>,  // each slot's plug
+  wanted: List<Size> = [],  // the plugs that have to be seated
+  seats: List<Size?>,       // each plug's slot
+  holders: List<Size?>,     // each slot's plug
+  steps_left: Int,
+}
+
+// What one branch of the search has ruled out.
+type Bans {
+  slots: List<Bits>,  // for each piece, its slots that can't be used
+}
+
+fn Bans.with_slots(self, piece: Size, slots: Bits) -> Bans {
+  var bans = self
+  bans.slots[piece].add_all(slots)
+  bans
+}
+
+fn Search.try_adding(edit self, plug: Size) {
+  (seats, holders) = (copy @seats, copy @holders)
+  @wanted.push(plug)
+  if @settle(Bans { slots: List.filled(@layout.piece_count, bits.empty()) }) { return }
+  _ = @wanted.pop()
+  @seats = seats
+  @holders = holders
+}
+
+// Seats all of the wanted plugs with no clash, or returns false if `bans` leave no way to.
+fn Search.settle(edit self, bans: Bans) -> Bool {
+  @spend(@seats.size + @layout.piece_count)
+  if not @match_wanted(bans) { return false }
+  ways_out = @ways_out_of_clash(bans) else return true
+  for stricter in ways_out {
+    if @settle(stricter) { return true }
+  }
+
+  false
+}
+
+// If a slot is in use along with a rival, then either it goes unused, or all of its rivals do.
+// Taking the slot with the most rivals settles the most at once.
+fn Search.ways_out_of_clash(self, bans: Bans) -> List<Bans>? {
+  in_use = @layout.slots_in_use(@seats)
+  clashing = @seats.filter_map(seat => {
+    slot = @layout.slots[try seat]
+    if slot.is_disabled(in_use) { slot } else { none }
+  })
+
+  slot = try clashing.max_by(each => each.rivals.size())
+  [bans.with_slots(slot.piece, bits.only(slot.index)), bans.with_slots(slot.piece, slot.rivals)]
+}
+
+// Gives each wanted plug its own slot, within the bans. Those that already have one start there.
+fn Search.match_wanted(edit self, bans: Bans) -> Bool {
+  for plug in @wanted {
+    if @seats[plug] is some(slot) and not @may_use(plug, slot, bans) {
+      @seats[plug] = none
+      @holders[slot] = none
+    }
+  }
+
+  unseated = @wanted.filter(plug => @seats[plug] is none)
+  for plug in unseated {
+    var tried = List.filled(@holders.size, false)
+    if not @seat(plug, bans, edit tried) { return false }
+  }
+
+  true
 }
 
 // Gives the plug a free slot, or else one whose holder can move. If it can't, nothing changes.
-fn Search.seat(edit self, plug: Size, edit tried: Set<Size>) -> Bool {
+fn Search.seat(edit self, plug: Size, bans: Bans, edit tried: List<Bool>) -> Bool {
   layout = @layout
+  @spend(layout.slots_for(plug).size)
   for slot in layout.slots_for(plug) {
-    if @holders[slot] is none and @may_use(plug, slot) {
+    if @holders[slot] is none and @may_use(plug, slot, bans) {
       @put(plug, slot)
       return true
     }
@@ -38,9 +113,9 @@ fn Search.seat(edit self, plug: Size, edit tried: Set<Size>) -> Bool {
 
   for slot in layout.slots_for(plug) {
     holder = @holders[slot] else continue
-    if tried.has(slot) or not @may_use(plug, slot) { continue }
-    tried.add(slot)
-    if @seat(holder, edit tried) {
+    if tried[slot] or not @may_use(plug, slot, bans) { continue }
+    tried[slot] = true
+    if @seat(holder, bans, edit tried) {
       @put(plug, slot)
       return true
     }
@@ -49,11 +124,17 @@ fn Search.seat(edit self, plug: Size, edit tried: Set<Size>) -> Bool {
   false
 }
 
-fn Search.may_use(self, plug: Size, slot: Size) -> Bool {
-  @layout.plugs[plug].piece != @layout.slots[slot].piece
+fn Search.may_use(self, plug: Size, slot: Size, bans: Bans) -> Bool {
+  at = @layout.slots[slot]
+  @layout.plugs[plug].piece != at.piece and not bans.slots[at.piece].has(at.index)
 }
 
 fn Search.put(edit self, plug: Size, slot: Size) {
   @seats[plug] = slot
   @holders[slot] = plug
+}
+
+fn Search.spend(edit self, steps: Int) {
+  if steps > @steps_left { fail TooComplex {} }
+  @steps_left -= steps
 }

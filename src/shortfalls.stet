@@ -9,8 +9,9 @@ pub Shortfall is Json { tag = :member("type") }
 pub data Unplaced { piece: PieceId, plug: Label, connector: Label, reason: Obstacle }
 
 pub type Obstacle =
-  | missing  // No other piece has a slot for the connector.
-  | taken    // Those slots all serve other plugs.
+  | missing   // No other piece has a slot for the connector.
+  | taken     // Those slots all serve other plugs.
+  | disabled  // One is free, but a slot that's in use disables it.
 
 pub data Overdrawn { name: Label, needed: Int, available: Int }
 pub data TooLarge { piece: PieceId, name: Label, needed: Int, available: Int }
