@@ -15,6 +15,10 @@ pub data SlotAt {
 
 pub data Layout {
   piece_count: Size,
+  // For each piece, those that it never plugs into: itself and later copies of its part. Copies are
+  // alike, so any chain of them may as well start with the first, and the search needn't try
+  // others.
+  barred_hosts: List<Bits> = [],
   plugs: List<PlugAt> = [],
   slots: List<SlotAt> = [],
   // For each connector, the slots that accept it.
@@ -24,6 +28,7 @@ pub data Layout {
 pub fn of(build: [Piece]) -> Layout {
   var layout = Layout { piece_count: build.size }, connectors = Map<Label, Size>()
   for at, piece in build {
+    layout.barred_hosts.push(copies_from(build, at))
     for index, plug in piece.part.plugs {
       unused = connectors.size
       connector = connectors.get_or_insert(plug.connector, unused)
@@ -46,6 +51,15 @@ pub fn of(build: [Piece]) -> Layout {
   }
 
   layout
+}
+
+fn copies_from(build: [Piece], first: Size) -> Bits {
+  var copies = bits.empty()
+  for at in first..build.size {
+    if build[at].id.part_id == build[first].id.part_id { copies.add(at) }
+  }
+
+  copies
 }
 
 fn rivals_among(slots: Slots) -> List<Bits> {

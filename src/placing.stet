@@ -62,8 +62,13 @@ fn obstacle(numbered: Layout, plug: Size, in_use: [Bits]) -> Obstacle {
   for number in numbered.slots_for(plug) {
     slot = numbered.slots[number]
     if slot.piece == numbered.plugs[plug].piece { continue }
-    if slot.is_disabled(in_use) { return :disabled }
-    found = :taken
+    if slot.is_disabled(in_use) {
+      found = :disabled
+    } else if not in_use[slot.piece].has(slot.index) {
+      return :circular  // Nothing else keeps a plug out of a working slot that's free.
+    } else if found is :missing {
+      found = :taken
+    }
   }
 
   found

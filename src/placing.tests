@@ -47,6 +47,20 @@ test "disabling works both ways, but only within one piece" {
   expect place(pieces.of(catalog_of(parts), [0, 1])).disabled.map(it => it.slot) == ["m2-a"]
 }
 
+const splitter = part(`
+  "plugs":[{"name":"in","connector":"power"}],
+  "slots":[{"name":"a","accepts":["power"]},{"name":"b","accepts":["power"]}]
+  `)
+
+test "splitters can't feed themselves or each other" {
+  parts = [splitter, splitter, needing("power"), part(`"slots":[{"name":"s","accepts":["power"]}]`)]
+  expect outcome(parts, [0, 2]) == "2.p>0.a, 0.in missing"
+  expect outcome(parts, [0, 1, 2]) == "0.in>1.a, 2.p>0.a, 1.in circular"
+  expect outcome(parts, [0, 0]) == "0.in>0.a, 0.in circular"
+  expect place(pieces.of(catalog_of(parts), [0, 0, 1, 2, 2, 2, 2, 3])).unplaced == []
+  expect place(pieces.of(catalog_of(parts), [0, 0, 1, 2, 2, 2, 2, 2, 3])).unplaced.size == 1
+}
+
 test "a search that runs out of steps gives no answer" {
   numbered = layout.of(pieces.of(catalog_of([board, needing("m2"), needing("sata")]), [0, 1, 1, 2]))
   expect search.seat_plugs(numbered, steps: 20) fails search.TooComplex {}

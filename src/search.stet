@@ -3,10 +3,12 @@
 // The plugs are taken in order, and each is seated if there's any way at all to seat it along with
 // those that already are, which may have to move.
 //
-// If no slot disabled another, that would be bipartite matching, which augmenting paths solve. So
-// the search matches plugs to slots as if none did, and looks for a clash in the result. If there's
-// one, it tries each way of banning that clash, and matches again. Every proper seating obeys one
-// of those bans, so none is missed.
+// That would be bipartite matching, which augmenting paths solve, but for two kinds of clash: a
+// slot may disable another, and pieces mustn't plug into each other in a loop, as two splitters
+// could to make power from nothing. So the search matches plugs to slots regardless, and looks for
+// a clash in the result. If there's one, it tries each way of banning that clash, and matches
+// again. Every proper seating obeys one of those bans, so none is missed.
+import graph { Graph }
 import ./bits { Bits }
 import ./layout { Layout }
 
@@ -40,6 +42,7 @@ type Search {
 // What one branch of the search has ruled out.
 type Bans {
   slots: List<Bits>,  // for each piece, its slots that can't be used
+  hosts: List<Bits>,  // for each piece, those that it can't plug into
 }
 
 fn Bans.with_slots(self, piece: Size, slots: Bits) -> Bans {
@@ -48,10 +51,17 @@ fn Bans.with_slots(self, piece: Size, slots: Bits) -> Bans {
   bans
 }
 
+fn Bans.with_hosts(self, piece: Size, hosts: Bits) -> Bans {
+  var bans = self
+  bans.hosts[piece].add_all(hosts)
+  bans
+}
+
 fn Search.try_adding(edit self, plug: Size) {
   (seats, holders) = (copy @seats, copy @holders)
   @wanted.push(plug)
-  if @settle(Bans { slots: List.filled(@layout.piece_count, bits.empty()) }) { return }
+  bans = Bans { slots: List.filled(@layout.piece_count, bits.empty()), hosts: @layout.barred_hosts }
+  if @settle(bans) { return }
   _ = @wanted.pop()
   @seats = seats
   @holders = holders
@@ -61,7 +71,7 @@ fn Search.try_adding(edit self, plug: Size) {
 fn Search.settle(edit self, bans: Bans) -> Bool {
   @spend(@seats.size + @layout.piece_count)
   if not @match_wanted(bans) { return false }
-  ways_out = @ways_out_of_clash(bans) else return true
+  ways_out = @ways_out_of_rivalry(bans) else @ways_out_of_loop(bans) else return true
   for stricter in ways_out {
     if @settle(stricter) { return true }
   }
@@ -71,7 +81,7 @@ fn Search.settle(edit self, bans: Bans) -> Bool {
 
 // If a slot is in use along with a rival, then either it goes unused, or all of its rivals do.
 // Taking the slot with the most rivals settles the most at once.
-fn Search.ways_out_of_clash(self, bans: Bans) -> List<Bans>? {
+fn Search.ways_out_of_rivalry(self, bans: Bans) -> List<Bans>? {
   in_use = @layout.slots_in_use(@seats)
   clashing = @seats.filter_map(seat => {
     slot = @layout.slots[try seat]
@@ -80,6 +90,27 @@ fn Search.ways_out_of_clash(self, bans: Bans) -> List<Bans>? {
 
   slot = try clashing.max_by(each => each.rivals.size())
   [bans.with_slots(slot.piece, bits.only(slot.index)), bans.with_slots(slot.piece, slot.rivals)]
+}
+
+// If some pieces form a loop, then one of them has to plug into none of the others.
+fn Search.ways_out_of_loop(self, bans: Bans) -> List<Bans>? {
+  looped = try @find_loop()
+  var members = bits.empty()
+  for piece in looped { members.add(piece) }
+  looped.map(piece => bans.with_hosts(piece, members))
+}
+
+fn Search.find_loop(self) -> List<Size>? {
+  var edges = List<(Int, Int)>()
+  for plug, seat in @seats {
+    if seat is some(slot) {
+      edges.push((@layout.plugs[plug].piece, @layout.slots[slot].piece))
+    }
+  }
+
+  plugged_into = Graph.from_edges(@layout.piece_count, edges) else panic("edges join pieces")
+  _ = plugged_into.reverse_toposort() catch cycle { return cycle.nodes.map(piece => Size(piece)) }
+  none
 }
 
 // Gives each wanted plug its own slot, within the bans. Those that already have one start there.
@@ -126,7 +157,7 @@ fn Search.seat(edit self, plug: Size, bans: Bans, edit tried: List<Bool>) -> Boo
 
 fn Search.may_use(self, plug: Size, slot: Size, bans: Bans) -> Bool {
   at = @layout.slots[slot]
-  @layout.plugs[plug].piece != at.piece and not bans.slots[at.piece].has(at.index)
+  not bans.hosts[@layout.plugs[plug].piece].has(at.piece) and not bans.slots[at.piece].has(at.index)
 }
 
 fn Search.put(edit self, plug: Size, slot: Size) {

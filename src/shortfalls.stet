@@ -12,6 +12,7 @@ pub type Obstacle =
   | missing   // No other piece has a slot for the connector.
   | taken     // Those slots all serve other plugs.
   | disabled  // One is free, but a slot that's in use disables it.
+  | circular  // One is free, but its piece is fed by this one.
 
 pub data Overdrawn { name: Label, needed: Int, available: Int }
 pub data TooLarge { piece: PieceId, name: Label, needed: Int, available: Int }
