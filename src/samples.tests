@@ -1,6 +1,7 @@
 // A small invented catalog, for tests.
 import json
-import ./parts { Part }
+import random { Rng }
+import ./parts { Amount, Amounts, Label, Part, Plug, Slot }
 import ./pieces { Catalog }
 
 // Each part's id is its position.
@@ -12,3 +13,53 @@ pub fn catalog_of(descriptions: [Str]) -> Catalog {
 
 // A part whose name and kind don't matter.
 pub fn part(fields: Str) -> Text { `{"name":"Part","kind":"part",` + fields + `}` }
+
+// A few parts with so few connectors and amounts that they often get in each other's way.
+pub fn random_catalog(edit rng: Rng) -> Catalog {
+  var catalog = Catalog()
+  for id in 0..random_part_count { catalog[id] = Frozen.of(random_part(edit rng)) }
+  catalog
+}
+
+pub const random_part_count = 5
+
+pub fn random_build(edit rng: Rng) -> List<Int> {
+  List.filled_by(rng.below(7), _ => rng.below(random_part_count))
+}
+
+fn random_part(edit rng: Rng) -> Part {
+  connectors: List<Label> = ["x", "y"]
+  var slots = List<Slot>()
+  slot_count = rng.below(5)
+  for index in 0..slot_count {
+    slots.push(Slot {
+      name: "s{index}",
+      accepts: List.filled_by(1 + rng.below(2), _ => connectors[rng.below(2)]),
+      disables: List
+        .filled_by(slot_count, other => other)
+        .filter(other => other != index and rng.below(4) == 0)
+        .map(other => Label("s{other}")),
+    })
+  }
+
+  Part {
+    name: "Part",
+    kind: if rng.below(3) == 0 { "rare" } else { "common" },
+    slots,
+    plugs: List.filled_by(rng.below(3), index => Plug {
+      name: "p{index}",
+      connector: connectors[rng.below(2)],
+    }),
+    provides: random_amounts(edit rng, "watts", 9),
+    consumes: random_amounts(edit rng, "watts", 3),
+    allows: random_amounts(edit rng, "length", 9),
+    narrows: random_amounts(edit rng, "length", 2),
+    measures: random_amounts(edit rng, "length", 5),
+  }
+}
+
+fn random_amounts(edit rng: Rng, name: Label, most: Int) -> Amounts {
+  var amounts = Map<Label, Amount>()
+  if rng.below(3) == 0 { amounts[name] = rng.below(most + 1) }
+  amounts
+}
