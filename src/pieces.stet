@@ -18,12 +18,25 @@ pub data Piece { id: PieceId, part: Frozen<Part> }
 // The pieces are in order of their ids, so nothing that's worked out from them can depend on the
 // order in which they were added.
 pub fn of(catalog: Catalog, part_ids: PartIds) -> List<Piece> {
+  claim is_permutation(result.map(piece => piece.id.part_id), part_ids)
+  claim every piece in result { identical(catalog.get(piece.id.part_id), some(piece.part)) }
+  claim result.all_distinct(piece => piece.id)
+
   numbered(catalog, part_ids.sorted())
 }
 
 fn numbered(catalog: Catalog, part_ids: [Int]) -> List<Piece> {
+  claim result.map(piece => piece.id.part_id) == part_ids
+  claim every piece in result { identical(catalog.get(piece.id.part_id), some(piece.part)) }
+  claim result.all_distinct(piece => piece.id)
+
   var pieces = List<Piece>()
   for at, part_id in part_ids {
+    invariant pieces.size == at and every i in 0..at { pieces[i].id.part_id == part_ids[i] }
+    invariant every piece in pieces {
+      piece.id.number <= part_ids[..at].count(earlier => earlier == piece.id.part_id)
+    }
+
     part = catalog.get(part_id) else panic("the catalog has each of a build's parts")
     number = part_ids[..at].count(earlier => earlier == part_id) + 1
     pieces.push(Piece { id: PieceId { part_id, number }, part })

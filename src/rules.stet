@@ -2,6 +2,76 @@
 // the code that it judges.
 import ./parts { Label }
 import ./pieces { Piece }
+import ./placing { Connection, Placement }
+
+// ## Slots and cables
+
+pub spec fn shares_no_slot(connections: [Connection]) -> Bool {
+  every i in 0..connections.size {
+    every j in 0..i {
+      connections[i].host != connections[j].host or connections[i].slot != connections[j].slot
+    }
+  }
+}
+
+// The slot that `connection` uses disables none that any of `connections` uses.
+pub spec fn disables_none_in_use(
+  build: [Piece],
+  connection: Connection,
+  connections: [Connection],
+) -> Bool {
+  every host in build {
+    every slot in host.part.slots {
+      if host.id == connection.host and slot.name == connection.slot {
+        every other in connections { other.host != host.id or not slot.disables.has(other.slot) }
+      }
+    }
+  }
+}
+
+// It joins a plug of one of the build's pieces to a slot of another, which accepts it.
+pub spec fn joins_what_fits(build: [Piece], connection: Connection) -> Bool {
+  connection.piece != connection.host and any piece in build {
+    piece.id == connection.piece and any plug in piece.part.plugs {
+      plug.name == connection.plug and any host in build {
+        host.id == connection.host and any slot in host.part.slots {
+          slot.name == connection.slot and slot.accepts.has(plug.connector)
+        }
+      }
+    }
+  }
+}
+
+pub spec fn are_proper(build: [Piece], connections: [Connection]) -> Bool {
+  shares_no_slot(connections) and every connection in connections {
+    joins_what_fits(build, connection) and disables_none_in_use(build, connection, connections)
+  }
+}
+
+pub spec fn is_connected(piece: Piece, plug: Label, connections: [Connection]) -> Bool {
+  any connection in connections { connection.piece == piece.id and connection.plug == plug }
+}
+
+pub spec fn connects_every_plug(build: [Piece], connections: [Connection]) -> Bool {
+  every piece in build {
+    every plug in piece.part.plugs { is_connected(piece, plug.name, connections) }
+  }
+}
+
+// Each of the piece's plugs has a slot, or is reported as having none.
+pub spec fn accounts_for_plugs(piece: Piece, placement: Placement) -> Bool {
+  every plug in piece.part.plugs {
+    is_connected(piece, plug.name, placement.connections)
+      or any left in placement.unplaced { left.piece == piece.id and left.plug == plug.name }
+  }
+}
+
+pub spec fn is_sound(build: [Piece], placement: Placement) -> Bool {
+  are_proper(build, placement.connections)
+    and every piece in build { accounts_for_plugs(piece, placement) }
+}
+
+// ## Resources and clearances
 
 pub spec fn consumed(pieces: [Piece], name: Label) -> Int {
   pieces.sum(piece => piece.part.consumes.get(name) else 0)
@@ -36,4 +106,14 @@ pub spec fn has_room(piece: Piece, pieces: [Piece]) -> Bool {
 
 pub spec fn has_enough_clearance(pieces: [Piece]) -> Bool {
   every piece in pieces { has_room(piece, pieces) }
+}
+
+// ## The whole build
+
+// With these connections, the build has no conflict of any kind.
+pub spec fn fits(build: [Piece], connections: [Connection]) -> Bool {
+  are_proper(build, connections)
+    and connects_every_plug(build, connections)
+    and has_enough_resources(build)
+    and has_enough_clearance(build)
 }

@@ -68,6 +68,7 @@ fn Search.try_adding(edit self, plug: Size) {
 }
 
 // Seats all of the wanted plugs with no clash, or returns false if `bans` leave no way to.
+// allow(may-not-terminate): each level bans another slot or host, and a build has only so many.
 fn Search.settle(edit self, bans: Bans) -> Bool {
   @spend(@seats.size + @layout.piece_count)
   if not @match_wanted(bans) { return false }
@@ -132,6 +133,7 @@ fn Search.match_wanted(edit self, bans: Bans) -> Bool {
 }
 
 // Gives the plug a free slot, or else one whose holder can move. If it can't, nothing changes.
+// allow(may-not-terminate): each level marks another occupied slot as tried.
 fn Search.seat(edit self, plug: Size, bans: Bans, edit tried: List<Bool>) -> Bool {
   layout = @layout
   @spend(layout.slots_for(plug).size)

@@ -1,6 +1,7 @@
 // Judges a whole build.
 import json { Json }
 import ./amounts
+import ./inspection
 import ./pieces { Catalog, PartIds, Piece }
 import ./placing { Connection, DisabledSlot }
 import ./rules
@@ -15,6 +16,12 @@ pub data Verdict is Json {
 }
 
 pub fn judge(catalog: Catalog, part_ids: PartIds) -> Verdict {
+  claim if succeeds {
+    rules.are_proper(pieces.of(catalog, part_ids), result.connections)
+  }
+
+  claim if succeeds and result.fits { rules.fits(pieces.of(catalog, part_ids), result.connections) }
+
   judge_pieces(pieces.of(catalog, part_ids))
 }
 
@@ -25,11 +32,11 @@ pub fn try_judge(catalog: Catalog, part_ids: PartIds) -> Verdict? {
 
 fn judge_pieces(build: [Piece]) -> Verdict {
   claim if succeeds { result.fits == result.shortfalls.is_empty() }
-  claim if succeeds and result.fits {
-    rules.has_enough_resources(build) and rules.has_enough_clearance(build)
-  }
+  claim if succeeds { rules.are_proper(build, result.connections) }
+  claim if succeeds and result.fits { rules.fits(build, result.connections) }
 
   placement = placing.place(build)
+  if not inspection.is_sound(build, placement) { panic("the search broke a rule") }
   shortfalls = placement.unplaced.map(plug => Shortfall.slot(plug))
     + amounts.resource_shortfalls(build)
     + amounts.clearance_shortfalls(build)
