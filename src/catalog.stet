@@ -73,3 +73,10 @@ pub fn load(edit tx: Tx, ids: [Int]) -> Catalog {
 fn as_catalog(rows: [PartRow]) -> Catalog {
   Map.of(rows, found => (found.id.value, Frozen.of(found.description.value)))
 }
+
+// The first `count` parts after the given id, in order. With `kinds`, it's only parts of those.
+pub fn load_after(edit tx: Tx, after: Int, count: Int, kinds: List<Label>?) -> Catalog {
+  var rows = access.parts()
+  if kinds is some(wanted) { rows = rows.where("kind = any({wanted})") }
+  as_catalog(tx.all<PartRow>("select * from {rows} where id > {after} order by id limit {count}"))
+}

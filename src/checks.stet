@@ -2,31 +2,105 @@
 // always follow the catalog as it is now. Each reads one snapshot, and lets its connection go
 // before it computes.
 import error
-import server/db
+import json { Json }
+import sql
+import server/db { Tx }
 import server/http { MaybeStaff }
 import server/verbs { Verbs }
-import ./access
+import ./access { Builds }
+import ./advice { Addition, Findings }
 import ./builds
 import ./catalog
+import ./parts { Label }
+import ./pieces { Catalog, PartIds }
 import ./verdicts { Verdict }
 
 pub fn add_routes(edit router: http.Router<Text>) {
   router.read("GET /builds/:id/verdict", show_verdict)
+  router.read("GET /builds/:id/additions", list_additions)
 }
 
 fn show_verdict(user: MaybeStaff<Text>, request: http.Request, id: Int) -> Verdict {
-  (part_ids, parts) = db.snapshot(tx => {
-    build = builds.find(edit tx, access.visible_builds(user), id)
-    (build.parts, catalog.load(edit tx, build.parts))
-  })
-
-  request.compute(() => verdicts.try_judge(parts, part_ids)) else fail too_complex()
+  db.snapshot(tx => read_case(edit tx, access.visible_builds(user), id)).judge(request)
 }
 
-fn too_complex() -> error.Error {
-  error.new(
+data AdditionsQuery is http.Query { after: Int = 0, kind: Label? = none }
+
+fn list_additions(
+  user: MaybeStaff<Text>,
+  request: http.Request,
+  id: Int,
+  query: AdditionsQuery,
+) -> Suggestions<Addition> {
+  case = db.snapshot(tx => {
+    var found = read_case(edit tx, access.visible_builds(user), id)
+    found.read_candidates(edit tx, query.after, query.kind.map(kind => List.filled(1, kind)))
+    found
+  })
+
+  now = case.judge(request)
+  try_candidates(case.candidates, candidate => {
+    request.compute(() => advice.additions(case.catalog, case.part_ids, now, candidate))
+  })
+}
+
+// ## What a check reads
+
+// The catalog has the build's parts and the candidates, which are parts to try in it.
+type Case { part_ids: PartIds, catalog: Catalog, candidates: List<Int> = [] }
+
+fn read_case(edit tx: Tx, visible: sql.Rows<Builds>, id: Int) -> Case {
+  part_ids = builds.find(edit tx, visible, id).parts
+  Case { part_ids, catalog: catalog.load(edit tx, part_ids) }
+}
+
+// It reads one more than a page's worth, to tell whether there's another page.
+fn Case.read_candidates(edit self, edit tx: Tx, after: Int, kinds: List<Label>?) {
+  for part_id, part in catalog.load_after(edit tx, after, page_size + 1, kinds) {
+    @catalog[part_id] = part
+    @candidates.push(part_id)
+  }
+}
+
+fn Case.judge(self, request: http.Request) -> Verdict {
+  request.compute(() => verdicts.try_judge(@catalog, @part_ids)) else fail error.new(
     422,
     "There are too many ways to place these parts to try them all.",
     code: "too_complex",
   )
+}
+
+// ## Pages of suggestions
+// A page is what came of trying a stretch of the catalog, so it may be empty and yet not the last.
+
+const page_size = 200
+const page_time = 2s
+
+data Suggestions<T> {
+  items: List<T> = [],
+  undecided: List<Int> = [],
+  next: Int? = none,  // the next page's `after`
+}
+
+Suggestions<T: Json> is Json
+
+// It always tries at least one, so that a client who follows `next` gets to the end.
+fn try_candidates<T>(
+  candidates: [Int],
+  attempt: fn(Int) -> Findings<T> fails error.Error,
+) -> Suggestions<T> {
+  started = Clock.monotonic()
+  var page = Suggestions<T> {}
+  for at, candidate in candidates {
+    if at == page_size or (at > 0 and Clock.monotonic() - started > page_time) {
+      page.next = candidates[at - 1]
+      break
+    }
+
+    Findings { items, is_undecided } = attempt(candidate)
+    page.items.append(items)
+    if is_undecided { page.undecided.push(candidate) }
+  }
+
+  page
 }

@@ -226,6 +226,26 @@ test "a verdict follows the catalog as it is now" {
   })
 }
 
+test "the parts that can be added are listed in pages, and by kind" {
+  with_server(() => {
+    supply = add_part(`{"name":"Volt","kind":"supply","provides":{"watts":300}}`)
+    for index in 0..201 {
+      watts = if index % 2 == 0 { 300 } else { 301 }
+      _ = add_part(`{"name":"Blaze","kind":"card","consumes":{"watts":` + "{watts}}}")
+    }
+
+    ann = add_user("ann")
+    build = save_build(ann, [supply])
+    first = ann.get("{build}/additions")
+    expect first.int_at("items.size") == 101 and first.int_at("next") == 200
+    expect ann.get("{build}/additions?after=200").body
+      == `{"items":[{"part":{"id":202,"name":"Blaze"},"resolves":0}],"undecided":[]}`
+    expect not ann.get("{build}/additions?after=2").contains("next")
+    expect ann.get("{build}/additions?kind=supply").int_at("items.size") == 1
+    expect add_user("bo").get("{build}/additions").status() == 404
+  })
+}
+
 // ## Every route
 
 // The catalog is everyone's, so it's made before any customer is.

@@ -16,3 +16,21 @@ pub type Obstacle =
 
 pub data Overdrawn { name: Label, needed: Int, available: Int }
 pub data TooLarge { piece: PieceId, name: Label, needed: Int, available: Int }
+
+// Whether each of `later` was already among `earlier`, and hasn't grown.
+pub fn are_no_worse(later: [Shortfall], earlier: [Shortfall]) -> Bool {
+  later.all(shortfall => earlier.any(known => shortfall.is_within(known)))
+}
+
+fn Shortfall.is_within(self, known: Shortfall) -> Bool {
+  match self {
+    :slot(now) => known is :slot(was) and was.piece == now.piece and was.plug == now.plug
+    :resource(now) => known is :resource(was)
+      and was.name == now.name
+      and now.needed - now.available <= was.needed - was.available
+    :clearance(now) => known is :clearance(was)
+      and was.piece == now.piece
+      and was.name == now.name
+      and now.available >= was.available
+  }
+}

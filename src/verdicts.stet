@@ -27,6 +27,11 @@ pub fn judge(catalog: Catalog, part_ids: PartIds) -> Verdict {
 
 // It's none if the build is too complex to judge.
 pub fn try_judge(catalog: Catalog, part_ids: PartIds) -> Verdict? {
+  claim if result is some(verdict) { verdict.fits == verdict.shortfalls.is_empty() }
+  claim if result is some(verdict) and verdict.fits {
+    rules.fits(pieces.of(catalog, part_ids), verdict.connections)
+  }
+
   judge(catalog, part_ids) catch TooComplex(_) { none }
 }
 

@@ -1,0 +1,49 @@
+import random
+import ./samples { catalog_of, part }
+
+fn addable(catalog: Catalog, part_ids: List<Int>) -> List<Addition> {
+  now = verdicts.judge(catalog, part_ids)
+  catalog.keys().flat_map(candidate => additions(catalog, part_ids, now, candidate).items)
+}
+
+fn addable_ids(catalog: Catalog, part_ids: List<Int>) -> List<Int> {
+  addable(catalog, part_ids).map(addition => addition.part.id)
+}
+
+test "a part can be added only while there's a slot and power for it" {
+  catalog = catalog_of([
+    part(
+      `"slots":[{"name":"a","accepts":["x"]},{"name":"b","accepts":["x"]}],"provides":{"watts":9}`
+    ),
+    part(`"plugs":[{"name":"p","connector":"x"}],"consumes":{"watts":5}`),
+    part(`"plugs":[{"name":"p","connector":"x"}]`),
+  ])
+  expect addable_ids(catalog, []) == [0] and addable_ids(catalog, [0]) == [0, 1, 2]
+  expect addable_ids(catalog, [0, 1]) == [0, 2] and addable_ids(catalog, [0, 1, 2]) == [0]
+  expect addable_ids(catalog, List.filled(63, 0)) == [0, 1, 2]
+  expect addable_ids(catalog, List.filled(64, 0)) == []
+}
+
+test "a build that falls short can take what helps or does no harm" {
+  catalog = catalog_of([
+    part(`"consumes":{"watts":5},"measures":{"length":300}`),
+    part(`"provides":{"watts":5}`),
+    part(`"provides":{"watts":1}`),
+    part(`"consumes":{"watts":1}`),
+    part(`"provides":{"watts":5},"allows":{"length":200}`),  // It trades one shortfall for another.
+  ])
+  expect addable(catalog, [0]).map(it => (it.part.id, it.resolves)) == [(1, 1), (2, 0)]
+}
+
+test "a build that fits can take exactly the parts that leave it fitting" {
+  var rng = random.new(2), listed = 0
+  for _ in 0..1000 {
+    (catalog, part_ids) = (samples.random_catalog(edit rng), samples.random_build(edit rng))
+    if not verdicts.judge(catalog, part_ids).fits { continue }
+    fitting = catalog.keys().filter(id => verdicts.judge(catalog, [id] + part_ids).fits)
+    expect addable_ids(catalog, part_ids) == fitting
+    listed += fitting.size
+  }
+
+  expect listed > 100
+}
