@@ -6,7 +6,7 @@ import json { Json }
 import keys
 import sql { Row }
 import server/auth
-import server/http { MaybeStaff, SignedIn }
+import server/http { MaybeStaff, SignedIn, Staff }
 import server/row_ids { Id }
 import server/tables
 import server/verbs
@@ -119,9 +119,13 @@ pub fn own_pieces(customer: SignedIn<Text>) -> sql.Writable<Pieces, sql.Children
   Pieces.under(own_builds(customer).as_parents()).writable()
 }
 
+pub fn builds_for_staff(staff: Staff<Text>) -> sql.Rows<Builds> {
+  Builds.whole().for_staff(staff).read_only()
+}
+
 // Support staff see everyone's builds, and others only their own.
 pub fn visible_builds(user: MaybeStaff<Text>) -> sql.Rows<Builds> {
-  if user.staff is some(staff) { return Builds.whole().for_staff(staff).read_only() }
+  if user.staff is some(staff) { return builds_for_staff(staff) }
   Builds.readable(user.caller.owner())
 }
 

@@ -35,6 +35,47 @@ pub fn additions(
   Findings { items: [Addition { part: named(catalog, candidate), resolves }] }
 }
 
+// One copy of a part is taken out, and another part of the same kind goes in.
+pub data Replacement is Json { remove: NamedPart, add: NamedPart }
+
+// The ways in which the candidate would leave the build with no shortfall at all.
+pub fn replacements(catalog: Catalog, part_ids: PartIds, candidate: Int) -> Findings<Replacement> {
+  claim every it in result.items {
+    verdicts.try_judge(catalog, swapped(part_ids, it.remove.id, it.add.id)) is some(then)
+      and then.fits
+  }
+
+  var found = Findings<Replacement> {}
+  for removed in Set.of(part_ids) {
+    if removed == candidate
+        or described(catalog, removed).kind != described(catalog, candidate).kind {
+      continue
+    }
+
+    then = verdicts.try_judge(catalog, swapped(part_ids, removed, candidate)) else {
+      found.is_undecided = true
+      continue
+    }
+
+    if then.fits {
+      found.items.push(Replacement {
+        remove: named(catalog, removed),
+        add: named(catalog, candidate),
+      })
+    }
+  }
+
+  found
+}
+
+fn swapped(part_ids: PartIds, removed: Int, added: Int) -> PartIds {
+  claim is_permutation(result + [removed], part_ids + [added])
+
+  var ids = part_ids
+  ids[part_ids.find(removed) else panic("only a part of the build is removed")] = added
+  ids
+}
+
 fn named(catalog: Catalog, id: Int) -> NamedPart {
   NamedPart { id, name: described(catalog, id).name }
 }

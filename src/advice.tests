@@ -47,3 +47,42 @@ test "a build that fits can take exactly the parts that leave it fitting" {
 
   expect listed > 100
 }
+
+fn fixes(catalog: Catalog, part_ids: List<Int>) -> List<(Int, Int)> {
+  found = catalog.keys().flat_map(candidate => replacements(catalog, part_ids, candidate).items)
+  found.map(it => (it.remove.id, it.add.id))
+}
+
+test "a replacement is of the same kind, and doesn't trade one shortfall for another" {
+  catalog = catalog_of([
+    `{"name":"Box","kind":"case","provides":{"watts":300},"allows":{"length":300}}`,
+    `{"name":"Hungry","kind":"card","consumes":{"watts":200}}`,
+    `{"name":"Long","kind":"card","consumes":{"watts":100},"measures":{"length":301}}`,
+    `{"name":"Modest","kind":"card","consumes":{"watts":100}}`,
+    `{"name":"Breeze","kind":"fan"}`,
+    `{"name":"Tower","kind":"case","provides":{"watts":400}}`,
+  ])
+  expect fixes(catalog, [0, 1, 1]) == [(1, 3), (0, 5)]
+  expect fixes(catalog, [0, 1, 1, 1]) == []  // Only one copy is swapped.
+}
+
+test "the replacements are exactly the swaps after which the build fits" {
+  var rng = random.new(3), suggested = 0
+  for _ in 0..1000 {
+    (catalog, part_ids) = (samples.random_catalog(edit rng), samples.random_build(edit rng))
+    var expected = Set<(Int, Int)>()
+    for at, removed in part_ids {
+      for added, description in catalog {
+        if added == removed or description.kind != described(catalog, removed).kind { continue }
+        if verdicts.judge(catalog, [added] + part_ids[..at] + part_ids[at + 1..]).fits {
+          expected.add((removed, added))
+        }
+      }
+    }
+
+    expect fixes(catalog, part_ids).sorted() == expected.keys().sorted()
+    suggested += expected.size
+  }
+
+  expect suggested > 100
+}

@@ -5,10 +5,10 @@ import error
 import json { Json }
 import sql
 import server/db { Tx }
-import server/http { MaybeStaff }
+import server/http { MaybeStaff, Staff }
 import server/verbs { Verbs }
 import ./access { Builds }
-import ./advice { Addition, Findings }
+import ./advice { Addition, Findings, Replacement }
 import ./builds
 import ./catalog
 import ./parts { Label }
@@ -18,6 +18,7 @@ import ./verdicts { Verdict }
 pub fn add_routes(edit router: http.Router<Text>) {
   router.read("GET /builds/:id/verdict", show_verdict)
   router.read("GET /builds/:id/additions", list_additions)
+  router.read("GET /builds/:id/replacements", list_replacements)
 }
 
 fn show_verdict(user: MaybeStaff<Text>, request: http.Request, id: Int) -> Verdict {
@@ -41,6 +42,26 @@ fn list_additions(
   now = case.judge(request)
   try_candidates(case.candidates, candidate => {
     request.compute(() => advice.additions(case.catalog, case.part_ids, now, candidate))
+  })
+}
+
+data ReplacementsQuery is http.Query { after: Int = 0 }
+
+fn list_replacements(
+  staff: Staff<Text>,
+  request: http.Request,
+  id: Int,
+  query: ReplacementsQuery,
+) -> Suggestions<Replacement> {
+  case = db.snapshot(tx => {
+    var found = read_case(edit tx, access.builds_for_staff(staff), id)
+    found.read_candidates(edit tx, query.after, found.catalog.map((_, part) => part.kind))
+    found
+  })
+
+  if case.judge(request).fits { return Suggestions {} }
+  try_candidates(case.candidates, candidate => {
+    request.compute(() => advice.replacements(case.catalog, case.part_ids, candidate))
   })
 }
 

@@ -246,6 +246,30 @@ test "the parts that can be added are listed in pages, and by kind" {
   })
 }
 
+test "support staff are told of replacements, and following one fixes the build" {
+  with_server(() => {
+    small = add_part(`{"name":"Volt","kind":"supply","provides":{"watts":300}}`)
+    large = add_part(`{"name":"Surge","kind":"supply","provides":{"watts":500}}`)
+    card = add_part(`{"name":"Blaze","kind":"card","consumes":{"watts":400}}`)
+    _ = add_part(`{"name":"Storm","kind":"supply","provides":{"watts":900}}`)
+    (ann, sue) = (add_user("ann"), add_user("sue", "support"))
+    build = save_build(ann, [card, small])
+    expect ann.get("{build}/replacements").status() == 403
+    expect add_user("eve", "editor").get("{build}/replacements").status() == 403
+
+    found = sue.get("{build}/replacements")
+    expect found.int_at("items.size") == 2
+    expect found.json_at("items.0")
+      == `{"remove":{"id":1,"name":"Volt"},"add":{"id":2,"name":"Surge"}}`
+    expect sue.get("{build}/replacements?after={large}").int_at("items.size") == 1
+
+    _ = ann.delete("{build}/parts/{small}")
+    _ = add_to(ann, build, large)
+    expect ann.get("{build}/verdict").json_at("fits") == "true"
+    expect sue.get("{build}/replacements").json_at("items") == "[]"
+  })
+}
+
 // ## Every route
 
 // The catalog is everyone's, so it's made before any customer is.
@@ -265,7 +289,11 @@ fn set_up_customer(name: Str) -> Customer {
   }
 
   _ = customer.get("/builds?after={customer.get("/builds?limit=1").text_at("next")}")
-  Customer { people: [customer], staff: [admin()], staff_only: ["/accounts/*"] }
+  Customer {
+    people: [customer],
+    staff: [admin()],
+    staff_only: ["/accounts/*", "/builds/:id/replacements"],
+  }
 }
 
 // This finds each route by itself, and fails if one customer can see or change another's data.
