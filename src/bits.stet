@@ -10,6 +10,8 @@ pub fn only(position: Position) -> Bits { Bits { mask: u64(1) << position } }
 
 pub fn Bits.has(self, position: Position) -> Bool { @overlaps(only(position)) }
 
+pub fn Bits.has_all(self, other: Bits) -> Bool { (other.mask & ~@mask) == 0 }
+
 pub fn Bits.overlaps(self, other: Bits) -> Bool { (@mask & other.mask) != 0 }
 
 pub fn Bits.size(self) -> Int { @mask.count_ones() }

@@ -11,6 +11,9 @@ pub data SlotAt {
   index: Position,
   // The piece's slots that can't be in use along with this one, whichever of the two said so.
   rivals: Bits,
+  // The slots of a group are all rivals of each other, so the group serves one plug at most. It
+  // goes by the number of its first slot.
+  group: Size,
 }
 
 pub data Layout {
@@ -39,6 +42,7 @@ pub fn of(build: [Piece]) -> Layout {
   layout.accepting = List.filled(connectors.size, List<Size>())
   for at, piece in build {
     rivals = rivals_among(piece.part.slots)
+    (first, leaders) = (layout.slots.size, group_leaders(rivals))
     for index, slot in piece.part.slots {
       for name in slot.accepts {
         if connectors.get(name) is some(connector) {
@@ -46,7 +50,12 @@ pub fn of(build: [Piece]) -> Layout {
         }
       }
 
-      layout.slots.push(SlotAt { piece: at, index, rivals: rivals[index] })
+      layout.slots.push(SlotAt {
+        piece: at,
+        index,
+        rivals: rivals[index],
+        group: first + leaders[index],
+      })
     }
   }
 
@@ -74,6 +83,20 @@ fn rivals_among(slots: Slots) -> List<Bits> {
   }
 
   rivals
+}
+
+// Puts each slot in the first group whose members are all its rivals, and returns the index of each
+// one's first member.
+fn group_leaders(rivals: [Bits]) -> List<Size> {
+  var leaders = List<Size>(), members = List<Bits>()
+  for index, own in rivals {
+    members.push(bits.empty())
+    leader = members.find_where(group => group.size() > 0 and own.has_all(group)) else index
+    members[leader].add(index)
+    leaders.push(leader)
+  }
+
+  leaders
 }
 
 // For each piece, its slots that serve a plug.

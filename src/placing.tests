@@ -36,7 +36,7 @@ const board = part(`
 test "a drive moves so as not to disable a port that's needed" {
   parts = [board, needing("m2"), needing("sata")]
   expect outcome(parts, [0, 1]) == "1.p>0.m2-a"
-  expect outcome(parts, [0, 1, 2, 2]) == "1.p>0.m2-b, 2.p>0.sata-1, 2.p>0.sata-2"
+  expect outcome(parts, [0, 1, 2, 2]) == "1.p>0.m2-b, 2.p>0.sata-2, 2.p>0.sata-1"
   expect outcome(parts, [0, 1, 1, 2]) == "1.p>0.m2-a, 1.p>0.m2-b, 2.p disabled"
 }
 
@@ -59,6 +59,13 @@ test "splitters can't feed themselves or each other" {
   expect outcome(parts, [0, 0]) == "0.in>0.a, 0.in circular"
   expect place(pieces.of(catalog_of(parts), [0, 0, 1, 2, 2, 2, 2, 3])).unplaced == []
   expect place(pieces.of(catalog_of(parts), [0, 0, 1, 2, 2, 2, 2, 2, 3])).unplaced.size == 1
+}
+
+test "many cards whose slots are either-or are counted, and not tried in every combination" {
+  card =
+    part(`"slots":[{"name":"a","accepts":["m2"],"disables":["b"]},{"name":"b","accepts":["m2"]}]`)
+  build = pieces.of(catalog_of([card, needing("m2")]), List.filled(31, 0) + List.filled(32, 1))
+  expect place(build).unplaced.map(plug => plug.reason) == [:disabled]
 }
 
 test "a search that runs out of steps gives no answer" {

@@ -35,7 +35,7 @@ type Search {
   layout: read Layout,
   wanted: List<Size> = [],  // the plugs that have to be seated
   seats: List<Size?>,       // each plug's slot
-  holders: List<Size?>,     // each slot's plug
+  holders: List<Size?>,     // for each group of slots, the plug that it serves
   steps_left: Int,
 }
 
@@ -114,12 +114,13 @@ fn Search.find_loop(self) -> List<Size>? {
   none
 }
 
-// Gives each wanted plug its own slot, within the bans. Those that already have one start there.
+// Gives each wanted plug its own group of slots, within the bans. Those that already have one start
+// there.
 fn Search.match_wanted(edit self, bans: Bans) -> Bool {
   for plug in @wanted {
     if @seats[plug] is some(slot) and not @may_use(plug, slot, bans) {
       @seats[plug] = none
-      @holders[slot] = none
+      @holders[@group_of(slot)] = none
     }
   }
 
@@ -133,21 +134,22 @@ fn Search.match_wanted(edit self, bans: Bans) -> Bool {
 }
 
 // Gives the plug a free slot, or else one whose holder can move. If it can't, nothing changes.
-// allow(may-not-terminate): each level marks another occupied slot as tried.
+// allow(may-not-terminate): each level marks another occupied group as tried.
 fn Search.seat(edit self, plug: Size, bans: Bans, edit tried: List<Bool>) -> Bool {
   layout = @layout
   @spend(layout.slots_for(plug).size)
   for slot in layout.slots_for(plug) {
-    if @holders[slot] is none and @may_use(plug, slot, bans) {
+    if @holders[@group_of(slot)] is none and @may_use(plug, slot, bans) {
       @put(plug, slot)
       return true
     }
   }
 
   for slot in layout.slots_for(plug) {
-    holder = @holders[slot] else continue
-    if tried[slot] or not @may_use(plug, slot, bans) { continue }
-    tried[slot] = true
+    group = @group_of(slot)
+    holder = @holders[group] else continue
+    if tried[group] or not @may_use(plug, slot, bans) { continue }
+    tried[group] = true
     if @seat(holder, bans, edit tried) {
       @put(plug, slot)
       return true
@@ -162,9 +164,11 @@ fn Search.may_use(self, plug: Size, slot: Size, bans: Bans) -> Bool {
   not bans.hosts[@layout.plugs[plug].piece].has(at.piece) and not bans.slots[at.piece].has(at.index)
 }
 
+fn Search.group_of(self, slot: Size) -> Size { @layout.slots[slot].group }
+
 fn Search.put(edit self, plug: Size, slot: Size) {
   @seats[plug] = slot
-  @holders[slot] = plug
+  @holders[@group_of(slot)] = plug
 }
 
 fn Search.spend(edit self, steps: Int) {
