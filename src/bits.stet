@@ -14,6 +14,8 @@ pub fn Bits.has_all(self, other: Bits) -> Bool { (other.mask & ~@mask) == 0 }
 
 pub fn Bits.overlaps(self, other: Bits) -> Bool { (@mask & other.mask) != 0 }
 
+pub fn Bits.without(self, other: Bits) -> Bits { Bits { mask: @mask & ~other.mask } }
+
 pub fn Bits.size(self) -> Int { @mask.count_ones() }
 
 pub fn Bits.add(edit self, position: Position) { @add_all(only(position)) }

@@ -26,6 +26,8 @@ pub data Layout {
   slots: List<SlotAt> = [],
   // For each connector, the slots that accept it.
   accepting: List<List<Size>> = [],
+  // For each connector, the pieces that have such a slot.
+  offering: List<Bits> = [],
 }
 
 pub fn of(build: [Piece]) -> Layout {
@@ -40,6 +42,7 @@ pub fn of(build: [Piece]) -> Layout {
   }
 
   layout.accepting = List.filled(connectors.size, List<Size>())
+  layout.offering = List.filled(connectors.size, bits.empty())
   for at, piece in build {
     rivals = rivals_among(piece.part.slots)
     (first, leaders) = (layout.slots.size, group_leaders(rivals))
@@ -47,6 +50,7 @@ pub fn of(build: [Piece]) -> Layout {
       for name in slot.accepts {
         if connectors.get(name) is some(connector) {
           layout.accepting[connector].push(layout.slots.size)
+          layout.offering[connector].add(at)
         }
       }
 

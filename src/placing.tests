@@ -68,6 +68,15 @@ test "many cards whose slots are either-or are counted, and not tried in every c
   expect place(build).unplaced.map(plug => plug.reason) == [:disabled]
 }
 
+test "many different splitters are judged, whether or not anything feeds them" {
+  var parts = List.filled(40, copy splitter)
+  parts.push(part(`"slots":[{"name":"s","accepts":["power"]}]`))
+  catalog = catalog_of(parts.map(text => text[..]))
+  unplaced = place(pieces.of(catalog, List.filled_by(40, id => id))).unplaced
+  expect unplaced.map(plug => plug.reason) == [:circular]
+  expect place(pieces.of(catalog, List.filled_by(41, id => id))).unplaced == []
+}
+
 test "a search that runs out of steps gives no answer" {
   numbered = layout.of(pieces.of(catalog_of([board, needing("m2"), needing("sata")]), [0, 1, 1, 2]))
   expect search.seat_plugs(numbered, steps: 20) fails search.TooComplex {}

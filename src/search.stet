@@ -27,7 +27,13 @@ pub fn seat_plugs(layout: Layout, steps: Int = max_steps) -> List<Size?> {
     steps_left: steps,
   }
 
-  for plug in 0..layout.plugs.size { search.try_adding(plug) }
+  // Once a plug is refused, so are its piece's others with that connector.
+  var refused = Set<(Int, Int)>()
+  for number, plug in layout.plugs {
+    need: (Int, Int) = (plug.piece, plug.connector)
+    if not refused.has(need) and not search.try_adding(number) { refused.add(need) }
+  }
+
   search.seats
 }
 
@@ -57,14 +63,15 @@ fn Bans.with_hosts(self, piece: Size, hosts: Bits) -> Bans {
   bans
 }
 
-fn Search.try_adding(edit self, plug: Size) {
+fn Search.try_adding(edit self, plug: Size) -> Bool {
   (seats, holders) = (copy @seats, copy @holders)
   @wanted.push(plug)
   bans = Bans { slots: List.filled(@layout.piece_count, bits.empty()), hosts: @layout.barred_hosts }
-  if @settle(bans) { return }
+  if @settle(bans) { return true }
   _ = @wanted.pop()
   @seats = seats
   @holders = holders
+  false
 }
 
 // Seats all of the wanted plugs with no clash, or returns false if `bans` leave no way to.
@@ -94,11 +101,33 @@ fn Search.ways_out_of_rivalry(self, bans: Bans) -> List<Bans>? {
 }
 
 // If some pieces form a loop, then one of them has to plug into none of the others.
-fn Search.ways_out_of_loop(self, bans: Bans) -> List<Bans>? {
+fn Search.ways_out_of_loop(edit self, bans: Bans) -> List<Bans>? {
   looped = try @find_loop()
+  if not @can_all_be_fed(bans) { return [] }
   var members = bits.empty()
   for piece in looped { members.add(piece) }
   looped.map(piece => bans.with_hosts(piece, members))
+}
+
+// Whether the pieces could be put in an order in which each only needs those before it, if slots
+// never ran out. Without this, splitters that nothing feeds would be tried in every order.
+fn Search.can_all_be_fed(edit self, bans: Bans) -> Bool {
+  var fed = bits.empty()
+  loop {
+    @spend(@wanted.size + @layout.piece_count)
+    var starved = bits.empty()
+    for number in @wanted {
+      plug = @layout.plugs[number]
+      hosts = @layout.offering[plug.connector].without(bans.hosts[plug.piece])
+      if not hosts.overlaps(fed) { starved.add(plug.piece) }
+    }
+
+    if starved.size() == 0 { return true }
+    if starved.size() + fed.size() == @layout.piece_count { return false }  // No more can be fed.
+    for piece in 0..@layout.piece_count {
+      if not starved.has(piece) { fed.add(piece) }
+    }
+  }
 }
 
 fn Search.find_loop(self) -> List<Size>? {
