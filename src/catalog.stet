@@ -13,8 +13,12 @@ import ./access { Editor, Parts }
 import ./parts { Label, Part }
 import ./pieces { Catalog }
 
+// For a route that reads many parts. A page of the largest takes about a quarter of a second, which
+// is the usual limit.
+pub const reading_cpu = 2s
+
 pub fn add_routes(edit router: http.Router<Text>) {
-  router.read("GET /parts", list_parts)
+  router.with(http.Options { cpu: reading_cpu }, group => group.read("GET /parts", list_parts))
   router.query("GET /parts/:id", show_part)
   router.change("POST /parts", add_part)
   router.change("PUT /parts/:id", replace_part)

@@ -16,9 +16,12 @@ import ./pieces { Catalog, PartIds }
 import ./verdicts { Verdict }
 
 pub fn add_routes(edit router: http.Router<Text>) {
-  router.read("GET /builds/:id/verdict", show_verdict)
-  router.read("GET /builds/:id/additions", list_additions)
-  router.read("GET /builds/:id/replacements", list_replacements)
+  // A hard build can take a lot of CPU time, so these go on behind other work.
+  router.with(http.Options { slow: :finish, cpu: catalog.reading_cpu }, group => {
+    group.read("GET /builds/:id/verdict", show_verdict)
+    group.read("GET /builds/:id/additions", list_additions)
+    group.read("GET /builds/:id/replacements", list_replacements)
+  })
 }
 
 fn show_verdict(user: MaybeStaff<Text>, request: http.Request, id: Int) -> Verdict {

@@ -1,0 +1,125 @@
+#!/usr/bin/env python3
+"""Sends the built server the largest and hardest requests that its limits allow."""
+import json
+import os
+import subprocess
+import time
+import urllib.error
+import urllib.request
+
+TOKEN = "the-admin-token-for-this-script"
+
+
+def call(method, path, body=None, status=200):
+    data = None if body is None else json.dumps(body, separators=(",", ":")).encode()
+    headers = {"authorization": f"Bearer {TOKEN}", "content-type": "application/json"}
+    request = urllib.request.Request(os.environ["URL"] + path, data, headers, method=method)
+    started = time.monotonic()
+    try:
+        reply = urllib.request.urlopen(request, timeout=60)
+    except urllib.error.HTTPError as refusal:
+        reply = refusal
+    text = reply.read()
+    if method == "GET":
+        print(f"{time.monotonic() - started:6.3f} s  {reply.status} {path}", flush=True)
+    assert reply.status == status, (method, path, reply.status, text[:500])
+    return json.loads(text)
+
+
+def add_part(kind, **fields):
+    return call("POST", "/parts", {"name": kind, "kind": kind, **fields}, 201)["id"]
+
+
+def save_build(part_ids):
+    return "/builds/%d" % call("POST", "/builds", {"name": "Big", "parts": part_ids}, 201)["id"]
+
+
+def slots(connector, count):
+    return [{"name": f"{connector}{n}", "accepts": [connector]} for n in range(count)]
+
+
+def plugs(connector, count):
+    return [{"name": f"{connector}{n}", "connector": connector} for n in range(count)]
+
+
+def largest_part(plug_count):
+    """Every list is full, and 16 of the 64 slots can be in use at once."""
+    connectors = [f"c{n}" for n in range(16)]
+    amounts = {f"{n:040}": 1_000_000_000 for n in range(16)}
+    return {
+        "slots": [
+            {
+                "name": str(n),
+                "accepts": connectors,
+                "disables": [str(m) for m in range(64) if m != n and max(m, n) >= 16],
+            }
+            for n in range(64)
+        ],
+        "plugs": [{"name": name, "connector": name} for name in connectors[:plug_count]],
+        "provides": amounts,
+        "consumes": amounts,
+        "allows": amounts,
+        "narrows": dict.fromkeys(amounts, 0),
+        "measures": amounts,
+    }
+
+
+def largest_builds():
+    root = add_part("huge", **largest_part(0))
+    ids = [add_part("huge", **largest_part(16)) for _ in range(270)]
+    assert len(call("GET", "/parts?kind=huge")["items"]) == 100
+
+    verdict = call("GET", save_build([root] + ids[:63]) + "/verdict")
+    assert verdict["fits"] and len(verdict["connections"]) == 63 * 16
+
+    page = call("GET", save_build([root] + ids[:62]) + "/additions?kind=huge")
+    assert page["items"] and page["next"] and not page["undecided"]
+
+    # With no root, one piece has nothing to plug into. Any of the 64 can be swapped for the root.
+    page = call("GET", save_build(ids[:64]) + "/replacements")
+    assert len([item for item in page["items"] if item["add"]["id"] == root]) == 64
+
+
+def hard_builds():
+    """Each card takes one M.2 drive or two SATA drives, and the drives just fail to fit."""
+    m2_slot = {"name": "m2", "accepts": ["m2"], "disables": ["sata0", "sata1"]}
+    card = add_part("card", slots=[m2_slot] + slots("sata", 2))
+    m2, sata = add_part("m2", plugs=plugs("m2", 1)), add_part("sata", plugs=plugs("sata", 1))
+
+    verdict = call("GET", save_build([card] * 16 + [m2] * 8 + [sata] * 17) + "/verdict")
+    assert [shortfall["reason"] for shortfall in verdict["shortfalls"]] == ["disabled"]
+
+    # Past some size the server has to say that it doesn't know, and not guess.
+    build = save_build([card] * 24 + [m2] * 12 + [sata] * 25)
+    assert call("GET", f"{build}/verdict", status=422)["code"] == "too_complex"
+    page = call("GET", save_build([card] * 24 + [m2] * 12 + [sata] * 24) + "/additions?kind=sata")
+    assert page == {"items": [], "undecided": [sata]}
+
+
+def most_builds():
+    """The admin's own account is filled to its quota."""
+    part = add_part("fan")
+    for _ in range(1000 - len(call("GET", "/builds")["items"])):
+        save_build([part] * 64)
+    call("POST", "/builds", {"name": "One too many", "parts": []}, 409)
+    assert len(call("GET", "/builds")["items"]) == 100
+
+
+def wait_for_server():
+    for _ in range(300):
+        try:
+            return urllib.request.urlopen(os.environ["URL"] + "/healthz", timeout=5)
+        except OSError:
+            time.sleep(0.1)
+    raise SystemExit("the server didn't start")
+
+
+server = subprocess.Popen([os.environ["PROGRAM"]], env={**os.environ, "ADMIN_TOKEN": TOKEN})
+try:
+    wait_for_server()
+    hard_builds()
+    largest_builds()
+    most_builds()
+finally:
+    server.terminate()
+    server.wait()
