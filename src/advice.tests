@@ -86,3 +86,26 @@ test "the replacements are exactly the swaps after which the build fits" {
 
   expect suggested > 100
 }
+
+// What falls short, and by how much.
+fn deficits(verdict: Verdict) -> Map<Text, Int> {
+  Map.of(verdict.shortfalls, shortfall => match shortfall {
+    :slot(it) => ("plug {it.plug} of {it.piece}", 1)
+    :resource(it) => ("resource {it.name}", it.needed - it.available)
+    :clearance(it) => ("clearance {it.name} of {it.piece}", it.needed - it.available)
+  })
+}
+
+test "any build can take exactly the parts that make none of its deficits larger" {
+  var rng = random.new(4)
+  for _ in 0..1000 {
+    (catalog, part_ids) = (samples.random_catalog(edit rng), samples.random_build(edit rng))
+    now = deficits(verdicts.judge(catalog, part_ids))
+    harmless = catalog.keys().filter(id => {
+      deficits(verdicts.judge(catalog, [id] + part_ids))
+        .all((what, size) => size <= (now.get(what) else 0))
+    })
+
+    expect addable_ids(catalog, part_ids) == harmless
+  }
+}

@@ -226,6 +226,62 @@ test "a verdict follows the catalog as it is now" {
   })
 }
 
+const computer: List<Str> = [
+  `
+    {"name":"Cubby","kind":"case","allows":{"card-length":320},
+     "slots":[{"name":"tray","accepts":["atx"]},{"name":"cellar","accepts":["psu"]},
+       {"name":"front","accepts":["radiator"]}]}
+    `,
+  `
+    {"name":"Volt","kind":"supply","provides":{"watts":400},
+     "plugs":[{"name":"body","connector":"psu"}],
+     "slots":[{"name":"main","accepts":["24-pin"]},{"name":"spare","accepts":["8-pin"]}]}
+    `,
+  `
+    {"name":"Meadow","kind":"board","consumes":{"watts":120},
+     "plugs":[{"name":"mount","connector":"atx"},{"name":"power","connector":"24-pin"}],
+     "slots":[{"name":"pcie","accepts":["x16"]},{"name":"sata","accepts":["sata"]},
+       {"name":"m2","accepts":["m2"],"disables":["sata"]}]}
+    `,
+  `
+    {"name":"Blaze","kind":"card","consumes":{"watts":275},"measures":{"card-length":300},
+     "plugs":[{"name":"edge","connector":"x16"},{"name":"power","connector":"8-pin"}]}
+    `,
+  `{"name":"Wisp","kind":"drive","plugs":[{"name":"edge","connector":"m2"}]}`,
+  `{"name":"Barrel","kind":"drive","plugs":[{"name":"data","connector":"sata"}]}`,
+  `
+    {"name":"Brook","kind":"cooler","consumes":{"watts":10},"narrows":{"card-length":55},
+     "plugs":[{"name":"body","connector":"radiator"}]}
+    `,
+]
+
+test "parts that each fit fail as a set, in the same way whatever order they came in" {
+  with_server(() => {
+    (ann, ids) = (add_user("ann"), computer.map(description => add_part(description)))
+    for extra in ids[3..] {
+      expect ann.get("{save_build(ann, ids[..3] + [extra])}/verdict").json_at("fits") == "true"
+    }
+
+    verdict = ann.get("{save_build(ann, ids)}/verdict")
+    expect verdict.int_at("shortfalls.size") == 3
+    expect verdict.json_at("shortfalls.0")
+      == `{"type":"slot","piece":{"part_id":6,"number":1},"plug":"data","connector":"sata","reason":"disabled"}`
+    expect verdict.json_at("shortfalls.1")
+      == `{"type":"resource","name":"watts","needed":405,"available":400}`
+    expect verdict.json_at("shortfalls.2")
+      == `{"type":"clearance","piece":{"part_id":4,"number":1},"name":"card-length","needed":300,"available":265}`
+    expect verdict.json_at("connections.0")
+      == `{"piece":{"part_id":2,"number":1},"plug":"body","host":{"part_id":1,"number":1},"slot":"cellar"}`
+    expect verdict.json_at("disabled") == `[{"host":{"part_id":3,"number":1},"slot":"sata"}]`
+
+    (backward, at_once) = (save_build(ann, []), save_build(ann, []))
+    for id in ids.reversed() { _ = add_to(ann, backward, id) }
+    _ = tasks.map_index(ids.size, at => add_to(ann, at_once, ids[at]).status())
+    expect ann.get("{backward}/verdict").body == verdict.body
+    expect ann.get("{at_once}/verdict").body == verdict.body
+  })
+}
+
 test "the parts that can be added are listed in pages, and by kind" {
   with_server(() => {
     supply = add_part(`{"name":"Volt","kind":"supply","provides":{"watts":300}}`)
