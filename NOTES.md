@@ -12,3 +12,16 @@
 4. A suggested replacement never gives me a new conflict, and nor does a part that's listed as one I can add.
 5. If I'm told that my build fits, every plug has a slot, and there's enough power and space. If I'm told that it doesn't, there really is no way to put it together.
 6. Only I can change my builds, and only I and the support staff can see them. Only editors change the catalog.
+
+## Other rules
+- A build is saved whether or not it fits. Its verdict is worked out when it's asked for, so it changes if an editor changes one of its parts.
+- A part that's in any build can't be deleted (409). A build can't name a part that isn't in the catalog (422).
+- Disabling works both ways, whichever slot lists the other, and only within one copy of a part.
+- Parts can't plug into themselves, or into each other in a loop, so splitters can't make power from nothing. So describe a case's lead to the board as a part of its own, which plugs into both.
+- When not every plug can be seated, parts with lower ids come first, and then a part's plugs in the order listed. So the shortfalls are real, but may not be the fewest possible.
+- A copy of a part can plug into an earlier copy, but not a later one.
+- A part's slots and amounts count even if it has no place itself, so one fault is reported once.
+- A resource that nothing provides has 0 available. A clearance that nothing `allows` has no limit. A part doesn't limit or narrow its own clearance, and what's available can be negative.
+- Everything that provides a resource adds to one pool, as two power supplies do.
+- A replacement swaps one copy for a different part of the same `kind`. A build that fits gets none.
+- A customer can save 1,000 builds of 64 parts each, and nothing is listed as an addition to a full one. A part can have 64 slots, 16 plugs, 16 connectors for each slot, and 16 amounts of each sort, from 0 to 1,000,000,000. A name has up to 100 characters, a label 40, and a request's body 64 KiB.
