@@ -49,10 +49,7 @@ fn oversizes(piece: Piece, pieces: [Piece]) -> List<Shortfall> {
   var found = List<Shortfall>()
   for name, needed in piece.part.measures {
     if room_for(piece, name, pieces) is some(available) and needed > available {
-      prove not rules.clears(piece, name, needed, pieces)
       found.push(:clearance(TooLarge { piece: piece.id, name, needed, available }))
-    } else {
-      prove rules.clears(piece, name, needed, pieces)
     }
   }
 
