@@ -64,7 +64,7 @@ Send `Authorization: Bearer TOKEN`. An account's role is `customer`, `editor`, `
 
 **Proved,** for the function that judges a list of parts, whenever it returns:
 - The verdict is the same in whatever order the parts are listed.
-- A resource or a clearance is reported as short if and only if one is. The amounts in the report are only tested.
+- It reports a shortfall of resources if and only if there is one, and likewise for clearances. The names and amounts in the report are only tested.
 - After a suggested replacement, the build's verdict has no shortfall at all. After a listed addition, a build that fitted still does.
 
 **Checked on every call,** by an inspection that's proved to pass exactly the placements that keep these rules. If the search ever broke one, the request would fail and show no placement.

@@ -6,6 +6,7 @@ import ./shortfalls { Overdrawn, Shortfall, TooLarge }
 
 pub fn resource_shortfalls(pieces: [Piece]) -> List<Shortfall> {
   claim result.is_empty() == rules.has_enough_resources(pieces)
+  claim every shortfall in result { shortfall is :resource(_) }
 
   consumed_names(pieces).filter_map(name => overdraft(pieces, name))
 }
@@ -24,6 +25,7 @@ fn consumed_names(pieces: [Piece]) -> List<Label> {
 
 fn overdraft(pieces: [Piece], name: Label) -> Shortfall? {
   claim (result is none) == (rules.consumed(pieces, name) <= rules.provided(pieces, name))
+  claim result is none or result is some(:resource(_))
 
   needed = pieces.sum(piece => Int(piece.part.consumes.get(name) else 0))
   available = pieces.sum(piece => Int(piece.part.provides.get(name) else 0))
@@ -32,6 +34,7 @@ fn overdraft(pieces: [Piece], name: Label) -> Shortfall? {
 
 pub fn clearance_shortfalls(pieces: [Piece]) -> List<Shortfall> {
   claim result.is_empty() == rules.has_enough_clearance(pieces)
+  claim every shortfall in result { shortfall is :clearance(_) }
 
   var found = List<Shortfall>()
   for at, piece in pieces {
@@ -45,6 +48,7 @@ pub fn clearance_shortfalls(pieces: [Piece]) -> List<Shortfall> {
 
 fn oversizes(piece: Piece, pieces: [Piece]) -> List<Shortfall> {
   claim result.is_empty() == rules.has_room(piece, pieces)
+  claim every shortfall in result { shortfall is :clearance(_) }
 
   var found = List<Shortfall>()
   for name, needed in piece.part.measures {

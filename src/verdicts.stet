@@ -39,12 +39,22 @@ fn judge_pieces(build: [Piece]) -> Verdict {
   claim if succeeds { result.fits == result.shortfalls.is_empty() }
   claim if succeeds { rules.are_proper(build, result.connections) }
   claim if succeeds and result.fits { rules.fits(build, result.connections) }
+  claim if succeeds {
+    result.shortfalls.any(it => it is :resource(_)) == not rules.has_enough_resources(build)
+  }
+
+  claim if succeeds {
+    result.shortfalls.any(it => it is :clearance(_)) == not rules.has_enough_clearance(build)
+  }
 
   placement = placing.place(build)
   if not inspection.is_sound(build, placement) { panic("the search broke a rule") }
-  shortfalls = placement.unplaced.map(plug => Shortfall.slot(plug))
-    + amounts.resource_shortfalls(build)
-    + amounts.clearance_shortfalls(build)
+  overdrawn = amounts.resource_shortfalls(build)
+  too_large = amounts.clearance_shortfalls(build)
+  shortfalls = placement.unplaced.map(plug => Shortfall.slot(plug)) + overdrawn + too_large
+
+  // If there's a shortfall of clearance, the last one shows it.
+  prove rules.has_enough_clearance(build) or shortfalls[shortfalls.size - 1] is :clearance(_)
   Verdict {
     fits: shortfalls.is_empty(),
     shortfalls,
