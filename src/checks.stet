@@ -13,6 +13,7 @@ import ./builds
 import ./catalog
 import ./parts { Label }
 import ./pieces { Catalog, PartIds }
+import ./rules
 import ./verdicts { Verdict }
 
 pub fn add_routes(edit router: http.Router<Text>) {
@@ -25,6 +26,12 @@ pub fn add_routes(edit router: http.Router<Text>) {
 }
 
 fn show_verdict(user: MaybeStaff<Text>, request: http.Request, id: Int) -> Verdict {
+  claim if succeeds {
+    last read_case(_, _, read_id) returned case
+      and read_id == id
+      and rules.is_right(pieces.of(case.catalog, case.part_ids), result)
+  }
+
   db.snapshot(tx => read_case(edit tx, access.visible_builds(user), id)).judge(request)
 }
 
@@ -87,6 +94,8 @@ fn Case.read_candidates(edit self, edit tx: Tx, after: Int, kinds: List<Label>?)
 }
 
 fn Case.judge(self, request: http.Request) -> Verdict {
+  claim if succeeds { rules.is_right(pieces.of(@catalog, @part_ids), result) }
+
   request.compute(() => verdicts.try_judge(@catalog, @part_ids)) else fail error.new(
     422,
     "There are too many ways to place these parts to try them all.",

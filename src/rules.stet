@@ -3,6 +3,7 @@
 import ./parts { Label }
 import ./pieces { Piece }
 import ./placing { Connection, Placement }
+import ./verdicts { Verdict }
 
 // ## Slots and cables
 
@@ -116,4 +117,13 @@ pub spec fn fits(build: [Piece], connections: [Connection]) -> Bool {
     and connects_every_plug(build, connections)
     and has_enough_resources(build)
     and has_enough_clearance(build)
+}
+
+// All that a customer can rely on in a verdict, whether or not their build fits.
+pub spec fn is_right(build: [Piece], verdict: Verdict) -> Bool {
+  verdict.fits == verdict.shortfalls.is_empty()
+    and are_proper(build, verdict.connections)
+    and verdict.shortfalls.any(it => it is :resource(_)) == not has_enough_resources(build)
+    and verdict.shortfalls.any(it => it is :clearance(_)) == not has_enough_clearance(build)
+    and if verdict.fits { fits(build, verdict.connections) }
 }

@@ -16,36 +16,20 @@ pub data Verdict is Json {
 }
 
 pub fn judge(catalog: Catalog, part_ids: PartIds) -> Verdict {
-  claim if succeeds {
-    rules.are_proper(pieces.of(catalog, part_ids), result.connections)
-  }
-
-  claim if succeeds and result.fits { rules.fits(pieces.of(catalog, part_ids), result.connections) }
+  claim if succeeds { rules.is_right(pieces.of(catalog, part_ids), result) }
 
   judge_pieces(pieces.of(catalog, part_ids))
 }
 
 // It's none if the build is too complex to judge.
 pub fn try_judge(catalog: Catalog, part_ids: PartIds) -> Verdict? {
-  claim if result is some(verdict) { verdict.fits == verdict.shortfalls.is_empty() }
-  claim if result is some(verdict) and verdict.fits {
-    rules.fits(pieces.of(catalog, part_ids), verdict.connections)
-  }
+  claim if result is some(verdict) { rules.is_right(pieces.of(catalog, part_ids), verdict) }
 
   judge(catalog, part_ids) catch TooComplex(_) { none }
 }
 
 fn judge_pieces(build: [Piece]) -> Verdict {
-  claim if succeeds { result.fits == result.shortfalls.is_empty() }
-  claim if succeeds { rules.are_proper(build, result.connections) }
-  claim if succeeds and result.fits { rules.fits(build, result.connections) }
-  claim if succeeds {
-    result.shortfalls.any(it => it is :resource(_)) == not rules.has_enough_resources(build)
-  }
-
-  claim if succeeds {
-    result.shortfalls.any(it => it is :clearance(_)) == not rules.has_enough_clearance(build)
-  }
+  claim if succeeds { rules.is_right(build, result) }
 
   placement = placing.place(build)
   if not inspection.is_sound(build, placement) { panic("the search broke a rule") }
