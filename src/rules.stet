@@ -1,8 +1,9 @@
 // What it means for a build to fit, as terms for claims. None of this runs, and it calls none of
 // the code that it judges.
 import ./parts { Label }
-import ./pieces { Piece }
+import ./pieces { Piece, PieceId }
 import ./placing { Connection, Placement }
+import ./shortfalls { Unplaced }
 import ./verdicts { Verdict }
 
 // ## Slots and cables
@@ -13,6 +14,25 @@ pub spec fn shares_no_slot(connections: [Connection]) -> Bool {
       connections[i].host != connections[j].host or connections[i].slot != connections[j].slot
     }
   }
+}
+
+pub spec fn seats_no_plug_twice(connections: [Connection]) -> Bool {
+  every i in 0..connections.size {
+    every j in 0..i {
+      connections[i].piece != connections[j].piece or connections[i].plug != connections[j].plug
+    }
+  }
+}
+
+// Each of these pieces plugs into one of them, so following their plugs never comes to an end.
+pub spec fn is_loop(members: [PieceId], connections: [Connection]) -> Bool {
+  not members.is_empty() and every member in members {
+    any connection in connections { connection.piece == member and members.has(connection.host) }
+  }
+}
+
+pub spec fn has_no_loop(connections: [Connection]) -> Bool {
+  every members: List<PieceId> { not is_loop(members, connections) }
 }
 
 // The slot that `connection` uses disables none that any of `connections` uses.
@@ -44,9 +64,12 @@ pub spec fn joins_what_fits(build: [Piece], connection: Connection) -> Bool {
 }
 
 pub spec fn are_proper(build: [Piece], connections: [Connection]) -> Bool {
-  shares_no_slot(connections) and every connection in connections {
-    joins_what_fits(build, connection) and disables_none_in_use(build, connection, connections)
-  }
+  shares_no_slot(connections)
+    and seats_no_plug_twice(connections)
+    and has_no_loop(connections)
+    and every connection in connections {
+      joins_what_fits(build, connection) and disables_none_in_use(build, connection, connections)
+    }
 }
 
 pub spec fn is_connected(piece: Piece, plug: Label, connections: [Connection]) -> Bool {
@@ -67,8 +90,27 @@ pub spec fn accounts_for_plugs(piece: Piece, placement: Placement) -> Bool {
   }
 }
 
+// It names one of the build's plugs, which really has no slot.
+pub spec fn is_left_out(build: [Piece], left: Unplaced, connections: [Connection]) -> Bool {
+  any piece in build {
+    piece.id == left.piece
+      and piece.part.plugs.any(plug => plug.name == left.plug and plug.connector == left.connector)
+      and not is_connected(piece, left.plug, connections)
+  }
+}
+
+pub spec fn reports_no_plug_twice(unplaced: [Unplaced]) -> Bool {
+  every i in 0..unplaced.size {
+    every j in 0..i {
+      unplaced[i].piece != unplaced[j].piece or unplaced[i].plug != unplaced[j].plug
+    }
+  }
+}
+
 pub spec fn is_sound(build: [Piece], placement: Placement) -> Bool {
   are_proper(build, placement.connections)
+    and reports_no_plug_twice(placement.unplaced)
+    and placement.unplaced.all(left => is_left_out(build, left, placement.connections))
     and every piece in build { accounts_for_plugs(piece, placement) }
 }
 
