@@ -6,9 +6,33 @@ import ./shortfalls { Overdrawn, Shortfall, TooLarge }
 
 pub fn resource_shortfalls(pieces: [Piece]) -> List<Shortfall> {
   claim result.is_empty() == rules.has_enough_resources(pieces)
-  claim every shortfall in result { shortfall is :resource(_) }
+  claim every shortfall in result {
+    shortfall is :resource(it) and rules.is_overdrawn(pieces, it)
+  }
 
-  consumed_names(pieces).filter_map(name => overdraft(pieces, name))
+  claim rules.reports_resources(pieces, result)
+  claim rules.has_no_repeats(result)
+
+  names = consumed_names(pieces)
+  prove every name: Label { names.has(name) or rules.consumed(pieces, name) == 0 }
+  prove every name: Label { rules.provided(pieces, name) >= 0 }
+  var found = List<Shortfall>()
+  for at, name in names {
+    invariant every shortfall in found {
+      shortfall is :resource(it) and rules.is_overdrawn(pieces, it) and names[..at].has(it.name)
+    }
+
+    invariant every done in names[..at] {
+      rules.consumed(pieces, done) <= rules.provided(pieces, done)
+        or rules.reports(found, :resource(done))
+    }
+
+    invariant rules.has_no_repeats(found)
+
+    if overdraft(pieces, name) is some(shortfall) { found.push(shortfall) }
+  }
+
+  found
 }
 
 fn consumed_names(pieces: [Piece]) -> List<Label> {
@@ -20,12 +44,16 @@ fn consumed_names(pieces: [Piece]) -> List<Label> {
     any piece in pieces { piece.part.consumes.has(name) }
   }
 
+  claim result.all_distinct(name => name)
+
   Set.of(pieces.flat_map(piece => piece.part.consumes.keys())).keys()
 }
 
 fn overdraft(pieces: [Piece], name: Label) -> Shortfall? {
   claim (result is none) == (rules.consumed(pieces, name) <= rules.provided(pieces, name))
-  claim result is none or result is some(:resource(_))
+  claim if result is some(shortfall) {
+    shortfall is :resource(it) and it.name == name and rules.is_overdrawn(pieces, it)
+  }
 
   needed = pieces.sum(piece => Int(piece.part.consumes.get(name) else 0))
   available = pieces.sum(piece => Int(piece.part.provides.get(name) else 0))
@@ -34,11 +62,23 @@ fn overdraft(pieces: [Piece], name: Label) -> Shortfall? {
 
 pub fn clearance_shortfalls(pieces: [Piece]) -> List<Shortfall> {
   claim result.is_empty() == rules.has_enough_clearance(pieces)
-  claim every shortfall in result { shortfall is :clearance(_) }
+  claim every shortfall in result {
+    shortfall is :clearance(it) and any piece in pieces { rules.is_too_large(piece, it, pieces) }
+  }
+
+  claim every piece in pieces { rules.reports_clearances(piece, result, pieces) }
+  claim if pieces.all_distinct(piece => piece.id) { rules.has_no_repeats(result) }
 
   var found = List<Shortfall>()
   for at, piece in pieces {
     invariant found.is_empty() == every done in pieces[..at] { rules.has_room(done, pieces) }
+    invariant every shortfall in found {
+      shortfall is :clearance(it)
+        and any done in pieces[..at] { rules.is_too_large(done, it, pieces) }
+    }
+
+    invariant every done in pieces[..at] { rules.reports_clearances(done, found, pieces) }
+    invariant if pieces.all_distinct(each => each.id) { rules.has_no_repeats(found) }
 
     found += oversizes(piece, pieces)
   }
@@ -48,10 +88,24 @@ pub fn clearance_shortfalls(pieces: [Piece]) -> List<Shortfall> {
 
 fn oversizes(piece: Piece, pieces: [Piece]) -> List<Shortfall> {
   claim result.is_empty() == rules.has_room(piece, pieces)
-  claim every shortfall in result { shortfall is :clearance(_) }
+  claim every shortfall in result {
+    shortfall is :clearance(it) and rules.is_too_large(piece, it, pieces)
+  }
+
+  claim rules.reports_clearances(piece, result, pieces)
+  claim rules.has_no_repeats(result)
 
   var found = List<Shortfall>()
   for name, needed in piece.part.measures {
+    invariant every done, size in piece.part.measures {
+      _rest.has(done)
+        or rules.clears(piece, done, size, pieces)
+        or rules.reports(found, :clearance(piece.id, done))
+    }
+
+    invariant every shortfall in found { shortfall is :clearance(it) and not _rest.has(it.name) }
+    invariant rules.has_no_repeats(found)
+
     if room_for(piece, name, pieces) is some(available) and needed > available {
       found.push(:clearance(TooLarge { piece: piece.id, name, needed, available }))
     }
@@ -66,6 +120,8 @@ fn room_for(piece: Piece, name: Label, pieces: [Piece]) -> Int? {
   claim every size: Int {
     rules.clears(piece, name, size, pieces) == not (result is some(room) and size > room)
   }
+
+  claim if result is some(room) { rules.is_room(piece, name, room, pieces) }
 
   limits = pieces.filter_map(other => if other.id == piece.id {
     none

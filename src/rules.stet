@@ -3,7 +3,7 @@
 import ./parts { Label }
 import ./pieces { Piece, PieceId }
 import ./placing { Connection, Placement }
-import ./shortfalls { Unplaced }
+import ./shortfalls { Overdrawn, Shortfall, TooLarge, Unplaced }
 import ./verdicts { Verdict }
 
 // ## Slots and cables
@@ -151,6 +151,88 @@ pub spec fn has_enough_clearance(pieces: [Piece]) -> Bool {
   every piece in pieces { has_room(piece, pieces) }
 }
 
+// ## Shortfalls
+
+// What a shortfall is about.
+pub spec type Subject = plug(PieceId, Label) | resource(Label) | clearance(PieceId, Label)
+
+pub spec fn subject_of(shortfall: Shortfall) -> Subject {
+  match shortfall {
+    :slot(it) => :plug(it.piece, it.plug)
+    :resource(it) => :resource(it.name)
+    :clearance(it) => :clearance(it.piece, it.name)
+  }
+}
+
+pub spec fn reports(shortfalls: [Shortfall], subject: Subject) -> Bool {
+  any shortfall in shortfalls { subject_of(shortfall) == subject }
+}
+
+pub spec fn has_no_repeats(shortfalls: [Shortfall]) -> Bool {
+  shortfalls.all_distinct(shortfall => subject_of(shortfall))
+}
+
+pub spec fn is_overdrawn(build: [Piece], it: Overdrawn) -> Bool {
+  it.needed == consumed(build, it.name)
+    and it.available == provided(build, it.name)
+    and it.needed > it.available
+}
+
+// It's the largest size that would clear.
+pub spec fn is_room(piece: Piece, name: Label, room: Int, build: [Piece]) -> Bool {
+  clears(piece, name, room, build) and not clears(piece, name, room + 1, build)
+}
+
+pub spec fn is_too_large(piece: Piece, it: TooLarge, build: [Piece]) -> Bool {
+  it.piece == piece.id
+    and piece.part.measures.get(it.name) is some(size)
+    and it.needed == size
+    and is_room(piece, it.name, it.available, build)
+    and it.needed > it.available
+}
+
+// The build does fall short in this way, and by just these amounts.
+pub spec fn is_real(build: [Piece], shortfall: Shortfall, connections: [Connection]) -> Bool {
+  match shortfall {
+    :slot(it) => is_left_out(build, it, connections)
+    :resource(it) => is_overdrawn(build, it)
+    :clearance(it) => any piece in build { is_too_large(piece, it, build) }
+  }
+}
+
+pub spec fn reports_plugs(
+  build: [Piece],
+  shortfalls: [Shortfall],
+  connections: [Connection],
+) -> Bool {
+  every piece in build {
+    every plug in piece.part.plugs {
+      is_connected(piece, plug.name, connections) or reports(shortfalls, :plug(piece.id, plug.name))
+    }
+  }
+}
+
+pub spec fn reports_resources(build: [Piece], shortfalls: [Shortfall]) -> Bool {
+  every name: Label {
+    consumed(build, name) <= provided(build, name) or reports(shortfalls, :resource(name))
+  }
+}
+
+pub spec fn reports_clearances(piece: Piece, shortfalls: [Shortfall], build: [Piece]) -> Bool {
+  every name, size in piece.part.measures {
+    clears(piece, name, size, build) or reports(shortfalls, :clearance(piece.id, name))
+  }
+}
+
+// They're all real, none is missing, and none is there twice.
+pub spec fn are_exact(build: [Piece], shortfalls: [Shortfall], connections: [Connection]) -> Bool {
+  shortfalls.all(shortfall => is_real(build, shortfall, connections))
+    and reports_plugs(build, shortfalls, connections)
+    and reports_resources(build, shortfalls)
+    and build.all(piece => reports_clearances(piece, shortfalls, build))
+    and has_no_repeats(shortfalls)
+}
+
 // ## The whole build
 
 // With these connections, the build has no conflict of any kind.
@@ -165,6 +247,7 @@ pub spec fn fits(build: [Piece], connections: [Connection]) -> Bool {
 pub spec fn is_right(build: [Piece], verdict: Verdict) -> Bool {
   verdict.fits == verdict.shortfalls.is_empty()
     and are_proper(build, verdict.connections)
+    and are_exact(build, verdict.shortfalls, verdict.connections)
     and verdict.shortfalls.any(it => it is :resource(_)) == not has_enough_resources(build)
     and verdict.shortfalls.any(it => it is :clearance(_)) == not has_enough_clearance(build)
     and if verdict.fits { fits(build, verdict.connections) }

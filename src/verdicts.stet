@@ -29,13 +29,19 @@ pub fn try_judge(catalog: Catalog, part_ids: PartIds) -> Verdict? {
 }
 
 fn judge_pieces(build: [Piece]) -> Verdict {
+  proved require build.all_distinct(piece => piece.id)
+
   claim if succeeds { rules.is_right(build, result) }
 
   placement = placing.place(build)
   if not inspection.is_sound(build, placement) { panic("the search broke a rule") }
   overdrawn = amounts.resource_shortfalls(build)
   too_large = amounts.clearance_shortfalls(build)
-  shortfalls = placement.unplaced.map(plug => Shortfall.slot(plug)) + overdrawn + too_large
+  unplaced = placement.unplaced.map(plug => Shortfall.slot(plug))
+  prove every left in placement.unplaced { rules.reports(unplaced, :plug(left.piece, left.plug)) }
+  prove rules.reports_plugs(build, unplaced, placement.connections)
+  proof exact_together(build, placement.connections, unplaced, overdrawn, too_large)
+  shortfalls = unplaced + overdrawn + too_large
 
   // If there's a shortfall of clearance, the last one shows it.
   prove rules.has_enough_clearance(build) or shortfalls[shortfalls.size - 1] is :clearance(_)
@@ -45,6 +51,43 @@ fn judge_pieces(build: [Piece]) -> Verdict {
     connections: placement.connections,
     disabled: placement.disabled,
   }
+}
+
+proof fn exact_together(
+  build: [Piece],
+  connections: [Connection],
+  unplaced: [Shortfall],
+  overdrawn: [Shortfall],
+  too_large: [Shortfall],
+) {
+  require every it in unplaced { it is :slot(_) and rules.is_real(build, it, connections) }
+  require every it in overdrawn { it is :resource(_) and rules.is_real(build, it, connections) }
+  require every it in too_large {
+    it is :clearance(_) and rules.is_real(build, it, connections)
+  }
+
+  require rules.reports_plugs(build, unplaced, connections), rules.has_no_repeats(unplaced)
+  require rules.reports_resources(build, overdrawn), rules.has_no_repeats(overdrawn)
+  require every piece in build { rules.reports_clearances(piece, too_large, build) }
+  require rules.has_no_repeats(too_large)
+
+  claim rules.are_exact(build, unplaced + overdrawn + too_large, connections)
+
+  all = unplaced + overdrawn + too_large
+  prove every subject: rules.Subject {
+    if rules.reports(unplaced, subject) { rules.reports(all, subject) }
+  }
+
+  prove every subject: rules.Subject {
+    if rules.reports(overdrawn, subject) { rules.reports(all, subject) }
+  }
+
+  prove every subject: rules.Subject {
+    if rules.reports(too_large, subject) { rules.reports(all, subject) }
+  }
+
+  prove rules.has_no_repeats(unplaced + overdrawn)
+  prove rules.has_no_repeats(all)
 }
 
 // Nothing calls this. It's here for its claim.
