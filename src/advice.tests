@@ -109,3 +109,18 @@ test "any build can take exactly the parts that make none of its deficits larger
     expect addable_ids(catalog, part_ids) == harmless
   }
 }
+
+test "an addition resolves the shortfalls that are gone from the next verdict" {
+  var rng = random.new(5), several = 0
+  for _ in 0..1000 {
+    (catalog, part_ids) = (samples.random_catalog(edit rng), samples.random_build(edit rng))
+    now = deficits(verdicts.judge(catalog, part_ids))
+    for addition in addable(catalog, part_ids) {
+      then = deficits(verdicts.judge(catalog, [addition.part.id] + part_ids))
+      expect addition.resolves == now.count((what, _) => not then.has(what))
+      if addition.resolves > 1 { several += 1 }
+    }
+  }
+
+  expect several > 100
+}

@@ -43,6 +43,10 @@ fn list_additions(
   id: Int,
   query: AdditionsQuery,
 ) -> Suggestions<Addition> {
+  claim before advice.additions(parts, part_ids, now, _) {
+    rules.is_right(pieces.of(parts, part_ids), now)
+  }
+
   case = db.snapshot(tx => {
     var found = read_case(edit tx, access.visible_builds(user), id)
     found.read_candidates(edit tx, query.after, query.kind.map(kind => List.filled(1, kind)))

@@ -1,7 +1,7 @@
 // What it means for a build to fit, as terms for claims. None of this runs, and it calls none of
 // the code that it judges.
 import ./parts { Label }
-import ./pieces { Piece, PieceId }
+import ./pieces { Catalog, Piece, PieceId }
 import ./placing { Connection, Placement }
 import ./shortfalls { Overdrawn, Shortfall, TooLarge, Unplaced }
 import ./verdicts { Verdict }
@@ -251,4 +251,84 @@ pub spec fn is_right(build: [Piece], verdict: Verdict) -> Bool {
     and verdict.shortfalls.any(it => it is :resource(_)) == not has_enough_resources(build)
     and verdict.shortfalls.any(it => it is :clearance(_)) == not has_enough_clearance(build)
     and if verdict.fits { fits(build, verdict.connections) }
+}
+
+// ## Advice
+
+pub spec fn deficit(shortfall: Shortfall) -> Int {
+  match shortfall {
+    :slot(_) => 1
+    :resource(it) => it.needed - it.available
+    :clearance(it) => it.needed - it.available
+  }
+}
+
+// The rule for an addition: no shortfall is new, and none has grown.
+pub spec fn are_no_worse(later: [Shortfall], earlier: [Shortfall]) -> Bool {
+  every now in later {
+    any was in earlier {
+      subject_of(was) == subject_of(now) and deficit(now) <= deficit(was)
+    }
+  }
+}
+
+pub spec fn resolved_count(later: [Shortfall], earlier: [Shortfall]) -> Int {
+  earlier.count(was => not reports(later, subject_of(was)))
+}
+
+// The next three say what an addition must never do, in terms of the builds before and after it,
+// and not of their shortfalls.
+
+// A plug that has no slot was there before, and had none then either.
+pub spec fn unseats_no_plug(
+  before: [Piece],
+  was: [Connection],
+  after: [Piece],
+  now: [Connection],
+) -> Bool {
+  every piece in after {
+    every plug in piece.part.plugs {
+      is_connected(piece, plug.name, now) or any earlier in before {
+        earlier.id == piece.id and not is_connected(earlier, plug.name, was)
+      }
+    }
+  }
+}
+
+pub spec fn overdraws_no_further(before: [Piece], after: [Piece]) -> Bool {
+  every name: Label {
+    consumed(after, name) - provided(after, name)
+      <= max(0, consumed(before, name) - provided(before, name))
+  }
+}
+
+// A piece that's too large was there before, and any trim that would have done then still would.
+pub spec fn crowds_no_further(before: [Piece], after: [Piece]) -> Bool {
+  every piece in after {
+    every name, size in piece.part.measures {
+      clears(piece, name, size, after) or any earlier in before {
+        earlier.id == piece.id
+          and earlier.part.measures.get(name) is some(was)
+          and every trim: Int {
+            if clears(earlier, name, was - trim, before) { clears(piece, name, size - trim, after) }
+          }
+      }
+    }
+  }
+}
+
+pub spec fn does_no_harm(before: [Piece], was: Verdict, after: [Piece], now: Verdict) -> Bool {
+  unseats_no_plug(before, was.connections, after, now.connections)
+    and overdraws_no_further(before, after)
+    and crowds_no_further(before, after)
+    and (now.fits or not was.fits)
+}
+
+// One of the build's parts makes way for a different part of the same kind.
+pub spec fn may_swap(catalog: Catalog, part_ids: [Int], removed: Int, added: Int) -> Bool {
+  part_ids.has(removed)
+    and removed != added
+    and catalog.get(removed) is some(old_part)
+    and catalog.get(added) is some(new_part)
+    and old_part.kind == new_part.kind
 }

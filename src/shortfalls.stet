@@ -2,6 +2,7 @@
 import json { Json }
 import ./parts { Label }
 import ./pieces { PieceId }
+import ./rules
 
 pub type Shortfall = slot(Unplaced) | resource(Overdrawn) | clearance(TooLarge)
 pub Shortfall is Json { tag = :member("type") }
@@ -19,10 +20,16 @@ pub data TooLarge { piece: PieceId, name: Label, needed: Int, available: Int }
 
 // Whether each of `later` was already among `earlier`, and hasn't grown.
 pub fn are_no_worse(later: [Shortfall], earlier: [Shortfall]) -> Bool {
+  claim result == rules.are_no_worse(later, earlier)
+
   later.all(shortfall => earlier.any(known => shortfall.is_within(known)))
 }
 
 fn Shortfall.is_within(self, known: Shortfall) -> Bool {
+  claim result
+    == (rules.subject_of(self) == rules.subject_of(known)
+      and rules.deficit(self) <= rules.deficit(known))
+
   match self {
     :slot(now) => known is :slot(was) and was.piece == now.piece and was.plug == now.plug
     :resource(now) => known is :resource(was)
@@ -31,6 +38,6 @@ fn Shortfall.is_within(self, known: Shortfall) -> Bool {
     :clearance(now) => known is :clearance(was)
       and was.piece == now.piece
       and was.name == now.name
-      and now.available >= was.available
+      and now.needed - now.available <= was.needed - was.available
   }
 }
