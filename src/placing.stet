@@ -2,6 +2,7 @@
 import json { Json }
 import ./bits { Bits }
 import ./layout { Layout }
+import ./leftovers
 import ./parts { Label }
 import ./pieces { Piece, PieceId }
 import ./search
@@ -18,9 +19,11 @@ pub data Placement {
   disabled: List<DisabledSlot> = [],
 }
 
-pub fn place(build: [Piece]) -> Placement {
+pub fn place(build: [Piece], steps: Int = search.max_steps) -> Placement {
   numbered = layout.of(build)
-  describe(build, numbered, search.seat_plugs(numbered))
+  var seats = search.seat_plugs(numbered, steps)
+  leftovers.seat(numbered, edit seats)
+  describe(build, numbered, seats)
 }
 
 fn describe(build: [Piece], numbered: Layout, seats: [Size?]) -> Placement {

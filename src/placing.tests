@@ -61,6 +61,19 @@ test "splitters can't feed themselves or each other" {
   expect place(pieces.of(catalog_of(parts), [0, 0, 1, 2, 2, 2, 2, 2, 3])).unplaced.size == 1
 }
 
+test "a plug isn't called circular beside a later copy's free slot that makes no loop" {
+  hub = part(`
+    "plugs":[{"name":"in","connector":"power"},{"name":"data","connector":"usb"}],
+    "slots":[{"name":"out","accepts":["power"]},{"name":"port","accepts":["usb"]}]
+    `)
+  lead =
+    part(`"plugs":[{"name":"in","connector":"power"}],"slots":[{"name":"out","accepts":["power"]}]`)
+
+  // The first hub is fed by the lead, and that by the second hub, whose port is free.
+  expect outcome([lead, hub], [0, 1, 1])
+    == "0.in>1.out, 1.in>0.out, 1.data>1.port, 1.in circular, 1.data circular"
+}
+
 test "many cards whose slots are either-or are counted, and not tried in every combination" {
   card =
     part(`"slots":[{"name":"a","accepts":["m2"],"disables":["b"]},{"name":"b","accepts":["m2"]}]`)

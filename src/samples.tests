@@ -14,27 +14,35 @@ pub fn catalog_of(descriptions: [Str]) -> Catalog {
 // A part whose name and kind don't matter.
 pub fn part(fields: Str) -> Text { `{"name":"Part","kind":"part",` + fields + `}` }
 
+// The most that a random catalog and its builds can have of each thing.
+pub data Shape {
+  parts: Int = 5,
+  pieces: Int = 6,
+  connectors: Int = 2,
+  slots: Int = 4,
+  plugs: Int = 2,
+}
+
 // A few parts with so few connectors and amounts that they often get in each other's way.
-pub fn random_catalog(edit rng: Rng) -> Catalog {
+pub fn random_catalog(edit rng: Rng, shape: Shape = Shape {}) -> Catalog {
   var catalog = Catalog()
-  for id in 0..random_part_count { catalog[id] = Frozen.of(random_part(edit rng)) }
+  for id in 0..shape.parts { catalog[id] = Frozen.of(random_part(edit rng, shape)) }
   catalog
 }
 
-pub const random_part_count = 5
-
-pub fn random_build(edit rng: Rng) -> List<Int> {
-  List.filled_by(rng.below(7), _ => rng.below(random_part_count))
+pub fn random_build(edit rng: Rng, shape: Shape = Shape {}) -> List<Int> {
+  List.filled_by(rng.below(shape.pieces + 1), _ => rng.below(shape.parts))
 }
 
-fn random_part(edit rng: Rng) -> Part {
-  connectors: List<Label> = ["x", "y"]
+fn random_connector(edit rng: Rng, shape: Shape) -> Label { "c{rng.below(shape.connectors)}" }
+
+fn random_part(edit rng: Rng, shape: Shape) -> Part {
   var slots = List<Slot>()
-  slot_count = rng.below(5)
+  slot_count = rng.below(shape.slots + 1)
   for index in 0..slot_count {
     slots.push(Slot {
       name: "s{index}",
-      accepts: List.filled_by(1 + rng.below(2), _ => connectors[rng.below(2)]),
+      accepts: List.filled_by(1 + rng.below(2), _ => random_connector(edit rng, shape)),
       disables: List
         .filled_by(slot_count, other => other)
         .filter(other => other != index and rng.below(4) == 0)
@@ -46,9 +54,9 @@ fn random_part(edit rng: Rng) -> Part {
     name: "Part",
     kind: if rng.below(3) == 0 { "rare" } else { "common" },
     slots,
-    plugs: List.filled_by(rng.below(3), index => Plug {
+    plugs: List.filled_by(rng.below(shape.plugs + 1), index => Plug {
       name: "p{index}",
-      connector: connectors[rng.below(2)],
+      connector: random_connector(edit rng, shape),
     }),
     provides: random_amounts(edit rng, "watts", 9),
     consumes: random_amounts(edit rng, "watts", 3),

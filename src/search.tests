@@ -2,8 +2,9 @@
 import random
 import ./parts { Plug, Slot }
 import ./pieces { Piece, PieceId }
-import ./placing
-import ./samples
+import ./placing { DisabledSlot, Placement }
+import ./samples { Shape }
+import ./shortfalls { Obstacle, Unplaced }
 
 data Need { piece: PieceId, plug: Plug }
 data Link { piece: PieceId, host: PieceId, slot: Slot }
@@ -23,11 +24,14 @@ fn can_join(new: Link, links: [Link]) -> Bool {
   })
 }
 
+fn is_later_copy(host: PieceId, piece: PieceId) -> Bool {
+  host.part_id == piece.part_id and host.number > piece.number
+}
+
 fn can_seat(build: [Piece], needs: [Need], links: List<Link>, keeps_copies_in_order: Bool) -> Bool {
   need = needs.first() else return true
   for host in build {
-    is_later_copy = host.id.part_id == need.piece.part_id and host.id.number > need.piece.number
-    if keeps_copies_in_order and is_later_copy { continue }
+    if keeps_copies_in_order and is_later_copy(host.id, need.piece) { continue }
     for slot in host.part.slots {
       link = Link { piece: need.piece, host: host.id, slot }
       if not slot.accepts.has(need.plug.connector) or not can_join(link, links) { continue }
@@ -53,9 +57,15 @@ fn expect_same_as_model(build: [Piece]) {
     if can_seat(build, seated + [need], [], keeps_copies_in_order: true) { seated.push(need) }
   }
 
-  expect placement.connections.map(it => (it.piece, it.plug))
-    == seated.map(it => (it.piece, it.plug.name))
+  // Only a plug that's left over goes into a later copy.
+  searched = placement.connections.filter(it => not is_later_copy(it.host, it.piece))
+  expect searched.map(it => (it.piece, it.plug)) == seated.map(it => (it.piece, it.plug.name))
 
+  _ = links_of(build, placement)
+}
+
+// It also expects each to be allowed.
+fn links_of(build: [Piece], placement: Placement) -> List<Link> {
   var links = List<Link>()
   for connection in placement.connections {
     host = build.first_where(piece => piece.id == connection.host) else panic("no such host")
@@ -64,6 +74,8 @@ fn expect_same_as_model(build: [Piece]) {
     expect can_join(link, links)
     links.push(link)
   }
+
+  links
 }
 
 test "the search seats exactly the plugs that the model does" {
@@ -81,4 +93,69 @@ test "the search seats exactly the plugs that the model does" {
 
   // The builds are varied enough to mean something.
   expect fitting > 100 and reasons.size == 4 and reasons.all((_, count) => count > 100)
+}
+
+// ## What's said about a placement
+
+fn is_in_use(host: PieceId, slot: Slot, links: [Link]) -> Bool {
+  links.any(link => link.host == host and link.slot.name == slot.name)
+}
+
+fn is_disabled(host: PieceId, slot: Slot, links: [Link]) -> Bool {
+  links.any(link => {
+    link.host == host and (link.slot.disables.has(slot.name) or slot.disables.has(link.slot.name))
+  })
+}
+
+fn expected_reason(build: [Piece], left: Unplaced, links: [Link]) -> Obstacle {
+  options = build.filter(host => host.id != left.piece).flat_map(host => {
+    host.part.slots
+      .filter(slot => slot.accepts.has(left.connector))
+      .map(slot => Link { piece: left.piece, host: host.id, slot })
+  })
+
+  free = options.filter(it => not is_in_use(it.host, it.slot, links))
+  working = free.filter(it => not is_disabled(it.host, it.slot, links))
+
+  // No plug is left out that could simply be put in.
+  expect working.all(it => hangs_from(it.host, left.piece, links))
+  if options.is_empty() { return :missing }
+  if free.is_empty() { return :taken }
+  if working.is_empty() { :disabled } else { :circular }
+}
+
+test "each reason is true, and just the slots that are disabled are listed" {
+  set_time_limit(120s)
+  shape = each(
+    Shape {},
+    Shape { parts: 2, pieces: 5, slots: 3, plugs: 3 },
+    Shape { parts: 8, pieces: 12, connectors: 4, slots: 6, plugs: 3 },
+  )
+
+  var rng = random.new(6), reasons = Map<Text, Int>(), undecided = 0
+  for _ in 0..3000 {
+    build =
+      pieces.of(samples.random_catalog(edit rng, shape), samples.random_build(edit rng, shape))
+
+    // A few of the largest are too complex even for the full budget, and so get no placement.
+    placement = placing.place(build, steps: 200_000) catch TooComplex(_) {
+      undecided += 1
+      continue
+    }
+
+    links = links_of(build, placement)
+    for left in placement.unplaced {
+      expect left.reason == expected_reason(build, left, links)
+      reasons.increment(left.reason.name)
+    }
+
+    expect placement.disabled == build.flat_map(host => {
+      host.part.slots
+        .filter(slot => is_disabled(host.id, slot, links))
+        .map(slot => DisabledSlot { host: host.id, slot: slot.name })
+    })
+  }
+
+  expect undecided <= if shape.pieces > 6 { 200 } else { 0 }
+  expect reasons.size == 4 and reasons.all((_, count) => count > 100)
 }
