@@ -1,7 +1,7 @@
 // Compares the search with a model that tries every slot for every plug.
-import random
+import random { Rng }
 import ./parts { Plug, Slot }
-import ./pieces { Piece, PieceId }
+import ./pieces { Catalog, Piece, PieceId, max_pieces }
 import ./placing { DisabledSlot, Placement }
 import ./samples { Shape }
 import ./shortfalls { Obstacle, Unplaced }
@@ -95,6 +95,80 @@ test "the search seats exactly the plugs that the model does" {
   expect fitting > 100 and reasons.size == 4 and reasons.all((_, count) => count > 100)
 }
 
+test "the search agrees with the model on more plugs, connectors and copies" {
+  set_time_limit(120s)
+  shape = each(
+    Shape { parts: 2, pieces: 5, slots: 3, plugs: 3 },
+    Shape { parts: 6, pieces: 7, connectors: 4, slots: 4, plugs: 3 },
+    Shape { parts: 4, pieces: 6, connectors: 6, slots: 6, plugs: 4 },
+  )
+
+  var rng = random.new(7), large = 0
+  for _ in 0..500 {
+    build =
+      pieces.of(samples.random_catalog(edit rng, shape), samples.random_build(edit rng, shape))
+    if needs_of(build).size > 12 { continue }  // The model would take too long.
+    expect_same_as_model(build)
+    if needs_of(build).size > 7 { large += 1 }
+  }
+
+  expect large > 50
+}
+
+// ## Builds that are too large for the model
+
+// Puts a build together at random, a piece at a time, so it's known that there's a way to.
+fn assembled(edit rng: Rng, catalog: Catalog) -> List<Int> {
+  var build = List<Piece>(), links = List<Link>()
+  for attempt in 0..200 {
+    if build.size == max_pieces { break }
+    part_id = rng.below(catalog.size)
+    part = catalog.get(part_id) else panic("ids are positions")
+
+    // A part with no plugs could always go in, and would leave slots to spare.
+    if part.plugs.is_empty() and build.size >= 3 { continue }
+    piece = Piece { id: PieceId { part_id, number: attempt }, part }
+    links = plugged_in(edit rng, piece, build, links) else continue
+    build.push(piece)
+  }
+
+  build.map(piece => piece.id.part_id)
+}
+
+fn plugged_in(edit rng: Rng, piece: Piece, hosts: [Piece], earlier: [Link]) -> List<Link>? {
+  var links = copy earlier
+  for plug in piece.part.plugs {
+    working = options_for(piece.id, plug.connector, hosts).filter(it => {
+      not is_in_use(it.host, it.slot, links) and not is_disabled(it.host, it.slot, links)
+    })
+
+    links.push(try rng.choice(working))
+  }
+
+  links
+}
+
+test "a build that has been put together is never said to fall short" {
+  set_time_limit(120s)
+  var rng = random.new(8), large = 0, undecided = 0
+  for round in 0..150 {
+    shape = Shape { parts: 16, connectors: [3, 8, 16][round % 3], slots: 8, plugs: 4 }
+    catalog = samples.random_catalog(edit rng, shape)
+    build = pieces.of(catalog, assembled(edit rng, catalog))
+
+    // Almost any of these parts can plug into any other, which is the hardest case for the search.
+    placement = placing.place(build, steps: 500_000) catch TooComplex(_) {
+      undecided += 1
+      continue
+    }
+
+    expect placement.unplaced == [] and links_of(build, placement).size == needs_of(build).size
+    if placement.connections.size >= 64 { large += 1 }
+  }
+
+  expect large >= 20 and undecided <= 60
+}
+
 // ## What's said about a placement
 
 fn is_in_use(host: PieceId, slot: Slot, links: [Link]) -> Bool {
@@ -107,13 +181,16 @@ fn is_disabled(host: PieceId, slot: Slot, links: [Link]) -> Bool {
   })
 }
 
-fn expected_reason(build: [Piece], left: Unplaced, links: [Link]) -> Obstacle {
-  options = build.filter(host => host.id != left.piece).flat_map(host => {
+fn options_for(piece: PieceId, connector: Str, build: [Piece]) -> List<Link> {
+  build.filter(host => host.id != piece).flat_map(host => {
     host.part.slots
-      .filter(slot => slot.accepts.has(left.connector))
-      .map(slot => Link { piece: left.piece, host: host.id, slot })
+      .filter(slot => slot.accepts.has(connector))
+      .map(slot => Link { piece, host: host.id, slot })
   })
+}
 
+fn expected_reason(build: [Piece], left: Unplaced, links: [Link]) -> Obstacle {
+  options = options_for(left.piece, left.connector, build)
   free = options.filter(it => not is_in_use(it.host, it.slot, links))
   working = free.filter(it => not is_disabled(it.host, it.slot, links))
 
