@@ -4,20 +4,63 @@ pub type Position = Int where 0 <= it < 64
 
 pub type Bits { mask: u64 = 0 }
 
-pub fn empty() -> Bits { Bits {} }
+pub fn empty() -> Bits {
+  claim every at: Position { not result.has(at) }
 
-pub fn only(position: Position) -> Bits { Bits { mask: u64(1) << position } }
+  Bits {}
+}
 
-pub fn Bits.has(self, position: Position) -> Bool { @overlaps(only(position)) }
+pub fn only(position: Position) -> Bits {
+  claim every other: Position { result.has(other) == (other == position) }
 
-pub fn Bits.has_all(self, other: Bits) -> Bool { (other.mask & ~@mask) == 0 }
+  Bits { mask: u64(1) << position }
+}
 
-pub fn Bits.overlaps(self, other: Bits) -> Bool { (@mask & other.mask) != 0 }
+pub fn below(count: Size) -> Bits {
+  claim every at: Position { result.has(at) == (at < count) }
 
-pub fn Bits.without(self, other: Bits) -> Bits { Bits { mask: @mask & ~other.mask } }
+  Bits { mask: if count < 64 { (u64(1) << count) - 1 } else { ~u64(0) } }
+}
+
+pub fn Bits.has(self, position: Position) -> Bool { ((@mask >> position) & 1) == 1 }
+
+pub fn Bits.is_empty(self) -> Bool {
+  claim result == every at: Position { not @has(at) }
+
+  prove @mask == 0 or @has(@mask.trailing_zeros())
+  @mask == 0
+}
+
+pub fn Bits.has_all(self, other: Bits) -> Bool {
+  claim result == every at: Position { @has(at) or not other.has(at) }
+
+  other.without(self).is_empty()
+}
+
+pub fn Bits.overlaps(self, other: Bits) -> Bool {
+  claim result == any at: Position { @has(at) and other.has(at) }
+
+  both = Bits { mask: @mask & other.mask }
+  prove every at: Position { both.has(at) == (@has(at) and other.has(at)) }
+  not both.is_empty()
+}
+
+pub fn Bits.without(self, other: Bits) -> Bits {
+  claim every at: Position { result.has(at) == (@has(at) and not other.has(at)) }
+
+  Bits { mask: @mask & ~other.mask }
+}
 
 pub fn Bits.size(self) -> Int { @mask.count_ones() }
 
-pub fn Bits.add(edit self, position: Position) { @add_all(only(position)) }
+pub fn Bits.add(edit self, position: Position) {
+  claim every at: Position { @has(at) == ((old self).has(at) or at == position) }
 
-pub fn Bits.add_all(edit self, other: Bits) { @mask |= other.mask }
+  @add_all(only(position))
+}
+
+pub fn Bits.add_all(edit self, other: Bits) {
+  claim every at: Position { @has(at) == ((old self).has(at) or other.has(at)) }
+
+  @mask |= other.mask
+}

@@ -9,8 +9,11 @@
 // a clash in the result. If there's one, it tries each way of banning that clash, and matches
 // again. Every proper seating obeys one of those bans, so none is missed.
 import graph { Graph }
-import ./bits { Bits }
+import ./bits { Bits, Position }
 import ./layout { Layout }
+import ./plans { Plan, Seat }
+
+part proofs/search
 
 // That can take exponential time, so it gives up after this many steps. It counts steps and not
 // seconds, so that a build gets the same answer on any machine.
@@ -20,6 +23,9 @@ pub data TooComplex {}
 
 // Returns each plug's slot, or none for one that can't be seated.
 pub fn seat_plugs(layout: Layout, steps: Int = max_steps) -> List<Size?> {
+  claim if succeeds { result.size == layout.plugs.size }
+  claim if succeeds and plans.has_plan(layout) { result.all(seat => seat is not none) }
+
   var search = Search {
     layout,
     seats: List.filled(layout.plugs.size, none),
@@ -30,6 +36,14 @@ pub fn seat_plugs(layout: Layout, steps: Int = max_steps) -> List<Size?> {
   // Once a plug is refused, so are its piece's others with that connector.
   var refused = Set<(Int, Int)>()
   for number, plug in layout.plugs {
+    invariant identical(search.layout, layout) and search.seats.size == layout.plugs.size
+    invariant search.is_consistent()
+    invariant search.wanted.all_distinct(one => one) and search.wanted.all(one => one < number)
+    invariant every one in search.wanted { is_seated(search.seats, one) }
+    invariant if plans.has_plan(layout) {
+      refused.is_empty() and every done in 0..number { search.wanted.has(done) }
+    }
+
     need: (Int, Int) = (plug.piece, plug.connector)
     if not refused.has(need) and not search.try_adding(number) { refused.add(need) }
   }
@@ -52,22 +66,58 @@ type Bans {
 }
 
 fn Bans.with_slots(self, piece: Size, slots: Bits) -> Bans {
+  claim result.hosts == @hosts
+  claim every at: Int {
+    every index: Position {
+      plans.is_among(result.slots, at, index)
+        == (plans.is_among(@slots, at, index) or (at == piece and slots.has(index)))
+    }
+  }
+
   var bans = self
   bans.slots[piece].add_all(slots)
   bans
 }
 
 fn Bans.with_hosts(self, piece: Size, hosts: Bits) -> Bans {
+  claim result.slots == @slots
+  claim every at: Int {
+    every host: Position {
+      plans.is_among(result.hosts, at, host)
+        == (plans.is_among(@hosts, at, host) or (at == piece and hosts.has(host)))
+    }
+  }
+
   var bans = self
   bans.hosts[piece].add_all(hosts)
   bans
 }
 
 fn Search.try_adding(edit self, plug: Size) -> Bool {
+  proved require @is_consistent(), @wanted.all_distinct(one => one), not @wanted.has(plug)
+  proved require every one in @wanted { is_seated(@seats, one) }
+
+  claim if succeeds { @is_consistent() and @seats.size == (old @seats).size }
+  claim if succeeds {
+    @wanted == if result { old @wanted + [plug] } else { old @wanted }
+  }
+
+  claim if succeeds {
+    every one in @wanted { is_seated(@seats, one) }
+  }
+
+  claim if succeeds and not result { not plans.has_plan(@layout) }
+
   (seats, holders) = (copy @seats, copy @holders)
   @wanted.push(plug)
   bans = Bans { slots: List.filled(@layout.piece_count, bits.empty()), hosts: @layout.barred_hosts }
   if @settle(bans) { return true }
+  prove every plan: Plan {
+    if plans.is_plan(@layout, plan) and plans.avoids_hosts(@layout, plan, @layout.barred_hosts) {
+      obeys(@layout, plan, bans)
+    }
+  }
+
   _ = @wanted.pop()
   @seats = seats
   @holders = holders
@@ -77,10 +127,22 @@ fn Search.try_adding(edit self, plug: Size) -> Bool {
 // Seats all of the wanted plugs with no clash, or returns false if `bans` leave no way to.
 // allow(may-not-terminate): each level bans another slot or host, and a build has only so many.
 fn Search.settle(edit self, bans: Bans) -> Bool {
+  proved require @is_consistent(), @wanted.all_distinct(one => one)
+
+  claim if succeeds { @is_consistent() and @seats.size == (old @seats).size }
+  claim if succeeds and result {
+    every one in @wanted { is_seated(@seats, one) }
+  }
+
+  claim if succeeds and not result { leave_no_plan(@layout, bans) }
+
   @spend(@seats.size + @layout.piece_count)
   if not @match_wanted(bans) { return false }
   ways_out = @ways_out_of_rivalry(bans) else @ways_out_of_loop(bans) else return true
-  for stricter in ways_out {
+  for at, stricter in ways_out {
+    invariant @is_consistent() and @seats.size == (old @seats).size
+    invariant every failed in ways_out[..at] { leave_no_plan(@layout, failed) }
+
     if @settle(stricter) { return true }
   }
 
@@ -90,6 +152,8 @@ fn Search.settle(edit self, bans: Bans) -> Bool {
 // If a slot is in use along with a rival, then either it goes unused, or all of its rivals do.
 // Taking the slot with the most rivals settles the most at once.
 fn Search.ways_out_of_rivalry(self, bans: Bans) -> List<Bans>? {
+  claim if result is some(ways_out) { lose_no_plan(@layout, ways_out, bans) }
+
   in_use = @layout.slots_in_use(@seats)
   clashing = @seats.filter_map(seat => {
     slot = @layout.slots[try seat]
@@ -97,36 +161,84 @@ fn Search.ways_out_of_rivalry(self, bans: Bans) -> List<Bans>? {
   })
 
   slot = try clashing.max_by(each => each.rivals.size())
-  [bans.with_slots(slot.piece, bits.only(slot.index)), bans.with_slots(slot.piece, slot.rivals)]
+  unused = bans.with_slots(slot.piece, bits.only(slot.index))
+  alone = bans.with_slots(slot.piece, slot.rivals)
+  prove @layout.slots.has(slot)
+  prove every plan: Plan {
+    if obeys(@layout, plan, bans) {
+      if plans.uses_slot(plan, slot.piece, slot.index) {
+        obeys(@layout, plan, alone)
+      } else {
+        obeys(@layout, plan, unused)
+      }
+    }
+  }
+
+  [unused, alone]
 }
 
 // If some pieces form a loop, then one of them has to plug into none of the others.
 fn Search.ways_out_of_loop(edit self, bans: Bans) -> List<Bans>? {
+  claim if succeeds and result is some(ways_out) { lose_no_plan(@layout, ways_out, bans) }
+
   looped = try @find_loop()
+  if looped.is_empty() { panic("a loop has a piece in it") }
   if not @can_all_be_fed(bans) { return [] }
   var members = bits.empty()
-  for piece in looped { members.add(piece) }
-  looped.map(piece => bans.with_hosts(piece, members))
+  for at, piece in looped {
+    invariant every one: Position { members.has(one) == looped[..at].has(one) }
+    invariant looped[..at].all(one => one < 64)
+
+    members.add(piece)
+  }
+
+  ways_out = looped.map(piece => bans.with_hosts(piece, members))
+  prove members.has(looped[0])
+  prove every plan: Plan {
+    every at, piece in looped {
+      if obeys(@layout, plan, bans) and not plans.plugs_into(@layout, plan, piece, members) {
+        obeys(@layout, plan, ways_out[at])
+      }
+    }
+  }
+
+  prove every plan: Plan {
+    if obeys(@layout, plan, bans) { not plans.is_loop(@layout, plan, members) }
+  }
+
+  ways_out
 }
 
 // Whether the pieces could be put in an order in which each only needs those before it, if slots
 // never ran out. Without this, splitters that nothing feeds would be tried in every order.
 fn Search.can_all_be_fed(edit self, bans: Bans) -> Bool {
+  claim if succeeds and not result { leave_no_plan(@layout, bans) }
+
   var fed = bits.empty()
   loop {
     @spend(@wanted.size + @layout.piece_count)
     var starved = bits.empty()
     for number in @wanted {
+      invariant every piece: Position {
+        if starved.has(piece) { is_starved(@layout, bans, fed, piece) }
+      }
+
       plug = @layout.plugs[number]
       hosts = @layout.offering[plug.connector].without(bans.hosts[plug.piece])
       if not hosts.overlaps(fed) { starved.add(plug.piece) }
     }
 
-    if starved.size() == 0 { return true }
-    if starved.size() + fed.size() == @layout.piece_count { return false }  // No more can be fed.
-    for piece in 0..@layout.piece_count {
-      if not starved.has(piece) { fed.add(piece) }
+    if starved.is_empty() { return true }
+    ready = bits.below(@layout.piece_count).without(starved)
+    if fed.has_all(ready) {
+      prove every plan: Plan { not obeys(@layout, plan, bans) } by {
+        starved_pieces_loop(@layout, bans, fed, starved, plan)
+      }
+
+      return false
     }
+
+    fed.add_all(ready)
   }
 }
 
@@ -146,7 +258,19 @@ fn Search.find_loop(self) -> List<Size>? {
 // Gives each wanted plug its own group of slots, within the bans. Those that already have one start
 // there.
 fn Search.match_wanted(edit self, bans: Bans) -> Bool {
-  for plug in @wanted {
+  proved require @is_consistent(), @wanted.all_distinct(one => one)
+
+  claim if succeeds { @is_consistent() and @seats.size == (old @seats).size }
+  claim if succeeds and result {
+    every one in @wanted { is_seated(@seats, one) }
+  }
+
+  claim if succeeds and not result { leave_no_plan(@layout, bans) }
+
+  for at, plug in @wanted {
+    invariant @is_consistent() and @seats.size == (old @seats).size
+    invariant @wanted[..at].all(one => one < @seats.size)
+
     if @seats[plug] is some(slot) and not @may_use(plug, slot, bans) {
       @seats[plug] = none
       @holders[@group_of(slot)] = none
@@ -154,9 +278,20 @@ fn Search.match_wanted(edit self, bans: Bans) -> Bool {
   }
 
   unseated = @wanted.filter(plug => @seats[plug] is none)
-  for plug in unseated {
+  prove unseated.all_distinct(one => one)
+  for at, plug in unseated {
+    invariant @is_consistent() and @seats.size == (old @seats).size
+    invariant every later in at..unseated.size { not is_seated(@seats, unseated[later]) }
+    invariant every one in @wanted { is_seated(@seats, one) or unseated[at..].has(one) }
+
     var tried = List.filled(@holders.size, false)
-    if not @seat(plug, bans, edit tried) { return false }
+    if not @seat(plug, bans, edit tried) {
+      prove every plan: Plan { not obeys(@layout, plan, bans) } by {
+        too_few_groups(@layout, bans, @seats, @holders, tried, plug, plan)
+      }
+
+      return false
+    }
   }
 
   true
@@ -165,16 +300,49 @@ fn Search.match_wanted(edit self, bans: Bans) -> Bool {
 // Gives the plug a free slot, or else one whose holder can move. If it can't, nothing changes.
 // allow(may-not-terminate): each level marks another occupied group as tried.
 fn Search.seat(edit self, plug: Size, bans: Bans, edit tried: List<Bool>) -> Bool {
+  proved require @is_consistent(), is_pinned(@layout, @seats, tried, plug)
+
+  claim @seats.size == (old @seats).size
+  claim if succeeds and result {
+    is_seated(@seats, plug)
+      and holders_are_seated(@layout, @seats, @holders, group_under(@layout, old @seats, plug))
+      and every other in 0..@seats.size {
+        if other == plug {
+          true
+        } else if is_pinned(@layout, old @seats, old tried, other) {
+          @seats[other] == (old @seats)[other]
+        } else {
+          is_seated(@seats, other)
+        }
+      }
+  }
+
+  claim if succeeds and not result {
+    @seats == old @seats
+      and @holders == old @holders
+      and is_confined(@layout, bans, tried, plug)
+      and are_dead_ends(@layout, bans, @holders, old tried, tried)
+  }
+
   layout = @layout
-  @spend(layout.slots_for(plug).size)
-  for slot in layout.slots_for(plug) {
+  slots = layout.slots_for(plug)
+  @spend(slots.size)
+  for at, slot in slots {
+    invariant every done in slots[..at] {
+      not is_open_to(layout, bans, plug, done) or holder_of(@holders, layout.slots[done].group) >= 0
+    }
+
     if @holders[@group_of(slot)] is none and @may_use(plug, slot, bans) {
       @put(plug, slot)
       return true
     }
   }
 
-  for slot in layout.slots_for(plug) {
+  for at, slot in slots {
+    invariant @seats == old @seats and @holders == old @holders
+    invariant every done in slots[..at] { is_ruled_out(layout, bans, tried, plug, done) }
+    invariant are_dead_ends(layout, bans, @holders, old tried, tried)
+
     group = @group_of(slot)
     holder = @holders[group] else continue
     if tried[group] or not @may_use(plug, slot, bans) { continue }
@@ -189,6 +357,8 @@ fn Search.seat(edit self, plug: Size, bans: Bans, edit tried: List<Bool>) -> Boo
 }
 
 fn Search.may_use(self, plug: Size, slot: Size, bans: Bans) -> Bool {
+  claim result == is_open_to(@layout, bans, plug, slot)
+
   at = @layout.slots[slot]
   not bans.hosts[@layout.plugs[plug].piece].has(at.piece) and not bans.slots[at.piece].has(at.index)
 }
