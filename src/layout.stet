@@ -1,6 +1,7 @@
 // Numbers a build's plugs and slots, so that the search can work without comparing names.
 import ./bits { Bits, Position }
 import ./parts { Label, Slots }
+import ./numbering
 import ./pieces { Piece }
 
 // In both, `piece` is a position in the build, and `index` is one in that part's description.
@@ -31,44 +32,170 @@ pub data Layout {
 }
 
 pub fn of(build: [Piece]) -> Layout {
-  var layout = Layout { piece_count: build.size }, connectors = Map<Label, Size>()
-  for at, piece in build {
-    layout.barred_hosts.push(copies_from(build, at))
-    for index, plug in piece.part.plugs {
-      unused = connectors.size
-      connector = connectors.get_or_insert(plug.connector, unused)
-      layout.plugs.push(PlugAt { piece: at, index, connector })
-    }
-  }
+  claim numbering.describes(result, build)
 
-  layout.accepting = List.filled(connectors.size, List<Size>())
-  layout.offering = List.filled(connectors.size, bits.empty())
-  for at, piece in build {
-    rivals = rivals_among(piece.part.slots)
-    (first, leaders) = (layout.slots.size, group_leaders(rivals))
-    for index, slot in piece.part.slots {
-      for name in slot.accepts {
-        if connectors.get(name) is some(connector) {
-          layout.accepting[connector].push(layout.slots.size)
-          layout.offering[connector].add(at)
+  var connectors = Map<Label, Size>()
+  plugs = number_plugs(build, edit connectors)
+  slots = number_slots(build)
+  var accepting = List.filled(connectors.size, List<Size>())
+  var offering = List.filled(connectors.size, bits.empty())
+  for number, slot in slots {
+    invariant accepting.size == connectors.size and offering.size == connectors.size
+    invariant every name, connector in connectors {
+      every other: Size {
+        accepting[connector].has(other)
+          == (other < number and numbering.accepts(build, slots[other], name))
+      }
+    }
+
+    invariant every connector in 0..accepting.size {
+      every other in accepting[connector] {
+        other < slots.size and offering[connector].has(slots[other].piece)
+      }
+    }
+
+    names = build[slot.piece].part.slots[slot.index].accepts
+    for at, name in names {
+      invariant accepting.size == connectors.size and offering.size == connectors.size
+      invariant every known, connector in connectors {
+        every other: Size {
+          accepting[connector].has(other)
+            == ((other < number and numbering.accepts(build, slots[other], known))
+              or (other == number and names[..at].has(known)))
         }
       }
 
-      layout.slots.push(SlotAt {
-        piece: at,
-        index,
-        rivals: rivals[index],
-        group: first + leaders[index],
-      })
+      invariant every connector in 0..accepting.size {
+        every other in accepting[connector] {
+          other < slots.size and offering[connector].has(slots[other].piece)
+        }
+      }
+
+      if connectors.get(name) is some(connector) {
+        accepting[connector].push(number)
+        offering[connector].add(slot.piece)
+      }
     }
   }
 
-  layout
+  barred_hosts = List.filled_by(build.size, at => copies_from(build, at))
+  prove numbering.bars_only_copies(barred_hosts, build)
+  Layout { piece_count: build.size, barred_hosts, plugs, slots, accepting, offering }
+}
+
+spec fn are_numbered(connectors: Map<Label, Size>) -> Bool {
+  every name, number in connectors {
+    number < connectors.size and every other, same in connectors { same != number or other == name }
+  }
+}
+
+// It also numbers each connector that they need.
+fn number_plugs(build: [Piece], edit connectors: Map<Label, Size>) -> List<PlugAt> {
+  proved require are_numbered(connectors)
+
+  claim are_numbered(connectors)
+  claim numbering.lists_plugs(result, build)
+  claim every plug in result {
+    connectors.get(build[plug.piece].part.plugs[plug.index].connector) == plug.connector
+  }
+
+  var plugs = List<PlugAt>()
+  for at, piece in build {
+    invariant are_numbered(connectors)
+    invariant plugs.all_distinct(one => (one.piece, one.index))
+    invariant every one in plugs {
+      one.piece < at
+        and numbering.is_plug(build, one)
+        and connectors.get(build[one.piece].part.plugs[one.index].connector) == one.connector
+    }
+
+    invariant every done in 0..at {
+      every index in 0..build[done].part.plugs.size { numbering.has_plug(plugs, done, index) }
+    }
+
+    for index, plug in piece.part.plugs {
+      invariant are_numbered(connectors)
+      invariant plugs.all_distinct(one => (one.piece, one.index))
+      invariant every one in plugs {
+        (one.piece < at or (one.piece == at and one.index < index))
+          and numbering.is_plug(build, one)
+          and connectors.get(build[one.piece].part.plugs[one.index].connector) == one.connector
+      }
+
+      invariant every done in 0..at {
+        every other in 0..build[done].part.plugs.size { numbering.has_plug(plugs, done, other) }
+      }
+
+      invariant every other in 0..index { numbering.has_plug(plugs, at, other) }
+
+      unused = connectors.size
+      connector = connectors.get_or_insert(plug.connector, unused)
+      plugs.push(PlugAt { piece: at, index, connector })
+    }
+  }
+
+  plugs
+}
+
+fn number_slots(build: [Piece]) -> List<SlotAt> {
+  claim numbering.lists_slots(result, build)
+
+  var slots = List<SlotAt>()
+  for at, piece in build {
+    invariant every one in slots {
+      one.piece < at and one.group < slots.size and numbering.is_slot(build, one)
+    }
+
+    invariant every done in 0..at {
+      every index in 0..build[done].part.slots.size { numbering.has_slot(slots, done, index) }
+    }
+
+    invariant numbering.groups_only_rivals(slots)
+
+    rivals = rivals_among(piece.part.slots)
+    (first, leaders) = (slots.size, group_leaders(rivals))
+    for index, own in rivals {
+      invariant slots.size == first + index
+      invariant every number, one in slots {
+        numbering.is_slot(build, one)
+          and if number < first {
+            one.piece < at and one.group < first
+          } else {
+            one.piece == at
+              and one.index == number - first
+              and one.group == first + leaders[one.index]
+          }
+      }
+
+      invariant every done in 0..at {
+        every other in 0..build[done].part.slots.size { numbering.has_slot(slots, done, other) }
+      }
+
+      invariant every other in 0..index { numbering.has_slot(slots, at, other) }
+      invariant numbering.groups_only_rivals(slots)
+
+      slots.push(SlotAt { piece: at, index, rivals: own, group: first + leaders[index] })
+    }
+  }
+
+  slots
 }
 
 fn copies_from(build: [Piece], first: Size) -> Bits {
+  claim every at: Position {
+    if result.has(at) {
+      first <= at < build.size and build[at].id.part_id == build[first].id.part_id
+    }
+  }
+
   var copies = bits.empty()
   for at in first..build.size {
+    invariant every one: Position {
+      if copies.has(one) {
+        first <= one < build.size and build[one].id.part_id == build[first].id.part_id
+      }
+    }
+
     if build[at].id.part_id == build[first].id.part_id { copies.add(at) }
   }
 
@@ -76,10 +203,45 @@ fn copies_from(build: [Piece], first: Size) -> Bits {
 }
 
 fn rivals_among(slots: Slots) -> List<Bits> {
+  proved require slots.all_distinct(slot => slot.name)
+
+  claim result.size == slots.size
+  claim every one in 0..slots.size {
+    every other: Position {
+      result[one].has(other)
+        == (numbering.disables(slots, one, other) or numbering.disables(slots, other, one))
+    }
+  }
+
   var indexes = Map<Str, Position>(), rivals = List.filled(slots.size, bits.empty())
-  for index, slot in slots { indexes[slot.name] = index }
   for index, slot in slots {
-    for name in slot.disables {
+    invariant every name, known in indexes { known < index and slots[known].name == name }
+
+    indexes[slot.name] = index
+  }
+
+  for index, slot in slots {
+    invariant rivals.size == slots.size
+    invariant every a in 0..slots.size {
+      every b: Position {
+        rivals[a].has(b)
+          == ((a < index and numbering.disables(slots, a, b))
+            or (b < index and numbering.disables(slots, b, a)))
+      }
+    }
+
+    for at, name in slot.disables {
+      invariant rivals.size == slots.size
+      invariant every a in 0..slots.size {
+        every b: Position {
+          rivals[a].has(b)
+            == ((a < index and numbering.disables(slots, a, b))
+              or (b < index and numbering.disables(slots, b, a))
+              or (a == index and b < slots.size and slot.disables[..at].has(slots[b].name))
+              or (b == index and slot.disables[..at].has(slots[a].name)))
+        }
+      }
+
       other = indexes.get(name) else panic("a part only disables its own slots")
       rivals[index].add(other)
       rivals[other].add(index)
@@ -92,10 +254,22 @@ fn rivals_among(slots: Slots) -> List<Bits> {
 // Puts each slot in the first group whose members are all its rivals, and returns the index of each
 // one's first member.
 fn group_leaders(rivals: [Bits]) -> List<Size> {
+  claim result.size == rivals.size and rivals.size <= 64
+  claim every one, leader in result {
+    leader <= one and every other in 0..one { result[other] != leader or rivals[one].has(other) }
+  }
+
   var leaders = List<Size>(), members = List<Bits>()
   for index, own in rivals {
+    invariant leaders.size == index and members.size == index and index <= 64
+    invariant every one, first in leaders {
+      first <= one
+        and members[first].has(one)
+        and every other in 0..one { leaders[other] != first or rivals[one].has(other) }
+    }
+
     members.push(bits.empty())
-    leader = members.find_where(group => group.size() > 0 and own.has_all(group)) else index
+    leader = members.find_where(group => not group.is_empty() and own.has_all(group)) else index
     members[leader].add(index)
     leaders.push(leader)
   }

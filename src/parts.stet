@@ -51,7 +51,11 @@ pub data Part {
 
 pub Part is Json { is_saved = true }
 
-fn are_distinct(names: [Label]) -> Bool { Set.of(names).size == names.size }
+fn are_distinct(names: [Label]) -> Bool {
+  claim result == names.all_distinct(name => name)
+
+  Set.of(names).size == names.size
+}
 
 fn disable_only_each_other(slots: [Slot]) -> Bool {
   names = Set.of(slots.map(slot => slot.name))
