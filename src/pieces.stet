@@ -1,6 +1,7 @@
 // What a build is made of.
 import json { Json }
 import ./parts { Part }
+import ./rules
 
 pub const max_pieces = 64
 
@@ -21,6 +22,7 @@ pub fn of(catalog: Catalog, part_ids: PartIds) -> List<Piece> {
   claim is_permutation(result.map(piece => piece.id.part_id), part_ids)
   claim every piece in result { identical(catalog.get(piece.id.part_id), some(piece.part)) }
   claim result.all_distinct(piece => piece.id)
+  claim rules.has_numbered_copies(result)
 
   numbered(catalog, part_ids.sorted())
 }
@@ -29,6 +31,7 @@ fn numbered(catalog: Catalog, part_ids: [Int]) -> List<Piece> {
   claim result.map(piece => piece.id.part_id) == part_ids
   claim every piece in result { identical(catalog.get(piece.id.part_id), some(piece.part)) }
   claim result.all_distinct(piece => piece.id)
+  claim rules.has_numbered_copies(result)
 
   var pieces = List<Piece>()
   for at, part_id in part_ids {

@@ -1,6 +1,7 @@
 // Places a build's pieces, and says what went where in the words of their descriptions.
 import json { Json }
 import ./bits { Bits }
+import ./copies
 import ./layout { Layout }
 import ./leftovers
 import ./parts { Label }

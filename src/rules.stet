@@ -6,6 +6,17 @@ import ./placing { Connection, Placement }
 import ./shortfalls { Overdrawn, Shortfall, TooLarge, Unplaced }
 import ./verdicts { Verdict }
 
+// Copies of a part are alike, and come in order of their numbers.
+pub spec fn has_numbered_copies(build: [Piece]) -> Bool {
+  every i in 0..build.size {
+    every j in 0..i {
+      if build[i].id.part_id == build[j].id.part_id {
+        identical(build[i].part, build[j].part) and build[j].id.number < build[i].id.number
+      }
+    }
+  }
+}
+
 // ## Slots and cables
 
 pub spec fn shares_no_slot(connections: [Connection]) -> Bool {
@@ -80,6 +91,11 @@ pub spec fn connects_every_plug(build: [Piece], connections: [Connection]) -> Bo
   every piece in build {
     every plug in piece.part.plugs { is_connected(piece, plug.name, connections) }
   }
+}
+
+// These connections put the whole build together.
+pub spec fn assemble(build: [Piece], connections: [Connection]) -> Bool {
+  are_proper(build, connections) and connects_every_plug(build, connections)
 }
 
 // Each of the piece's plugs has a slot, or is reported as having none.
@@ -237,10 +253,7 @@ pub spec fn are_exact(build: [Piece], shortfalls: [Shortfall], connections: [Con
 
 // With these connections, the build has no conflict of any kind.
 pub spec fn fits(build: [Piece], connections: [Connection]) -> Bool {
-  are_proper(build, connections)
-    and connects_every_plug(build, connections)
-    and has_enough_resources(build)
-    and has_enough_clearance(build)
+  assemble(build, connections) and has_enough_resources(build) and has_enough_clearance(build)
 }
 
 // All that a customer can rely on in a verdict, whether or not their build fits.
