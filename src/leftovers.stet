@@ -7,6 +7,8 @@ import ./bits { Bits }
 import ./layout { Layout }
 
 pub fn seat(layout: Layout, edit seats: List<Size?>) {
+  claim if (old seats).all(seat => seat is not none) { seats == old seats }
+
   if seats.all(seat => seat is not none) { return }
   var in_use = layout.slots_in_use(seats)
   var feeders = List.filled_by(layout.piece_count, piece => bits.only(piece))

@@ -1,13 +1,18 @@
 // Places a build's pieces, and says what went where in the words of their descriptions.
 import json { Json }
-import ./bits { Bits }
+import ./bits { Bits, Position }
 import ./copies
-import ./layout { Layout }
+import ./layout { Layout, PlugAt, SlotAt }
 import ./leftovers
+import ./numbering
 import ./parts { Label }
 import ./pieces { Piece, PieceId }
+import ./plans { Seat }
+import ./rules
 import ./search
 import ./shortfalls { Obstacle, Unplaced }
+
+part proofs/placing
 
 // A piece's plug is in a slot of its host.
 pub data Connection is Json { piece: PieceId, plug: Label, host: PieceId, slot: Label }
@@ -21,13 +26,25 @@ pub data Placement {
 }
 
 pub fn place(build: [Piece], steps: Int = search.max_steps) -> Placement {
+  proved require rules.has_numbered_copies(build)
+
+  claim if succeeds and rules.can_be_assembled(build) { result.unplaced.is_empty() }
+
   numbered = layout.of(build)
+  prove every connections: List<Connection> {
+    if rules.assemble(build, connections) { plans.has_plan(numbered) }
+  } by {
+    assembly_has_plan(build, numbered, connections)
+  }
+
   var seats = search.seat_plugs(numbered, steps)
   leftovers.seat(numbered, edit seats)
   describe(build, numbered, seats)
 }
 
 fn describe(build: [Piece], numbered: Layout, seats: [Size?]) -> Placement {
+  claim if seats.all(seat => seat is not none) { result.unplaced.is_empty() }
+
   in_use = numbered.slots_in_use(seats)
   var placement = Placement {}
   for number, at in numbered.plugs {

@@ -98,6 +98,10 @@ pub spec fn assemble(build: [Piece], connections: [Connection]) -> Bool {
   are_proper(build, connections) and connects_every_plug(build, connections)
 }
 
+pub spec fn can_be_assembled(build: [Piece]) -> Bool {
+  any connections: List<Connection> { assemble(build, connections) }
+}
+
 // Each of the piece's plugs has a slot, or is reported as having none.
 pub spec fn accounts_for_plugs(piece: Piece, placement: Placement) -> Bool {
   every plug in piece.part.plugs {
@@ -256,11 +260,17 @@ pub spec fn fits(build: [Piece], connections: [Connection]) -> Bool {
   assemble(build, connections) and has_enough_resources(build) and has_enough_clearance(build)
 }
 
+pub spec fn can_fit(build: [Piece]) -> Bool {
+  any connections: List<Connection> { fits(build, connections) }
+}
+
 // All that a customer can rely on in a verdict, whether or not their build fits.
 pub spec fn is_right(build: [Piece], verdict: Verdict) -> Bool {
   verdict.fits == verdict.shortfalls.is_empty()
     and are_proper(build, verdict.connections)
     and are_exact(build, verdict.shortfalls, verdict.connections)
+    and verdict.fits == can_fit(build)
+    and verdict.shortfalls.any(it => it is :slot(_)) == not can_be_assembled(build)
     and verdict.shortfalls.any(it => it is :resource(_)) == not has_enough_resources(build)
     and verdict.shortfalls.any(it => it is :clearance(_)) == not has_enough_clearance(build)
     and if verdict.fits { fits(build, verdict.connections) }

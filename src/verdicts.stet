@@ -29,7 +29,7 @@ pub fn try_judge(catalog: Catalog, part_ids: PartIds) -> Verdict? {
 }
 
 fn judge_pieces(build: [Piece]) -> Verdict {
-  proved require build.all_distinct(piece => piece.id)
+  proved require rules.has_numbered_copies(build)
 
   claim if succeeds { rules.is_right(build, result) }
 
