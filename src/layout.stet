@@ -3,6 +3,7 @@ import ./bits { Bits, Position }
 import ./parts { Label, Slots }
 import ./numbering
 import ./pieces { Piece }
+import ./seating
 
 // In both, `piece` is a position in the build, and `index` is one in that part's description.
 pub data PlugAt { piece: Position, index: Size, connector: Size }
@@ -279,8 +280,12 @@ fn group_leaders(rivals: [Bits]) -> List<Size> {
 
 // For each piece, its slots that serve a plug.
 pub fn Layout.slots_in_use(self, seats: [Size?]) -> List<Bits> {
+  claim seating.marks_use(result, self, seats)
+
   var in_use = List.filled(@piece_count, bits.empty())
-  for seat in seats {
+  for at, seat in seats {
+    invariant seating.marks_use(in_use, self, seats[..at])
+
     slot = @slots[seat else continue]
     in_use[slot.piece].add(slot.index)
   }

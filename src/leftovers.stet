@@ -7,6 +7,7 @@ import ./bits { Bits }
 import ./layout { Layout }
 
 pub fn seat(layout: Layout, edit seats: List<Size?>) {
+  claim seats.size == (old seats).size
   claim if (old seats).all(seat => seat is not none) { seats == old seats }
 
   if seats.all(seat => seat is not none) { return }

@@ -10,9 +10,10 @@ import ./pieces { Piece, PieceId }
 import ./plans { Seat }
 import ./rules
 import ./search
+import ./seating
 import ./shortfalls { Obstacle, Unplaced }
 
-part proofs/placing
+part proofs/placing, proofs/describing
 
 // A piece's plug is in a slot of its host.
 pub data Connection is Json { piece: PieceId, plug: Label, host: PieceId, slot: Label }
@@ -29,6 +30,9 @@ pub fn place(build: [Piece], steps: Int = search.max_steps) -> Placement {
   proved require rules.has_numbered_copies(build)
 
   claim if succeeds and rules.can_be_assembled(build) { result.unplaced.is_empty() }
+  claim if succeeds {
+    rules.are_the_disabled(build, result.disabled, result.connections)
+  }
 
   numbered = layout.of(build)
   prove every connections: List<Connection> {
@@ -43,39 +47,99 @@ pub fn place(build: [Piece], steps: Int = search.max_steps) -> Placement {
 }
 
 fn describe(build: [Piece], numbered: Layout, seats: [Size?]) -> Placement {
+  proved require rules.has_numbered_copies(build), numbering.describes(numbered, build)
+  proved require seats.size == numbered.plugs.size
+
   claim if seats.all(seat => seat is not none) { result.unplaced.is_empty() }
+  claim rules.are_the_disabled(build, result.disabled, result.connections)
 
   in_use = numbered.slots_in_use(seats)
-  var placement = Placement {}
+  connections = connections_of(build, numbered, seats)
+  proof named_slots_agree(build, numbered, seats, connections)
+  disabled = disabled_slots(build, numbered, in_use)
+  prove every slot in numbered.slots {
+    slot.is_disabled(in_use) == seating.is_disabled(numbered, seats, slot)
+  }
+
+  prove every at, host in build {
+    every index in 0..host.part.slots.size { numbering.has_slot(numbered.slots, at, index) }
+  }
+
+  prove rules.are_the_disabled(build, disabled, connections)
+
+  var unplaced = List<Unplaced>()
   for number, at in numbered.plugs {
+    if seats[number] is not none { continue }
     piece = build[at.piece]
     plug = piece.part.plugs[at.index]
-    if seats[number] is some(seat) {
-      slot = numbered.slots[seat]
-      host = build[slot.piece]
-      placement.connections.push(Connection {
-        piece: piece.id,
-        plug: plug.name,
-        host: host.id,
-        slot: host.part.slots[slot.index].name,
-      })
-    } else {
-      placement.unplaced.push(Unplaced {
-        piece: piece.id,
-        plug: plug.name,
-        connector: plug.connector,
-        reason: obstacle(numbered, number, in_use),
-      })
-    }
+    unplaced.push(Unplaced {
+      piece: piece.id,
+      plug: plug.name,
+      connector: plug.connector,
+      reason: obstacle(numbered, number, in_use),
+    })
   }
 
-  for slot in numbered.slots {
+  Placement { connections, unplaced, disabled }
+}
+
+fn connections_of(build: [Piece], numbered: Layout, seats: [Size?]) -> List<Connection> {
+  claim name_seats(build, numbered, seats, result)
+
+  var connections = List<Connection>()
+  for number, seat in seats {
+    invariant every it in connections {
+      any plug in 0..seats.size { names_seat(build, numbered, seats, it, plug) }
+    }
+
+    invariant every plug in 0..number {
+      seats[plug] is none or any it in connections { names_seat(build, numbered, seats, it, plug) }
+    }
+
+    (at, slot) = (numbered.plugs[number], numbered.slots[seat else continue])
+    piece = build[at.piece]
+    host = build[slot.piece]
+    connection = Connection {
+      piece: piece.id,
+      plug: piece.part.plugs[at.index].name,
+      host: host.id,
+      slot: host.part.slots[slot.index].name,
+    }
+
+    prove names_seat(build, numbered, seats, connection, number)
+    connections.push(connection)
+  }
+
+  connections
+}
+
+fn disabled_slots(build: [Piece], numbered: Layout, in_use: [Bits]) -> List<DisabledSlot> {
+  proved require every slot in numbered.slots { slot.piece < in_use.size }
+
+  claim every it in result {
+    any slot in numbered.slots { slot.is_disabled(in_use) and names_slot(build, it, slot) }
+  }
+
+  claim every slot in numbered.slots {
+    not slot.is_disabled(in_use) or any it in result { names_slot(build, it, slot) }
+  }
+
+  var disabled = List<DisabledSlot>()
+  for at, slot in numbered.slots {
+    invariant every it in disabled {
+      any one in numbered.slots { one.is_disabled(in_use) and names_slot(build, it, one) }
+    }
+
+    invariant every one in numbered.slots[..at] {
+      not one.is_disabled(in_use) or any it in disabled { names_slot(build, it, one) }
+    }
+
     if not slot.is_disabled(in_use) { continue }
     host = build[slot.piece]
-    placement.disabled.push(DisabledSlot { host: host.id, slot: host.part.slots[slot.index].name })
+    disabled.push(DisabledSlot { host: host.id, slot: host.part.slots[slot.index].name })
   }
 
-  placement
+  disabled
 }
 
 fn obstacle(numbered: Layout, plug: Size, in_use: [Bits]) -> Obstacle {

@@ -1,8 +1,8 @@
 // What it means for a build to fit, as terms for claims. None of this runs, and it calls none of
 // the code that it judges.
-import ./parts { Label }
+import ./parts { Label, Slot }
 import ./pieces { Catalog, Piece, PieceId }
-import ./placing { Connection, Placement }
+import ./placing { Connection, DisabledSlot, Placement }
 import ./shortfalls { Overdrawn, Shortfall, TooLarge, Unplaced }
 import ./verdicts { Verdict }
 
@@ -132,6 +132,44 @@ pub spec fn is_sound(build: [Piece], placement: Placement) -> Bool {
     and reports_no_plug_twice(placement.unplaced)
     and placement.unplaced.all(left => is_left_out(build, left, placement.connections))
     and every piece in build { accounts_for_plugs(piece, placement) }
+}
+
+// ## What's said about a placement
+
+pub spec fn is_in_use(host: Piece, slot: Slot, connections: [Connection]) -> Bool {
+  any it in connections { it.host == host.id and it.slot == slot.name }
+}
+
+pub spec fn is_disabled(host: Piece, slot: Slot, connections: [Connection]) -> Bool {
+  any other in host.part.slots {
+    is_in_use(host, other, connections)
+      and (other.disables.has(slot.name) or slot.disables.has(other.name))
+  }
+}
+
+pub spec fn names_disabled_slot(
+  build: [Piece],
+  it: DisabledSlot,
+  connections: [Connection],
+) -> Bool {
+  any host in build {
+    any slot in host.part.slots {
+      it.host == host.id and it.slot == slot.name and is_disabled(host, slot, connections)
+    }
+  }
+}
+
+pub spec fn are_the_disabled(
+  build: [Piece],
+  listed: [DisabledSlot],
+  connections: [Connection],
+) -> Bool {
+  listed.all(it => names_disabled_slot(build, it, connections)) and every host in build {
+    every slot in host.part.slots {
+      not is_disabled(host, slot, connections)
+        or listed.any(it => it.host == host.id and it.slot == slot.name)
+    }
+  }
 }
 
 // ## Resources and clearances
@@ -269,6 +307,7 @@ pub spec fn is_right(build: [Piece], verdict: Verdict) -> Bool {
   verdict.fits == verdict.shortfalls.is_empty()
     and are_proper(build, verdict.connections)
     and are_exact(build, verdict.shortfalls, verdict.connections)
+    and are_the_disabled(build, verdict.disabled, verdict.connections)
     and verdict.fits == can_fit(build)
     and verdict.shortfalls.any(it => it is :slot(_)) == not can_be_assembled(build)
     and verdict.shortfalls.any(it => it is :resource(_)) == not has_enough_resources(build)

@@ -16,12 +16,8 @@ proof fn assembly_has_plan(build: [Piece], numbered: Layout, connections: List<C
 }
 
 spec fn joins(build: [Piece], it: Connection, plug: PlugAt, slot: SlotAt) -> Bool {
-  numbering.is_plug(build, plug)
+  names(build, it, plug, slot)
     and numbering.accepts(build, slot, build[plug.piece].part.plugs[plug.index].connector)
-    and it.piece == build[plug.piece].id
-    and it.plug == build[plug.piece].part.plugs[plug.index].name
-    and it.host == build[slot.piece].id
-    and it.slot == build[slot.piece].part.slots[slot.index].name
 }
 
 spec fn are_joined(build: [Piece], connections: [Connection], plug: PlugAt, slot: SlotAt) -> Bool {

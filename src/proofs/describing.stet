@@ -1,0 +1,136 @@
+// Why what's true of the numbered seats is true of the connections that they're described as. None
+// of this runs.
+part of placing
+
+spec fn names(build: [Piece], it: Connection, plug: PlugAt, slot: SlotAt) -> Bool {
+  numbering.is_plug(build, plug)
+    and slot.piece < build.size
+    and slot.index < build[slot.piece].part.slots.size
+    and it.piece == build[plug.piece].id
+    and it.plug == build[plug.piece].part.plugs[plug.index].name
+    and it.host == build[slot.piece].id
+    and it.slot == build[slot.piece].part.slots[slot.index].name
+}
+
+spec fn names_slot(build: [Piece], it: DisabledSlot, slot: SlotAt) -> Bool {
+  slot.piece < build.size
+    and slot.index < build[slot.piece].part.slots.size
+    and it.host == build[slot.piece].id
+    and it.slot == build[slot.piece].part.slots[slot.index].name
+}
+
+spec fn names_seat(
+  build: [Piece],
+  numbered: Layout,
+  seats: [Size?],
+  it: Connection,
+  plug: Int,
+) -> Bool {
+  0 <= plug < seats.size
+    and plug < numbered.plugs.size
+    and seats[plug] is some(slot)
+    and slot < numbered.slots.size
+    and names(build, it, numbered.plugs[plug], numbered.slots[slot])
+}
+
+// There's a connection for each seat, and no others.
+spec fn name_seats(
+  build: [Piece],
+  numbered: Layout,
+  seats: [Size?],
+  connections: [Connection],
+) -> Bool {
+  (every it in connections {
+    any plug in 0..seats.size { names_seat(build, numbered, seats, it, plug) }
+  })
+    and every plug, seat in seats {
+      seat is none or any it in connections { names_seat(build, numbered, seats, it, plug) }
+    }
+}
+
+// Each slot is in use, or disabled, in the connections just as it is in the seats.
+spec fn agree_on_slots(
+  build: [Piece],
+  numbered: Layout,
+  seats: [Size?],
+  connections: [Connection],
+) -> Bool {
+  every slot in numbered.slots {
+    numbering.is_slot(build, slot)
+      and rules.is_in_use(build[slot.piece], build[slot.piece].part.slots[slot.index], connections)
+        == seating.is_in_use(numbered, seats, slot.piece, slot.index)
+      and rules.is_disabled(
+        build[slot.piece],
+        build[slot.piece].part.slots[slot.index],
+        connections,
+      ) == seating.is_disabled(numbered, seats, slot)
+  }
+}
+
+proof fn named_slots_agree(
+  build: [Piece],
+  numbered: Layout,
+  seats: [Size?],
+  connections: [Connection],
+) {
+  require rules.has_numbered_copies(build), numbering.lists_slots(numbered.slots, build)
+  require name_seats(build, numbered, seats, connections)
+
+  claim agree_on_slots(build, numbered, seats, connections)
+
+  prove every at, host in build {
+    every index, slot in host.part.slots {
+      rules.is_in_use(host, slot, connections) == seating.is_in_use(numbered, seats, at, index)
+    }
+  } by {
+    use_agrees(build, numbered, seats, connections, at)
+  }
+
+  prove every slot in numbered.slots {
+    rules.is_disabled(build[slot.piece], build[slot.piece].part.slots[slot.index], connections)
+      == seating.is_disabled(numbered, seats, slot)
+  } by {
+    disabling_agrees(build, numbered, seats, connections, slot)
+  }
+}
+
+proof fn use_agrees(
+  build: [Piece],
+  numbered: Layout,
+  seats: [Size?],
+  connections: [Connection],
+  at: Int,
+) {
+  require rules.has_numbered_copies(build), name_seats(build, numbered, seats, connections)
+  require 0 <= at < build.size
+
+  claim every index, slot in build[at].part.slots {
+    rules.is_in_use(build[at], slot, connections) == seating.is_in_use(numbered, seats, at, index)
+  }
+
+  prove build[at].part.slots.all_distinct(slot => slot.name)
+}
+
+proof fn disabling_agrees(
+  build: [Piece],
+  numbered: Layout,
+  seats: [Size?],
+  connections: [Connection],
+  slot: SlotAt,
+) {
+  require numbering.is_slot(build, slot)
+  require every index, other in build[slot.piece].part.slots {
+    rules.is_in_use(build[slot.piece], other, connections)
+      == seating.is_in_use(numbered, seats, slot.piece, index)
+  }
+
+  claim rules.is_disabled(build[slot.piece], build[slot.piece].part.slots[slot.index], connections)
+    == seating.is_disabled(numbered, seats, slot)
+
+  slots = build[slot.piece].part.slots
+  prove every index in 0..slots.size {
+    slot.rivals.has(index)
+      == (slots[index].disables.has(slots[slot.index].name)
+        or slots[slot.index].disables.has(slots[index].name))
+  }
+}
