@@ -3,38 +3,130 @@
 // The search never plugs a piece into a later copy of its part. That costs nothing if every plug
 // can be seated, since the copies could trade places. But once some are left out, the copies are no
 // longer alike, and a plug could be called `circular` beside a slot that's free and makes no loop.
-import ./bits { Bits }
+import ./bits { Bits, Position }
 import ./layout { Layout }
+import ./seating
 
 pub fn seat(layout: Layout, edit seats: List<Size?>) {
-  claim seats.size == (old seats).size
+  proved require seats.size == layout.plugs.size
+
+  claim seats.size == layout.plugs.size
   claim if (old seats).all(seat => seat is not none) { seats == old seats }
+  claim every plug, seat in seats { seat is not none or seating.is_stuck(layout, seats, plug) }
 
   if seats.all(seat => seat is not none) { return }
-  var in_use = layout.slots_in_use(seats)
-  var feeders = List.filled_by(layout.piece_count, piece => bits.only(piece))
+  var in_use = layout.slots_in_use(seats), feeders = feeders_of(layout, seats)
   for number, plug in layout.plugs {
-    if seats[number] is some(slot) { link(edit feeders, plug.piece, layout.slots[slot].piece) }
+    invariant seats.size == layout.plugs.size
+    invariant seating.marks_use(in_use, layout, seats) and are_feeders(feeders, layout, seats)
+    invariant every done in 0..number {
+      seats[done] is not none or seating.is_stuck(layout, seats, done)
+    }
+
+    if seats[number] is not none { continue }
+    found = open_slot(layout, number, in_use, feeders, proof_only(seats)) else continue
+    slot = layout.slots[found]
+    proof seating_frees_nothing(layout, seats, number, found)
+    spec before = seats
+    seats[number] = found
+    prove seats == before.with_item_at(number, found)
+    in_use[slot.piece].add(slot.index)
+    prove are_feeders(feeders, layout, seats)
+    prove seating.hangs_from(layout, seats, plug.piece, slot.piece)
+    link(edit feeders, plug.piece, slot.piece)
+  }
+}
+
+fn open_slot(
+  layout: Layout,
+  plug: Size,
+  in_use: [Bits],
+  feeders: [Bits],
+  seats: ProofOnly<List<Size?>>,
+) -> Size? {
+  proved require seating.marks_use(in_use, layout, seats), are_feeders(feeders, layout, seats)
+
+  claim result is not none or seating.is_stuck(layout, seats, plug)
+
+  options = layout.slots_for(plug)
+  for at, number in options {
+    invariant every done in options[..at] { seating.is_barred(layout, seats, plug, done) }
+
+    slot = layout.slots[number]
+    if feeders[slot.piece].has(layout.plugs[plug].piece) { continue }
+    if not in_use[slot.piece].has(slot.index) and not slot.is_disabled(in_use) { return number }
   }
 
+  none
+}
+
+// A piece's feeders are itself, those that it plugs into, those that they plug into, and so on.
+fn feeders_of(layout: Layout, seats: [Size?]) -> List<Bits> {
+  claim are_feeders(result, layout, seats)
+
+  var feeders = List.filled_by(layout.piece_count, piece => bits.only(piece))
   for number, plug in layout.plugs {
-    if seats[number] is not none { continue }
-    for candidate in layout.slots_for(number) {
-      slot = layout.slots[candidate]
-      if feeders[slot.piece].has(plug.piece) { continue }
-      if in_use[slot.piece].has(slot.index) or slot.is_disabled(in_use) { continue }
-      seats[number] = candidate
-      in_use[slot.piece].add(slot.index)
-      link(edit feeders, plug.piece, slot.piece)
-      break
+    invariant are_feeders(feeders, layout, seats)
+
+    host = layout.slots[seats[number] else continue].piece
+    prove seating.hangs_from(layout, seats, plug.piece, host)
+    link(edit feeders, plug.piece, host)
+  }
+
+  feeders
+}
+
+fn link(edit feeders: List<Bits>, piece: Position, host: Position) {
+  claim feeders.size == (old feeders).size and host < feeders.size
+  claim every at, own in feeders {
+    every one: Position {
+      own.has(one)
+        == ((old feeders)[at].has(one)
+          or ((old feeders)[at].has(piece) and (old feeders)[host].has(one)))
+    }
+  }
+
+  added = feeders[host]
+  for edit own in feeders {
+    if own.has(piece) { own.add_all(added) }
+  }
+}
+
+spec fn are_feeders(feeders: [Bits], layout: Layout, seats: [Size?]) -> Bool {
+  every piece, own in feeders {
+    every feeder: Position {
+      if own.has(feeder) { seating.hangs_from(layout, seats, piece, feeder) }
     }
   }
 }
 
-// A piece's feeders are itself, those that it plugs into, those that they plug into, and so on.
-fn link(edit feeders: List<Bits>, piece: Size, host: Size) {
-  added = feeders[host]
-  for edit own in feeders {
-    if own.has(piece) { own.add_all(added) }
+// So one pass over the plugs is enough.
+proof fn seating_frees_nothing(layout: Layout, seats: [Size?], plug: Size, slot: Size) {
+  require plug < seats.size, seats[plug] is none, slot < layout.slots.size
+
+  spec after = seats.with_item_at(plug, slot)
+  claim every piece: Int {
+    every index: Int {
+      seating.is_in_use(layout, after, piece, index)
+        == (seating.is_in_use(layout, seats, piece, index)
+          or (layout.slots[slot].piece == piece and layout.slots[slot].index == index))
+    }
+  }
+
+  claim every start: Int {
+    every end: Int {
+      if seating.hangs_from(layout, seats, start, end) {
+        seating.hangs_from(layout, after, start, end)
+      }
+    }
+  }
+
+  claim every other: Int {
+    if seating.is_stuck(layout, seats, other) { seating.is_stuck(layout, after, other) }
+  }
+
+  prove after[plug] == slot and every at, seat in seats { at == plug or after[at] == seat }
+  prove every group: List<Int> {
+    if seating.is_closed(layout, after, group) { seating.is_closed(layout, seats, group) }
   }
 }

@@ -34,6 +34,10 @@ pub fn place(build: [Piece], steps: Int = search.max_steps) -> Placement {
     rules.are_the_disabled(build, result.disabled, result.connections)
   }
 
+  claim if succeeds {
+    every left in result.unplaced { rules.has_right_reason(build, left, result.connections) }
+  }
+
   numbered = layout.of(build)
   prove every connections: List<Connection> {
     if rules.assemble(build, connections) { plans.has_plan(numbered) }
@@ -49,7 +53,11 @@ pub fn place(build: [Piece], steps: Int = search.max_steps) -> Placement {
 fn describe(build: [Piece], numbered: Layout, seats: [Size?]) -> Placement {
   proved require rules.has_numbered_copies(build), numbering.describes(numbered, build)
   proved require seats.size == numbered.plugs.size
+  proved require every plug, seat in seats {
+    seat is not none or seating.is_stuck(numbered, seats, plug)
+  }
 
+  claim every left in result.unplaced { rules.has_right_reason(build, left, result.connections) }
   claim if seats.all(seat => seat is not none) { result.unplaced.is_empty() }
   claim rules.are_the_disabled(build, result.disabled, result.connections)
 
@@ -69,15 +77,15 @@ fn describe(build: [Piece], numbered: Layout, seats: [Size?]) -> Placement {
 
   var unplaced = List<Unplaced>()
   for number, at in numbered.plugs {
+    invariant every left in unplaced { rules.has_right_reason(build, left, connections) }
+
     if seats[number] is not none { continue }
     piece = build[at.piece]
     plug = piece.part.plugs[at.index]
-    unplaced.push(Unplaced {
-      piece: piece.id,
-      plug: plug.name,
-      connector: plug.connector,
-      reason: obstacle(numbered, number, in_use),
-    })
+    reason = obstacle(numbered, number, in_use, proof_only(seats))
+    left = Unplaced { piece: piece.id, plug: plug.name, connector: plug.connector, reason }
+    proof options_agree(build, numbered, seats, connections, number, left)
+    unplaced.push(left)
   }
 
   Placement { connections, unplaced, disabled }
@@ -142,9 +150,38 @@ fn disabled_slots(build: [Piece], numbered: Layout, in_use: [Bits]) -> List<Disa
   disabled
 }
 
-fn obstacle(numbered: Layout, plug: Size, in_use: [Bits]) -> Obstacle {
+fn obstacle(
+  numbered: Layout,
+  plug: Size,
+  in_use: [Bits],
+  seats: ProofOnly<List<Size?>>,
+) -> Obstacle {
+  proved require seating.marks_use(in_use, numbered, seats)
+
+  claim if seating.has_option(numbered, seats, plug, :free) {
+    result is :circular
+  } else if seating.has_option(numbered, seats, plug, :disabled) {
+    result is :disabled
+  } else if seating.has_option(numbered, seats, plug, :taken) {
+    result is :taken
+  } else {
+    result is :missing
+  }
+
   var found = Obstacle.missing
-  for number in numbered.slots_for(plug) {
+  options = numbered.slots_for(plug)
+  for at, number in options {
+    invariant not options[..at].any(done => seating.is_option(numbered, seats, plug, done, :free))
+    invariant if options[..at].any(
+      done => seating.is_option(numbered, seats, plug, done, :disabled)
+    ) {
+      found is :disabled
+    } else if options[..at].any(done => seating.is_option(numbered, seats, plug, done, :taken)) {
+      found is :taken
+    } else {
+      found is :missing
+    }
+
     slot = numbered.slots[number]
     if slot.piece == numbered.plugs[plug].piece { continue }
     if slot.is_disabled(in_use) {

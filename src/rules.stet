@@ -172,6 +172,66 @@ pub spec fn are_the_disabled(
   }
 }
 
+pub spec type SlotState = free | taken | disabled
+
+pub spec fn state_of(host: Piece, slot: Slot, connections: [Connection]) -> SlotState {
+  if is_disabled(host, slot, connections) {
+    :disabled
+  } else if is_in_use(host, slot, connections) {
+    :taken
+  } else {
+    :free
+  }
+}
+
+// Another piece has a slot for the plug, in this state.
+pub spec fn has_option(
+  build: [Piece],
+  left: Unplaced,
+  connections: [Connection],
+  state: SlotState,
+) -> Bool {
+  any host in build {
+    host.id != left.piece and any slot in host.part.slots {
+      slot.accepts.has(left.connector) and state_of(host, slot, connections) == state
+    }
+  }
+}
+
+// Following plugs from `start` leads to `end`, since no group that has one and is never plugged out
+// of can lack the other.
+pub spec fn hangs_from(start: PieceId, end: PieceId, connections: [Connection]) -> Bool {
+  every group: List<PieceId> {
+    if group.has(start) and connections.all(it => not group.has(it.piece) or group.has(it.host)) {
+      group.has(end)
+    }
+  }
+}
+
+// Putting the plug in any free slot that accepts it would make a loop.
+pub spec fn free_options_loop(build: [Piece], left: Unplaced, connections: [Connection]) -> Bool {
+  every host in build {
+    every slot in host.part.slots {
+      if slot.accepts.has(left.connector) and state_of(host, slot, connections) is :free {
+        hangs_from(host.id, left.piece, connections)
+      }
+    }
+  }
+}
+
+pub spec fn has_right_reason(build: [Piece], left: Unplaced, connections: [Connection]) -> Bool {
+  free_options_loop(build, left, connections)
+    and if has_option(build, left, connections, :free) {
+      left.reason is :circular
+    } else if has_option(build, left, connections, :disabled) {
+      left.reason is :disabled
+    } else if has_option(build, left, connections, :taken) {
+      left.reason is :taken
+    } else {
+      left.reason is :missing
+    }
+}
+
 // ## Resources and clearances
 
 pub spec fn consumed(pieces: [Piece], name: Label) -> Int {
@@ -252,7 +312,7 @@ pub spec fn is_too_large(piece: Piece, it: TooLarge, build: [Piece]) -> Bool {
 // The build does fall short in this way, and by just these amounts.
 pub spec fn is_real(build: [Piece], shortfall: Shortfall, connections: [Connection]) -> Bool {
   match shortfall {
-    :slot(it) => is_left_out(build, it, connections)
+    :slot(it) => is_left_out(build, it, connections) and has_right_reason(build, it, connections)
     :resource(it) => is_overdrawn(build, it)
     :clearance(it) => any piece in build { is_too_large(piece, it, build) }
   }

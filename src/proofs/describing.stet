@@ -134,3 +134,82 @@ proof fn disabling_agrees(
         or slots[slot.index].disables.has(slots[index].name))
   }
 }
+
+proof fn options_agree(
+  build: [Piece],
+  numbered: Layout,
+  seats: [Size?],
+  connections: [Connection],
+  plug: Size,
+  left: Unplaced,
+) {
+  require rules.has_numbered_copies(build), numbering.lists_slots(numbered.slots, build)
+  require name_seats(build, numbered, seats, connections),
+    agree_on_slots(build, numbered, seats, connections)
+  require plug < numbered.plugs.size,
+    numbering.offers_what_fits(numbered, build, numbered.plugs[plug])
+  require seating.is_stuck(numbered, seats, plug)
+  require left.piece == build[numbered.plugs[plug].piece].id
+  require left.connector
+    == build[numbered.plugs[plug].piece].part.plugs[numbered.plugs[plug].index].connector
+
+  claim every state: rules.SlotState {
+    rules.has_option(build, left, connections, state)
+      == seating.has_option(numbered, seats, plug, state)
+  }
+
+  claim rules.free_options_loop(build, left, connections)
+
+  prove every slot in numbered.slots {
+    rules.state_of(build[slot.piece], build[slot.piece].part.slots[slot.index], connections)
+      == seating.state_of(numbered, seats, slot)
+  }
+
+  prove every at, host in build {
+    every index, slot in host.part.slots {
+      if slot.accepts.has(left.connector) {
+        numbering.has_slot(numbered.slots, at, index)
+          and any number in seating.options(numbered, plug) {
+            number < numbered.slots.size
+              and numbered.slots[number].piece == at
+              and numbered.slots[number].index == index
+          }
+      }
+    }
+  }
+
+  prove every at, host in build {
+    if seating.hangs_from(numbered, seats, at, numbered.plugs[plug].piece) {
+      rules.hangs_from(host.id, left.piece, connections)
+    }
+  } by {
+    hanging_agrees(build, numbered, seats, connections, at, numbered.plugs[plug].piece)
+  }
+}
+
+proof fn hanging_agrees(
+  build: [Piece],
+  numbered: Layout,
+  seats: [Size?],
+  connections: [Connection],
+  start: Int,
+  end: Int,
+) {
+  require name_seats(build, numbered, seats, connections),
+    seating.hangs_from(numbered, seats, start, end)
+  require 0 <= start < build.size, 0 <= end < build.size
+
+  claim rules.hangs_from(build[start].id, build[end].id, connections)
+
+  prove every group: List<PieceId> {
+    if group.has(build[start].id)
+        and connections.all(it => not group.has(it.piece) or group.has(it.host)) {
+      group.has(build[end].id)
+    }
+  } by {
+    positions = range_list(0, build.size).filter(at => group.has(id_at(build, at)))
+    prove every at in 0..build.size { positions.has(at) == group.has(build[at].id) }
+    prove seating.is_closed(numbered, seats, positions)
+    prove positions.has(end)
+  }
+}
