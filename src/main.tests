@@ -1,6 +1,7 @@
 // These tests run the real server beside an empty database, on a simulated network and clock.
 import json
 import keys { FakeKeys }
+import random
 import tasks
 import server/access_test { Customer }
 import server/db { Schema }
@@ -9,6 +10,10 @@ import server/scenarios {
 }
 import server/test_db
 import server/two_worlds
+import ./advice
+import ./pieces { Catalog }
+import ./samples
+import ./verdicts
 
 with scenarios
 
@@ -196,6 +201,22 @@ test "when several requests race for a build's last places, it doesn't overfill"
   })
 }
 
+test "when a part is deleted as it's being added to a build, just one of the two succeeds" {
+  with_server(() => {
+    (ann, part_id) = (add_user("ann"), add_part(fan))
+    build = save_build(ann, [])
+    statuses = simulate(only: [], () => tasks.map_index(2, at => if at == 0 {
+      add_to(ann, build, part_id).status()
+    } else {
+      admin().delete("/parts/{part_id}").status()
+    }))
+
+    expect statuses
+      == if ann.get(build).int_at("parts.size") == 1 { [200, 409] } else { [422, 204] }
+    expect ann.get("{build}/verdict").json_at("fits") == "true"
+  })
+}
+
 test "a retry doesn't add a part twice, even if a reply is lost" {
   with_server(() => {
     (ann, part_id) = (add_user("ann"), add_part(fan))
@@ -326,6 +347,55 @@ test "support staff are told of replacements, and following one fixes the build"
     expect sue.get("{build}/replacements").json_at("items") == "[]"
   })
 }
+
+// The proofs start from a build and a catalog that have been loaded. This tests that the routes
+// load the right ones, try the right candidates, and send all that comes of them.
+test "as a build and the catalog change, the routes say what the proved functions do" {
+  set_time_limit(120s)
+  seed = each(0..3)
+  with_server(() => {
+    (ann, sue) = (add_user("ann"), add_user("sue", "support"))
+    var rng = random.new(seed), parts = Catalog(), part_ids = List<Int>(), suggested = 0
+    for _, part in samples.random_catalog(edit rng) { parts[add_part(json.encode(part))] = part }
+    build = save_build(ann, [])
+    _ = save_build(ann, parts.keys())  // Her other build makes no difference.
+    for _ in 0..40 {
+      id = 1 + rng.below(parts.size)
+      match rng.below(4) {
+        0 => {
+          _ = add_to(ann, build, id)
+          part_ids.push(id)
+        }
+        1 => {
+          _ = ann.delete("{build}/parts/{id}")
+          if part_ids.find(id) is some(at) { part_ids.remove(at) }
+        }
+        2 => {
+          part_ids = samples.random_build(edit rng).map(index => index + 1)
+          _ = ann.put(build, build_json(part_ids))
+        }
+        else => {
+          part = samples.random_catalog(edit rng).get(0) else panic("ids start at 0")
+          _ = admin().put("/parts/{id}", json.encode(part))
+          parts[id] = part
+        }
+      }
+
+      now = verdicts.judge(parts, part_ids)
+      additions = parts.keys().flat_map(it => advice.additions(parts, part_ids, now, it).items)
+      candidates = if now.fits { List<Int>() } else { parts.keys() }
+      swaps = candidates.flat_map(it => advice.replacements(parts, part_ids.sorted(), it).items)
+      expect ann.get("{build}/verdict").body == json.encode(now)
+      expect ann.get("{build}/additions").body == only_page(json.encode(additions))
+      expect sue.get("{build}/replacements").body == only_page(json.encode(swaps))
+      suggested += swaps.size
+    }
+
+    expect suggested > 0
+  })
+}
+
+fn only_page(items: Str) -> Text { `{"items":` + items + `,"undecided":[]}` }
 
 // ## Every route
 
