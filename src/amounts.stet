@@ -15,7 +15,6 @@ pub fn resource_shortfalls(pieces: [Piece]) -> List<Shortfall> {
 
   names = consumed_names(pieces)
   prove every name: Label { names.has(name) or rules.consumed(pieces, name) == 0 }
-  prove every name: Label { rules.provided(pieces, name) >= 0 }
   var found = List<Shortfall>()
   for at, name in names {
     invariant every shortfall in found {
@@ -78,7 +77,6 @@ pub fn clearance_shortfalls(pieces: [Piece]) -> List<Shortfall> {
     }
 
     invariant every done in pieces[..at] { rules.reports_clearances(done, found, pieces) }
-    invariant if pieces.all_distinct(each => each.id) { rules.has_no_repeats(found) }
 
     found += oversizes(piece, pieces)
   }

@@ -27,7 +27,6 @@ pub fn Bits.has(self, position: Position) -> Bool { ((@mask >> position) & 1) ==
 pub fn Bits.is_empty(self) -> Bool {
   claim result == every at: Position { not @has(at) }
 
-  prove @mask == 0 or @has(@mask.trailing_zeros())
   @mask == 0
 }
 
@@ -41,7 +40,6 @@ pub fn Bits.overlaps(self, other: Bits) -> Bool {
   claim result == any at: Position { @has(at) and other.has(at) }
 
   both = Bits { mask: @mask & other.mask }
-  prove every at: Position { both.has(at) == (@has(at) and other.has(at)) }
   not both.is_empty()
 }
 

@@ -20,8 +20,6 @@ pub proof fn can_be_put_in_order(build: [Piece], connections: List<Connection>) 
   claim any ordered: List<Connection> { assemble_in_order(build, ordered) }
 
   ids = build.map(piece => piece.id)
-  prove every piece in build { ids.has(piece.id) }
-  prove every it in connections { ids.has(it.piece) }
   order_the_rest(build, connections, ids)
 }
 
@@ -50,8 +48,6 @@ proof fn order_the_rest(build: [Piece], connections: List<Connection>, rest: Lis
 
   claim any ordered: List<Connection> { assemble_in_order(build, ordered) }
 
-  prove not rules.is_loop(rest, connections)
-
   ready = rest.first_where(
     id => not connections.any(it => it.piece == id and rest.has(it.host))
   ) else {
@@ -59,10 +55,7 @@ proof fn order_the_rest(build: [Piece], connections: List<Connection>, rest: Lis
     return
   }
 
-  prove rest.filter(id => id.part_id == ready.part_id).has(ready)
   first = rest.filter(id => id.part_id == ready.part_id).min_by(id => id.number) else return
-  prove rest.has(first) and first.part_id == ready.part_id
-  prove every id in rest { not is_later_copy(first, id) }
   fewer = rest.filter(id => id != first)
   trading_keeps_rules(build, connections, ready, first)
   trading_settles_one(build, connections, rest, ready, first)
@@ -119,9 +112,7 @@ proof fn trading_keeps_rules(build: [Piece], connections: [Connection], a: Piece
     trading_makes_no_loop(connections, a, b, members)
   }
 
-  prove every it in connections { rules.joins_what_fits(build, trade_ends(it, a, b)) } by {
-    trading_keeps_joint(build, it, a, b)
-  }
+  prove every it in connections { rules.joins_what_fits(build, trade_ends(it, a, b)) }
 
   prove every it in connections {
     rules.disables_none_in_use(build, trade_ends(it, a, b), after)
@@ -159,12 +150,6 @@ proof fn trading_makes_no_loop(
   prove not rules.is_loop(before, connections)
 }
 
-proof fn trading_keeps_joint(build: [Piece], it: Connection, a: PieceId, b: PieceId) {
-  require are_twins(build, a, b), rules.joins_what_fits(build, it)
-
-  claim rules.joins_what_fits(build, trade_ends(it, a, b))
-}
-
 proof fn trading_disables_none(
   build: [Piece],
   connections: [Connection],
@@ -192,6 +177,4 @@ proof fn trading_keeps_plugs(
   claim every plug in piece.part.plugs {
     rules.is_connected(piece, plug.name, traded(connections, a, b))
   }
-
-  prove every it in connections { traded(connections, a, b).has(trade_ends(it, a, b)) }
 }

@@ -102,20 +102,9 @@ fn number_plugs(build: [Piece], edit connectors: Map<Label, Size>) -> List<PlugA
 
   var plugs = List<PlugAt>()
   for at, piece in build {
-    invariant are_numbered(connectors)
     invariant plugs.all_distinct(one => (one.piece, one.index))
-    invariant every one in plugs {
-      one.piece < at
-        and numbering.is_plug(build, one)
-        and connectors.get(build[one.piece].part.plugs[one.index].connector) == one.connector
-    }
-
-    invariant every done in 0..at {
-      every index in 0..build[done].part.plugs.size { numbering.has_plug(plugs, done, index) }
-    }
 
     for index, plug in piece.part.plugs {
-      invariant are_numbered(connectors)
       invariant plugs.all_distinct(one => (one.piece, one.index))
       invariant every one in plugs {
         (one.piece < at or (one.piece == at and one.index < index))
@@ -147,10 +136,6 @@ fn number_slots(build: [Piece]) -> List<SlotAt> {
       one.piece < at and one.group < slots.size and numbering.is_slot(build, one)
     }
 
-    invariant every done in 0..at {
-      every index in 0..build[done].part.slots.size { numbering.has_slot(slots, done, index) }
-    }
-
     invariant numbering.groups_only_rivals(slots)
 
     rivals = rivals_among(piece.part.slots)
@@ -173,7 +158,6 @@ fn number_slots(build: [Piece]) -> List<SlotAt> {
       }
 
       invariant every other in 0..index { numbering.has_slot(slots, at, other) }
-      invariant numbering.groups_only_rivals(slots)
 
       slots.push(SlotAt { piece: at, index, rivals: own, group: first + leaders[index] })
     }
@@ -191,12 +175,6 @@ fn copies_from(build: [Piece], first: Size) -> Bits {
 
   var copies = bits.empty()
   for at in first..build.size {
-    invariant every one: Position {
-      if copies.has(one) {
-        first <= one < build.size and build[one].id.part_id == build[first].id.part_id
-      }
-    }
-
     if build[at].id.part_id == build[first].id.part_id { copies.add(at) }
   }
 
@@ -222,17 +200,7 @@ fn rivals_among(slots: Slots) -> List<Bits> {
   }
 
   for index, slot in slots {
-    invariant rivals.size == slots.size
-    invariant every a in 0..slots.size {
-      every b: Position {
-        rivals[a].has(b)
-          == ((a < index and numbering.disables(slots, a, b))
-            or (b < index and numbering.disables(slots, b, a)))
-      }
-    }
-
     for at, name in slot.disables {
-      invariant rivals.size == slots.size
       invariant every a in 0..slots.size {
         every b: Position {
           rivals[a].has(b)
@@ -283,9 +251,7 @@ pub fn Layout.slots_in_use(self, seats: [Size?]) -> List<Bits> {
   claim seating.marks_use(result, self, seats)
 
   var in_use = List.filled(@piece_count, bits.empty())
-  for at, seat in seats {
-    invariant seating.marks_use(in_use, self, seats[..at])
-
+  for seat in seats {
     slot = @slots[seat else continue]
     in_use[slot.piece].add(slot.index)
   }

@@ -16,20 +16,15 @@ pub fn seat(layout: Layout, edit seats: List<Size?>) {
 
   if seats.all(seat => seat is not none) { return }
   var in_use = layout.slots_in_use(seats), feeders = feeders_of(layout, seats)
+
+  // Seating a plug never opens a slot to another, so one pass is enough.
   for number, plug in layout.plugs {
-    invariant seats.size == layout.plugs.size
     invariant seating.marks_use(in_use, layout, seats) and are_feeders(feeders, layout, seats)
-    invariant every done in 0..number {
-      seats[done] is not none or seating.is_stuck(layout, seats, done)
-    }
 
     if seats[number] is not none { continue }
     found = open_slot(layout, number, in_use, feeders, proof_only(seats)) else continue
     slot = layout.slots[found]
-    proof seating_frees_nothing(layout, seats, number, found)
-    spec before = seats
     seats[number] = found
-    prove seats == before.with_item_at(number, found)
     in_use[slot.piece].add(slot.index)
     prove are_feeders(feeders, layout, seats)
     prove seating.hangs_from(layout, seats, plug.piece, slot.piece)
@@ -37,6 +32,7 @@ pub fn seat(layout: Layout, edit seats: List<Size?>) {
   }
 }
 
+// `seats` is what `in_use` and `feeders` were worked out from.
 fn open_slot(
   layout: Layout,
   plug: Size,
@@ -49,9 +45,7 @@ fn open_slot(
   claim result is not none or seating.is_stuck(layout, seats, plug)
 
   options = layout.slots_for(plug)
-  for at, number in options {
-    invariant every done in options[..at] { seating.is_barred(layout, seats, plug, done) }
-
+  for number in options {
     slot = layout.slots[number]
     if feeders[slot.piece].has(layout.plugs[plug].piece) { continue }
     if not in_use[slot.piece].has(slot.index) and not slot.is_disabled(in_use) { return number }
@@ -66,10 +60,7 @@ fn feeders_of(layout: Layout, seats: [Size?]) -> List<Bits> {
 
   var feeders = List.filled_by(layout.piece_count, piece => bits.only(piece))
   for number, plug in layout.plugs {
-    invariant are_feeders(feeders, layout, seats)
-
     host = layout.slots[seats[number] else continue].piece
-    prove seating.hangs_from(layout, seats, plug.piece, host)
     link(edit feeders, plug.piece, host)
   }
 
@@ -97,36 +88,5 @@ spec fn are_feeders(feeders: [Bits], layout: Layout, seats: [Size?]) -> Bool {
     every feeder: Position {
       if own.has(feeder) { seating.hangs_from(layout, seats, piece, feeder) }
     }
-  }
-}
-
-// So one pass over the plugs is enough.
-proof fn seating_frees_nothing(layout: Layout, seats: [Size?], plug: Size, slot: Size) {
-  require plug < seats.size, seats[plug] is none, slot < layout.slots.size
-
-  spec after = seats.with_item_at(plug, slot)
-  claim every piece: Int {
-    every index: Int {
-      seating.is_in_use(layout, after, piece, index)
-        == (seating.is_in_use(layout, seats, piece, index)
-          or (layout.slots[slot].piece == piece and layout.slots[slot].index == index))
-    }
-  }
-
-  claim every start: Int {
-    every end: Int {
-      if seating.hangs_from(layout, seats, start, end) {
-        seating.hangs_from(layout, after, start, end)
-      }
-    }
-  }
-
-  claim every other: Int {
-    if seating.is_stuck(layout, seats, other) { seating.is_stuck(layout, after, other) }
-  }
-
-  prove after[plug] == slot and every at, seat in seats { at == plug or after[at] == seat }
-  prove every group: List<Int> {
-    if seating.is_closed(layout, after, group) { seating.is_closed(layout, seats, group) }
   }
 }

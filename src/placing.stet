@@ -96,10 +96,6 @@ fn connections_of(build: [Piece], numbered: Layout, seats: [Size?]) -> List<Conn
 
   var connections = List<Connection>()
   for number, seat in seats {
-    invariant every it in connections {
-      any plug in 0..seats.size { names_seat(build, numbered, seats, it, plug) }
-    }
-
     invariant every plug in 0..number {
       seats[plug] is none or any it in connections { names_seat(build, numbered, seats, it, plug) }
     }
@@ -114,7 +110,6 @@ fn connections_of(build: [Piece], numbered: Layout, seats: [Size?]) -> List<Conn
       slot: host.part.slots[slot.index].name,
     }
 
-    prove names_seat(build, numbered, seats, connection, number)
     connections.push(connection)
   }
 
@@ -133,15 +128,7 @@ fn disabled_slots(build: [Piece], numbered: Layout, in_use: [Bits]) -> List<Disa
   }
 
   var disabled = List<DisabledSlot>()
-  for at, slot in numbered.slots {
-    invariant every it in disabled {
-      any one in numbered.slots { one.is_disabled(in_use) and names_slot(build, it, one) }
-    }
-
-    invariant every one in numbered.slots[..at] {
-      not one.is_disabled(in_use) or any it in disabled { names_slot(build, it, one) }
-    }
-
+  for slot in numbered.slots {
     if not slot.is_disabled(in_use) { continue }
     host = build[slot.piece]
     disabled.push(DisabledSlot { host: host.id, slot: host.part.slots[slot.index].name })
@@ -150,6 +137,7 @@ fn disabled_slots(build: [Piece], numbered: Layout, in_use: [Bits]) -> List<Disa
   disabled
 }
 
+// `seats` is what `in_use` was worked out from.
 fn obstacle(
   numbered: Layout,
   plug: Size,

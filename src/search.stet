@@ -36,10 +36,7 @@ pub fn seat_plugs(layout: Layout, steps: Int = max_steps) -> List<Size?> {
   // Once a plug is refused, so are its piece's others with that connector.
   var refused = Set<(Int, Int)>()
   for number, plug in layout.plugs {
-    invariant identical(search.layout, layout) and search.seats.size == layout.plugs.size
-    invariant search.is_consistent()
     invariant search.wanted.all_distinct(one => one) and search.wanted.all(one => one < number)
-    invariant every one in search.wanted { is_seated(search.seats, one) }
     invariant if plans.has_plan(layout) {
       refused.is_empty() and every done in 0..number { search.wanted.has(done) }
     }
@@ -112,11 +109,6 @@ fn Search.try_adding(edit self, plug: Size) -> Bool {
   @wanted.push(plug)
   bans = Bans { slots: List.filled(@layout.piece_count, bits.empty()), hosts: @layout.barred_hosts }
   if @settle(bans) { return true }
-  prove every plan: Plan {
-    if plans.is_plan(@layout, plan) and plans.avoids_hosts(@layout, plan, @layout.barred_hosts) {
-      obeys(@layout, plan, bans)
-    }
-  }
 
   _ = @wanted.pop()
   @seats = seats
@@ -140,7 +132,6 @@ fn Search.settle(edit self, bans: Bans) -> Bool {
   if not @match_wanted(bans) { return false }
   ways_out = @ways_out_of_rivalry(bans) else @ways_out_of_loop(bans) else return true
   for at, stricter in ways_out {
-    invariant @is_consistent() and @seats.size == (old @seats).size
     invariant every failed in ways_out[..at] { leave_no_plan(@layout, failed) }
 
     if @settle(stricter) { return true }
@@ -163,7 +154,6 @@ fn Search.ways_out_of_rivalry(self, bans: Bans) -> List<Bans>? {
   slot = try clashing.max_by(each => each.rivals.size())
   unused = bans.with_slots(slot.piece, bits.only(slot.index))
   alone = bans.with_slots(slot.piece, slot.rivals)
-  prove @layout.slots.has(slot)
   prove every plan: Plan {
     if obeys(@layout, plan, bans) {
       if plans.uses_slot(plan, slot.piece, slot.index) {
@@ -187,13 +177,11 @@ fn Search.ways_out_of_loop(edit self, bans: Bans) -> List<Bans>? {
   var members = bits.empty()
   for at, piece in looped {
     invariant every one: Position { members.has(one) == looped[..at].has(one) }
-    invariant looped[..at].all(one => one < 64)
 
     members.add(piece)
   }
 
   ways_out = looped.map(piece => bans.with_hosts(piece, members))
-  prove members.has(looped[0])
   prove every plan: Plan {
     every at, piece in looped {
       if obeys(@layout, plan, bans) and not plans.plugs_into(@layout, plan, piece, members) {
@@ -219,10 +207,6 @@ fn Search.can_all_be_fed(edit self, bans: Bans) -> Bool {
     @spend(@wanted.size + @layout.piece_count)
     var starved = bits.empty()
     for number in @wanted {
-      invariant every piece: Position {
-        if starved.has(piece) { is_starved(@layout, bans, fed, piece) }
-      }
-
       plug = @layout.plugs[number]
       hosts = @layout.offering[plug.connector].without(bans.hosts[plug.piece])
       if not hosts.overlaps(fed) { starved.add(plug.piece) }
@@ -267,10 +251,7 @@ fn Search.match_wanted(edit self, bans: Bans) -> Bool {
 
   claim if succeeds and not result { leave_no_plan(@layout, bans) }
 
-  for at, plug in @wanted {
-    invariant @is_consistent() and @seats.size == (old @seats).size
-    invariant @wanted[..at].all(one => one < @seats.size)
-
+  for plug in @wanted {
     if @seats[plug] is some(slot) and not @may_use(plug, slot, bans) {
       @seats[plug] = none
       @holders[@group_of(slot)] = none
@@ -278,7 +259,6 @@ fn Search.match_wanted(edit self, bans: Bans) -> Bool {
   }
 
   unseated = @wanted.filter(plug => @seats[plug] is none)
-  prove unseated.all_distinct(one => one)
   for at, plug in unseated {
     invariant @is_consistent() and @seats.size == (old @seats).size
     invariant every later in at..unseated.size { not is_seated(@seats, unseated[later]) }
@@ -303,20 +283,22 @@ fn Search.seat(edit self, plug: Size, bans: Bans, edit tried: List<Bool>) -> Boo
   proved require @is_consistent(), is_pinned(@layout, @seats, tried, plug)
 
   claim @seats.size == (old @seats).size
+
+  // Only this plug's old group is left with a holder that has gone, and nobody loses their seat.
   claim if succeeds and result {
     is_seated(@seats, plug)
       and holders_are_seated(@layout, @seats, @holders, group_under(@layout, old @seats, plug))
       and every other in 0..@seats.size {
-        if other == plug {
-          true
-        } else if is_pinned(@layout, old @seats, old tried, other) {
-          @seats[other] == (old @seats)[other]
-        } else {
-          is_seated(@seats, other)
-        }
+        other == plug
+          or if is_pinned(@layout, old @seats, old tried, other) {
+            @seats[other] == (old @seats)[other]
+          } else {
+            is_seated(@seats, other)
+          }
       }
   }
 
+  // If it can't, then it and the holders that it asked have only each other's groups to go to.
   claim if succeeds and not result {
     @seats == old @seats
       and @holders == old @holders
@@ -338,9 +320,8 @@ fn Search.seat(edit self, plug: Size, bans: Bans, edit tried: List<Bool>) -> Boo
     }
   }
 
-  for at, slot in slots {
+  for slot in slots {
     invariant @seats == old @seats and @holders == old @holders
-    invariant every done in slots[..at] { is_ruled_out(layout, bans, tried, plug, done) }
     invariant are_dead_ends(layout, bans, @holders, old tried, tried)
 
     group = @group_of(slot)

@@ -39,7 +39,6 @@ fn judge_pieces(build: [Piece]) -> Verdict {
   too_large = amounts.clearance_shortfalls(build)
   unplaced = placement.unplaced.map(plug => Shortfall.slot(plug))
   prove every left in placement.unplaced { rules.reports(unplaced, :plug(left.piece, left.plug)) }
-  prove rules.reports_plugs(build, unplaced, placement.connections)
   proof exact_together(build, placement.connections, unplaced, overdrawn, too_large)
   shortfalls = unplaced + overdrawn + too_large
 
@@ -72,22 +71,6 @@ proof fn exact_together(
   require rules.has_no_repeats(too_large)
 
   claim rules.are_exact(build, unplaced + overdrawn + too_large, connections)
-
-  all = unplaced + overdrawn + too_large
-  prove every subject: rules.Subject {
-    if rules.reports(unplaced, subject) { rules.reports(all, subject) }
-  }
-
-  prove every subject: rules.Subject {
-    if rules.reports(overdrawn, subject) { rules.reports(all, subject) }
-  }
-
-  prove every subject: rules.Subject {
-    if rules.reports(too_large, subject) { rules.reports(all, subject) }
-  }
-
-  prove rules.has_no_repeats(unplaced + overdrawn)
-  prove rules.has_no_repeats(all)
 }
 
 // Nothing calls this. It's here for its claim.

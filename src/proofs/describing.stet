@@ -82,56 +82,6 @@ proof fn named_slots_agree(
     every index, slot in host.part.slots {
       rules.is_in_use(host, slot, connections) == seating.is_in_use(numbered, seats, at, index)
     }
-  } by {
-    use_agrees(build, numbered, seats, connections, at)
-  }
-
-  prove every slot in numbered.slots {
-    rules.is_disabled(build[slot.piece], build[slot.piece].part.slots[slot.index], connections)
-      == seating.is_disabled(numbered, seats, slot)
-  } by {
-    disabling_agrees(build, numbered, seats, connections, slot)
-  }
-}
-
-proof fn use_agrees(
-  build: [Piece],
-  numbered: Layout,
-  seats: [Size?],
-  connections: [Connection],
-  at: Int,
-) {
-  require rules.has_numbered_copies(build), name_seats(build, numbered, seats, connections)
-  require 0 <= at < build.size
-
-  claim every index, slot in build[at].part.slots {
-    rules.is_in_use(build[at], slot, connections) == seating.is_in_use(numbered, seats, at, index)
-  }
-
-  prove build[at].part.slots.all_distinct(slot => slot.name)
-}
-
-proof fn disabling_agrees(
-  build: [Piece],
-  numbered: Layout,
-  seats: [Size?],
-  connections: [Connection],
-  slot: SlotAt,
-) {
-  require numbering.is_slot(build, slot)
-  require every index, other in build[slot.piece].part.slots {
-    rules.is_in_use(build[slot.piece], other, connections)
-      == seating.is_in_use(numbered, seats, slot.piece, index)
-  }
-
-  claim rules.is_disabled(build[slot.piece], build[slot.piece].part.slots[slot.index], connections)
-    == seating.is_disabled(numbered, seats, slot)
-
-  slots = build[slot.piece].part.slots
-  prove every index in 0..slots.size {
-    slot.rivals.has(index)
-      == (slots[index].disables.has(slots[slot.index].name)
-        or slots[slot.index].disables.has(slots[index].name))
   }
 }
 
@@ -210,6 +160,5 @@ proof fn hanging_agrees(
     positions = range_list(0, build.size).filter(at => group.has(id_at(build, at)))
     prove every at in 0..build.size { positions.has(at) == group.has(build[at].id) }
     prove seating.is_closed(numbered, seats, positions)
-    prove positions.has(end)
   }
 }

@@ -47,7 +47,6 @@ proof fn ordered_assembly_has_plan(build: [Piece], numbered: Layout, connections
 
   plan = numbered.plugs.map(plug => seat_of(build, numbered, connections, plug))
   prove follows(build, numbered, connections, plan)
-  prove every at, plug in numbered.plugs { plans.is_offered(numbered, plug.connector, plan[at]) }
   prove every i in 0..plan.size {
     every j in 0..i { are_compatible(plan[i].slot, plan[j].slot) }
   } by {
@@ -66,7 +65,6 @@ proof fn ordered_assembly_has_plan(build: [Piece], numbered: Layout, connections
     plan_has_no_loop(build, numbered, connections, plan, members)
   }
 
-  prove plans.is_plan(numbered, plan)
   plan_keeps_copies_in_order(build, numbered, connections, plan)
 }
 
@@ -88,9 +86,7 @@ proof fn plug_is_joined(build: [Piece], numbered: Layout, connections: [Connecti
 
   piece = build[plug.piece]
   named = piece.part.plugs[plug.index]
-  prove rules.is_connected(piece, named.name, connections)
   it = connections.first_where(one => one.piece == piece.id and one.plug == named.name) else return
-  prove rules.joins_what_fits(build, it)
   prove every other in build { other.id != piece.id or identical(other.part, piece.part) }
   prove every other in piece.part.plugs {
     other.name != named.name or other.connector == named.connector
@@ -150,10 +146,6 @@ proof fn compatible_seats_are_proper(build: [Piece], numbered: Layout, plan: [Se
   claim every slot in numbered.slots {
     not plans.uses_slot(plan, slot.piece, slot.index) or plans.spares_rivals(plan, slot)
   }
-
-  prove every slot in numbered.slots {
-    not numbering.disables(build[slot.piece].part.slots, slot.index, slot.index)
-  }
 }
 
 proof fn plan_has_no_loop(
@@ -179,8 +171,6 @@ proof fn plan_has_no_loop(
     prove every at in inside {
       any it in connections { it.piece == id_at(build, at) and ids.has(it.host) }
     }
-
-    prove rules.is_loop(ids, connections)
   }
 }
 

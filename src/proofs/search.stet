@@ -84,12 +84,11 @@ spec fn are_dead_ends(
   tried.size == earlier.size and every group in 0..tried.size {
     if earlier[group] {
       tried[group]
-    } else if tried[group] {
-      group < holders.size
-        and holders[group] is some(holder)
-        and is_confined(layout, bans, tried, holder)
     } else {
-      true
+      not tried[group]
+        or (group < holders.size
+          and holders[group] is some(holder)
+          and is_confined(layout, bans, tried, holder))
     }
   }
 }
@@ -124,15 +123,11 @@ proof fn too_few_groups(
       group_under(layout, seats, holder_of(holders, group)) == group
     }
 
-    prove every one in crowd { is_confined(layout, bans, tried, one) }
     prove every one in crowd { is_tried(tried, planned_group(plan, one)) } by {
       stays_confined(layout, bans, tried, one, plan)
     }
 
-    prove crowd.all_distinct(one => one)
-    prove crowd.all_distinct(one => planned_group(plan, one))
     prove every group in 0..tried.size { not is_tried(tried, group) or groups.has(group) }
-    prove every one in crowd { groups.has(planned_group(plan, one)) }
     pigeonhole(crowd, one => planned_group(plan, one), groups)
   }
 }
@@ -141,9 +136,6 @@ proof fn stays_confined(layout: Layout, bans: Bans, tried: [Bool], plug: Int, pl
   require obeys(layout, plan, bans), is_confined(layout, bans, tried, plug)
 
   claim is_tried(tried, planned_group(plan, plug))
-
-  prove plans.is_offered(layout, layout.plugs[plug].connector, plan[plug])
-  prove is_open_to(layout, bans, plug, plan[plug].number)
 }
 
 spec fn holder_of(holders: [Size?], group: Int) -> Int {
