@@ -4,18 +4,21 @@
 - **Does a replacement have to fix the whole build?** Here it does. So a build with two unrelated faults may get no suggestion, though one swap would mend one of them.
 - **What can be added to a build that already falls short?** Here, any part that brings no new shortfall and makes none worse. So a part is listed only once the build has the slots, cables and power that it needs.
 - **Does a build have to be a whole computer?** Here it doesn't. The verdict says whether the chosen parts fit, so an empty build fits, and so does a case by itself.
+- **How hard a build has to be answered?** Here the search has a fixed budget, and says `too_complex` past it. That's reached by about 1 in 50 random builds of up to 12 parts, if nearly every part can plug into every other and has slots that disable others. It can happen to a build that would fit.
 
 ## What must always hold
 1. No slot or cable serves two parts.
 2. A disabled slot serves no part.
 3. I get the same verdict in whatever order I added my parts.
 4. A suggested replacement never gives me a new conflict, and nor does a part that's listed as one I can add.
-5. If I'm told that my build fits, every plug has a slot, and there's enough power and space. If I'm told that it doesn't, there really is no way to put it together.
-6. Only I can change my builds, and only I and the support staff can see them. Only editors change the catalog.
+5. If I'm told that my build fits, every plug has one slot, nothing is plugged in a loop, and there's enough power and space. If I'm told that it doesn't, there really is no way to put it together.
+6. Each shortfall that I'm shown is real, with the right amounts or reason, and none is left out.
+7. Only I can change my builds, and only I and the support staff can see them. Only editors change the catalog.
 
 ## Other rules
 - A build is saved whether or not it fits. Its verdict is worked out when it's asked for, so it changes if an editor changes one of its parts.
 - A part that's in any build can't be deleted (409). A build can't name a part that isn't in the catalog (422).
+- So an editor can learn that some build has a part, though not whose. Builds are numbered in sequence, so an id shows how many have been saved.
 - Disabling works both ways, whichever slot lists the other, and only within one copy of a part.
 - Parts can't plug into themselves, or into each other in a loop, so splitters can't make power from nothing. So describe a case's lead to the board as a part of its own, which plugs into both.
 - When not every plug can be seated, parts with lower ids come first, and then a part's plugs in the order listed. So the shortfalls are real, but may not be the fewest possible.

@@ -57,24 +57,34 @@ Send `Authorization: Bearer TOKEN`. An account's role is `customer`, `editor`, `
 
 - A verdict calls one copy of a part a *piece*, as in `{"part_id": 3, "number": 1}`. A shortfall's `type` is `resource` or `clearance`, with what's `needed` and `available`, or else `slot`, with a `reason`: the slot is `missing`, `taken` or `disabled`, or using it would be `circular`.
 - A list has `items`, and a `next` to pass as `?after=` if there's more. A page of additions or replacements covers up to 200 of the catalog's parts, so it can be empty and still have a `next`.
-- Placing parts is a hard problem in general. If a build takes too long a search, as with two dozen cards that each have slots that disable others, its checks answer 422 `too_complex` and don't guess. A part that couldn't be tried for that reason is listed under `undecided`.
+- Placing parts is a hard problem in general. If a build takes too long a search, as with two dozen cards that each have slots that disable others, or a dozen parts that also plug into each other in many ways, its checks answer 422 `too_complex` and don't guess. A part that couldn't be tried for that reason is listed under `undecided`.
 - A write with an `Idempotency-Key` header is safe to repeat, apart from making a token.
 
 ## How sure it is
 
-**Proved,** for the function that judges a list of parts, whenever it returns:
-- The verdict is the same in whatever order the parts are listed.
-- It reports a shortfall of resources if and only if there is one, and likewise for clearances. The names and amounts in the report are only tested.
-- After a suggested replacement, the build's verdict has no shortfall at all. After a listed addition, a build that fitted still does.
+**Proved,** for any catalog and build, of every verdict that's given. `is_right` in src/rules.stet has the exact terms, and is claimed of what the verdict's handler returns.
+- If it says that a build doesn't fit, there's no way to put it together within its resources and clearances. It reports a plug with no slot only if there's no way to seat them all.
+- It's the same in whatever order the parts are listed.
+- Each resource and clearance that falls short is reported once, with the right `needed` and `available`, and no others are.
+- Each `reason` is true of the placement that's shown. No plug is left out beside a free, working slot that accepts it, unless using that would make a loop.
+- `disabled` has the slots that a slot in use disables, and no others.
 
-**Checked on every call,** by an inspection that's proved to pass exactly the placements that keep these rules. If the search ever broke one, the request would fail and show no placement.
+**Proved,** for each part that's tried as an addition or a replacement:
+- An addition is listed exactly when the build has room for another part, and its verdict would have no new or larger shortfall. So it leaves no plug without a slot that had one, overdraws no resource further, and crowds no part further. `resolves` counts the shortfalls that would go.
+- A swap is listed exactly when it puts a different part of the same kind in place of one in the build, and the build then fits.
+- A part whose build is too complex to judge is marked as undecided, and isn't just dropped.
+
+**Checked on every call,** by an inspection that's proved to pass exactly the placements that keep these rules. If the search ever broke one, the request would fail and show no placement. What "fits" promises, here and above, rests on this.
 - No slot or cable serves two plugs, and a disabled slot serves none.
-- Each connection joins a plug to another piece's slot that accepts it, and in a build that fits, every plug has one.
+- Each connection joins a plug to another piece's slot that accepts it, and no pieces plug into each other in a loop.
+- Each plug is in one slot, or else is reported once as having none. In a build that fits, every plug has a slot.
 
 **Only tested:**
-- A plug is left out only if there's no way to seat it, and pieces never plug into each other in a loop. Both are compared with a model that tries every seating, on thousands of small builds.
-- An addition to a build that falls short makes nothing worse, and no addition or replacement is missed.
-- Who may see and change what, saving and loading, paging, races and retries.
+- That there's an answer at all. The proofs say nothing of a request that ends in `too_complex` or fails the inspection. Tests place thousands of random builds, and some of up to 64 parts that are known to fit.
+- Which plugs are left out when not all can be seated. That's compared with a model that tries every seating, on builds of up to 12 plugs.
+- Loading the right build and parts from the database, choosing which parts to try, the names in the advice, paging and writing the JSON. The routes are compared with the proved functions as a build and the catalog change.
+- Who may see and change what, on every route, and that no reply to another customer or an editor depends on a build's name or parts. NOTES.md has two things that they can learn.
+- Saving, races and retries.
 - The largest requests, against the built program (test/largest.py).
 
 NOTES.md has the open questions and the smaller rules.
