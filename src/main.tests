@@ -304,6 +304,37 @@ test "parts that each fit fail as a set, in the same way whatever order they cam
   })
 }
 
+test "fans and lights that are chosen before a board get a verdict, and the board is suggested" {
+  with_server(() => {
+    splitter = add_part(`
+      {"name":"Fork","kind":"cable","plugs":[{"name":"in","connector":"pwm"}],
+       "slots":[{"name":"a","accepts":["pwm"]},{"name":"b","accepts":["pwm"]}]}
+      `)
+    lit_fan = add_part(`
+      {"name":"Halo","kind":"fan",
+       "plugs":[{"name":"motor","connector":"pwm"},{"name":"light","connector":"rgb"}],
+       "slots":[{"name":"motor","accepts":["pwm"]},{"name":"light","accepts":["rgb"]}]}
+      `)
+    strip = add_part(`
+      {"name":"Glow","kind":"light","plugs":[{"name":"in","connector":"rgb"}],
+       "slots":[{"name":"out","accepts":["rgb"]}]}
+      `)
+    board = add_part(`
+      {"name":"Meadow","kind":"board",
+       "slots":[{"name":"fan","accepts":["pwm"]},{"name":"light","accepts":["rgb"]}]}
+      `)
+
+    ann = add_user("ann")
+    build = save_build(ann, [splitter, splitter, strip, strip] + List.filled(9, lit_fan))
+    verdict = ann.get("{build}/verdict")
+    expect verdict.status() == 200 and verdict.json_at("fits") == "false"
+
+    boards = ann.get("{build}/additions?kind=board")
+    expect boards.int_at("items.0.part.id") == board
+    expect boards.int_at("items.0.resolves") == verdict.int_at("shortfalls.size")
+  })
+}
+
 test "the parts that can be added are listed in pages, and by kind" {
   with_server(() => {
     supply = add_part(`{"name":"Volt","kind":"supply","provides":{"watts":300}}`)
