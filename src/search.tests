@@ -1,6 +1,7 @@
 // Compares the search with a model that tries every slot for every plug.
 import random { Rng }
-import ./parts { Plug, Slot }
+import ./inspection
+import ./parts { Label, Part, Plug, Slot }
 import ./pieces { Catalog, Piece, PieceId, max_pieces }
 import ./placing { DisabledSlot, Placement }
 import ./samples { Shape }
@@ -167,6 +168,40 @@ test "a build that has been put together is never said to fall short" {
   }
 
   expect large >= 20 and undecided <= 60
+}
+
+const chain_connectors: List<Label> = ["pwm", "rgb", "power"]
+
+// A fan, a light, a splitter or a hub. It only has slots for what it takes in itself.
+fn random_accessory(edit rng: Rng) -> Part {
+  var plugs = List<Plug>(), slots = List<Slot>()
+  for connector in chain_connectors {
+    if rng.below(2) == 0 { continue }
+    plugs.push(Plug { name: connector, connector })
+    for index in 0..[0, 1, 1, 2, 6][rng.below(5)] {
+      slots.push(Slot { name: "{connector}{index}", accepts: [connector] })
+    }
+  }
+
+  Part { name: "Accessory", kind: "accessory", plugs, slots }
+}
+
+test "accessories that nothing feeds are always placed, however their chains cross" {
+  set_time_limit(120s)
+  var rng = random.new(9), large = 0
+  for _ in 0..300 {
+    var catalog = Catalog()
+    shape = Shape { parts: 2 + rng.below(10), pieces: max_pieces }
+    for id in 0..shape.parts { catalog[id] = Frozen.of(random_accessory(edit rng)) }
+    build = pieces.of(catalog, samples.random_build(edit rng, shape))
+
+    placement = placing.place(build, steps: 5_000_000)
+    expect inspection.is_sound(build, placement)
+    expect placement.unplaced.is_empty() == needs_of(build).is_empty()
+    if placement.connections.size >= 40 { large += 1 }
+  }
+
+  expect large >= 50
 }
 
 // ## What's said about a placement
