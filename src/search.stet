@@ -15,37 +15,51 @@ import ./plans { Plan, Seat }
 
 part proofs/search
 
-// That can take exponential time, so it gives up after this many steps. It counts steps and not
+// That can take exponential time, so a search stops after this many steps. It counts steps and not
 // seconds, so that a build gets the same answer on any machine.
 pub const max_steps = 50_000_000
 
 pub data TooComplex {}
 
-// Returns each plug's slot, or none for one that can't be seated.
+// Returns each plug's slot, or none for one that's left out. It only gives up if it can't tell
+// whether they can all be seated.
 pub fn seat_plugs(layout: Layout, steps: Int = max_steps) -> List<Size?> {
   claim if succeeds { result.size == layout.plugs.size }
   claim if succeeds and plans.has_plan(layout) { result.all(seat => seat is not none) }
 
-  var search = Search {
-    layout,
-    seats: List.filled(layout.plugs.size, none),
-    holders: List.filled(layout.slots.size, none),
-    steps_left: steps,
-  }
+  var search = Search(layout, steps), is_known_short = false
 
-  // Once a plug is refused, so are its piece's others with that connector.
-  var refused = Set<(Int, Int)>()
+  // Once a plug is left out, so are its piece's others with that connector.
+  var left_out = Set<(Int, Int)>()
   for number, plug in layout.plugs {
     invariant search.wanted.all_distinct(one => one) and search.wanted.all(one => one < number)
-    invariant if plans.has_plan(layout) {
-      refused.is_empty() and every done in 0..number { search.wanted.has(done) }
-    }
+    invariant if is_known_short { not plans.has_plan(layout) }
 
     need: (Int, Int) = (plug.piece, plug.connector)
-    if not refused.has(need) and not search.try_adding(number) { refused.add(need) }
+    if left_out.has(need) { continue }
+
+    // If a hard plug has used up the steps, each later one still gets a share.
+    search.steps_left = max(search.steps_left, steps / layout.plugs.size)
+    outcome = search.try_adding(number)
+    if outcome is not :seated { left_out.add(need) }
+    if outcome is :impossible { is_known_short = true }
   }
 
-  search.seats
+  if is_known_short or search.seats.all(seat => seat is not none) { return search.seats }
+  seat_all_at_once(layout, steps) else search.seats
+}
+
+// It's none if that can't be done. A whole build can be far easier to decide than some of its plugs
+// are, as when it has chains of fans and nothing to feed them.
+fn seat_all_at_once(layout: Layout, steps: Int) -> List<Size?>? {
+  claim if succeeds and result is none { not plans.has_plan(layout) }
+  claim if succeeds and result is some(seats) {
+    seats.size == layout.plugs.size and seats.all(seat => seat is not none)
+  }
+
+  var search = Search(layout, steps)
+  search.wanted = List.filled_by(layout.plugs.size, number => Size(number))
+  if search.settle(Bans(layout)) { search.seats } else { none }
 }
 
 type Search {
@@ -56,10 +70,23 @@ type Search {
   steps_left: Int,
 }
 
+fn Search.new(layout: Layout, steps: Int) -> Search {
+  Search {
+    layout,
+    seats: List.filled(layout.plugs.size, none),
+    holders: List.filled(layout.slots.size, none),
+    steps_left: steps,
+  }
+}
+
 // What one branch of the search has ruled out.
 type Bans {
   slots: List<Bits>,  // for each piece, its slots that can't be used
   hosts: List<Bits>,  // for each piece, those that it can't plug into
+}
+
+fn Bans.new(layout: Layout) -> Bans {
+  Bans { slots: List.filled(layout.piece_count, bits.empty()), hosts: layout.barred_hosts }
 }
 
 fn Bans.with_slots(self, piece: Size, slots: Bits) -> Bans {
@@ -90,30 +117,25 @@ fn Bans.with_hosts(self, piece: Size, hosts: Bits) -> Bans {
   bans
 }
 
-fn Search.try_adding(edit self, plug: Size) -> Bool {
+type Outcome = seated | impossible | out_of_steps
+
+// Unless the plug is seated, the seats stay as they were.
+fn Search.try_adding(edit self, plug: Size) -> Outcome {
   proved require @is_consistent(), @wanted.all_distinct(one => one), not @wanted.has(plug)
-  proved require every one in @wanted { is_seated(@seats, one) }
 
-  claim if succeeds { @is_consistent() and @seats.size == (old @seats).size }
-  claim if succeeds {
-    @wanted == if result { old @wanted + [plug] } else { old @wanted }
-  }
-
-  claim if succeeds {
-    every one in @wanted { is_seated(@seats, one) }
-  }
-
-  claim if succeeds and not result { not plans.has_plan(@layout) }
+  claim @is_consistent() and @seats.size == (old @seats).size
+  claim @wanted == if result is :seated { old @wanted + [plug] } else { old @wanted }
+  claim if result is :impossible { not plans.has_plan(@layout) }
 
   (seats, holders) = (copy @seats, copy @holders)
   @wanted.push(plug)
-  bans = Bans { slots: List.filled(@layout.piece_count, bits.empty()), hosts: @layout.barred_hosts }
-  if @settle(bans) { return true }
+  is_settled: Bool? = @settle(Bans(@layout)) catch TooComplex(_) { none }
+  if is_settled == true { return :seated }
 
   _ = @wanted.pop()
   @seats = seats
   @holders = holders
-  false
+  if is_settled is none { :out_of_steps } else { :impossible }
 }
 
 // Seats all of the wanted plugs with no clash, or returns false if `bans` leave no way to.
