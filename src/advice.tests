@@ -35,6 +35,21 @@ test "a build that falls short can take what helps or does no harm" {
   expect addable(catalog, [0]).map(it => (it.part.id, it.resolves)) == [(1, 1), (2, 0)]
 }
 
+test "three fans on one header can take a splitter, whether it's older or newer than they are" {
+  splitter = part(`
+    "plugs":[{"name":"in","connector":"pwm"}],
+    "slots":[{"name":"a","accepts":["pwm"]},{"name":"b","accepts":["pwm"]}]
+    `)
+  catalog = catalog_of([
+    splitter,
+    part(`"slots":[{"name":"header","accepts":["pwm"]}]`),
+    part(`"plugs":[{"name":"motor","connector":"pwm"}]`),
+    splitter,
+  ])
+  expect addable(catalog, [1, 2, 2, 2]).map(it => (it.part.id, it.resolves))
+    == [(0, 1), (1, 1), (3, 1)]
+}
+
 test "a build that fits can take exactly the parts that leave it fitting" {
   var rng = random.new(2), listed = 0
   for _ in 0..1000 {
