@@ -1,4 +1,5 @@
 import random
+import ./parts { Connectors, Label, Plug, Slot }
 import ./samples { catalog_of, part }
 
 fn addable(catalog: Catalog, part_ids: List<Int>) -> List<Addition> {
@@ -48,6 +49,35 @@ test "three fans on one header can take a splitter, whether it's older or newer 
   ])
   expect addable(catalog, [1, 2, 2, 2]).map(it => (it.part.id, it.resolves))
     == [(0, 1), (1, 1), (3, 1)]
+}
+
+fn wired(plugs: List<Label>, slot_count: Size, accepts: Connectors) -> Frozen<Part> {
+  Frozen.of(Part {
+    name: "Part",
+    kind: "part",
+    plugs: plugs.map(connector => Plug { name: connector, connector }),
+    slots: List.filled_by(slot_count, index => Slot { name: "s{index}", accepts }),
+  })
+}
+
+test "a part that turns one slot into several is offered for all that it gains, whatever its id" {
+  var rng = random.new(10), ids = List.filled_by(3, id => id)
+  for _ in 0..500 {
+    rng.shuffle(edit ids)
+    (board, device, hub) = (ids[0], ids[1], ids[2])
+    (ports, short, outlets) = (1 + rng.below(3), rng.below(6), 1 + rng.below(4))
+
+    // It's a splitter, whose devices may have slots of their own, or else an adapter.
+    is_splitter = rng.below(2) == 0
+    var catalog = Catalog()
+    catalog[board] = wired([], ports, ["wide", "narrow"])
+    catalog[device] = wired(["narrow"], if is_splitter { rng.below(3) } else { 0 }, ["other"])
+    catalog[hub] = wired(if is_splitter { ["narrow"] } else { ["wide"] }, outlets, ["narrow"])
+
+    offered = addable(catalog, [board] + List.filled(ports + short, device))
+    expect offered.filter(it => it.part.id == hub).map(it => it.resolves)
+      == [min(short, outlets - 1)]
+  }
 }
 
 test "a build that fits can take exactly the parts that leave it fitting" {
