@@ -21,7 +21,7 @@
 - So an editor can learn that some build has a part, though not whose. Builds are numbered in sequence, so an id shows how many have been saved.
 - Disabling works both ways, whichever slot lists the other, and only within one copy of a part.
 - Parts can't plug into themselves, or into each other in a loop, so splitters can't make power from nothing. So describe a case's lead to the board as a part of its own, which plugs into both.
-- When not every plug can be seated, parts with lower ids come first, and then a part's plugs in the order listed. In such a build, a plug is also left out if finding it a slot takes too long a search. So the shortfalls are real, but may not be the fewest possible.
+- When not every plug can be seated, a plug comes first if its own part has a slot for the same connector, as a splitter does. Next come the other plugs of parts that have slots, and then the rest. Ties go to the lower part id, and then to the plug that's listed first. In such a build, a plug is also left out if finding it a slot takes too long a search. So the shortfalls are real, but may not be the fewest possible.
 - A copy of a part plugs into an earlier copy. It only plugs into a later one if the build falls short, the plug would otherwise be left out, and the slot is free and makes no loop. Nothing is moved to make room for that.
 - A part's slots and amounts count even if it has no place itself, so one fault is reported once.
 - A resource that nothing provides has 0 available. A clearance that nothing `allows` has no limit. A part doesn't limit or narrow its own clearance, and what's available can be negative.

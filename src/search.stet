@@ -31,10 +31,13 @@ pub fn seat_plugs(layout: Layout, steps: Int = max_steps) -> List<Size?> {
 
   // Once a plug is left out, so are its piece's others with that connector.
   var left_out = Set<(Int, Int)>()
-  for number, plug in layout.plugs {
-    invariant search.wanted.all_distinct(one => one) and search.wanted.all(one => one < number)
+  order = seating_order(layout)
+  for at, number in order {
+    invariant search.wanted.all_distinct(one => one)
+    invariant search.wanted.all(one => order[..at].has(one))
     invariant if is_known_short { not plans.has_plan(layout) }
 
+    plug = layout.plugs[number]
     need: (Int, Int) = (plug.piece, plug.connector)
     if left_out.has(need) { continue }
 
@@ -47,6 +50,20 @@ pub fn seat_plugs(layout: Layout, steps: Int = max_steps) -> List<Size?> {
 
   if is_known_short or search.seats.all(seat => seat is not none) { return search.seats }
   seat_all_at_once(layout, steps) else search.seats
+}
+
+// Where slots are short, a splitter has to get one before the parts that could plug into it, or it
+// would be the one that's left out. So first come the plugs whose pieces offer the same connector,
+// and then those whose pieces have any slot.
+fn seating_order(layout: Layout) -> List<Size> {
+  claim result.all_distinct(number => number)
+
+  var hosts = bits.empty()
+  for slot in layout.slots { hosts.add(slot.piece) }
+  List.filled_by(layout.plugs.size, number => Size(number)).sorted_by(number => {
+    plug = layout.plugs[number]
+    (not layout.offering[plug.connector].has(plug.piece), not hosts.has(plug.piece))
+  })
 }
 
 // It's none if that can't be done. A whole build can be far easier to decide than some of its plugs

@@ -47,6 +47,13 @@ fn needs_of(build: [Piece]) -> List<Need> {
   build.flat_map(piece => piece.part.plugs.map(plug => Need { piece: piece.id, plug }))
 }
 
+// Plugs of a lower rank are seated first.
+fn rank(need: Need, build: [Piece]) -> Int {
+  piece = build.first_where(it => it.id == need.piece) else panic("no such piece")
+  if piece.part.slots.any(slot => slot.accepts.has(need.plug.connector)) { return 0 }
+  if piece.part.slots.is_empty() { 2 } else { 1 }
+}
+
 fn expect_same_as_model(build: [Piece]) {
   placement = placing.place(build)
   needs = needs_of(build)
@@ -54,13 +61,14 @@ fn expect_same_as_model(build: [Piece]) {
 
   // A plug is left out only if it can't be seated along with those before it.
   var seated = List<Need>()
-  for need in needs {
+  for need in needs.sorted_by(it => rank(it, build)) {
     if can_seat(build, seated + [need], [], keeps_copies_in_order: true) { seated.push(need) }
   }
 
   // Only a plug that's left over goes into a later copy.
   searched = placement.connections.filter(it => not is_later_copy(it.host, it.piece))
-  expect searched.map(it => (it.piece, it.plug)) == seated.map(it => (it.piece, it.plug.name))
+  expect searched.map(it => (it.piece, it.plug))
+    == needs.filter(it => seated.has(it)).map(it => (it.piece, it.plug.name))
 
   _ = links_of(build, placement)
 }
