@@ -96,6 +96,19 @@ def hard_builds():
     assert page == {"items": [], "undecided": [sata]}
 
 
+def crossed_hubs():
+    """Hubs that could feed each other in many ways, nearly all of which make a loop."""
+    pwm, rgb, power = plugs("pwm", 1), plugs("rgb", 1), plugs("power", 1)
+    board = add_part("board", slots=slots("pwm", 2) + slots("rgb", 1) + slots("power", 2))
+    fan_hub = add_part("hub", plugs=pwm + rgb + power, slots=slots("pwm", 2) + slots("rgb", 6))
+    power_hub = add_part("hub", plugs=rgb + power, slots=slots("rgb", 2) + slots("power", 6))
+    light_hub = add_part("hub", plugs=rgb + power, slots=slots("rgb", 6))
+    light = add_part("light", plugs=rgb + power, slots=slots("power", 1))
+
+    build = save_build([board] + [fan_hub] * 7 + [power_hub] * 7 + [light_hub] * 4 + [light] * 11)
+    assert call("GET", f"{build}/verdict")["fits"]
+
+
 def most_builds():
     """The admin's own account is filled to its quota."""
     part = add_part("fan")
@@ -118,6 +131,7 @@ server = subprocess.Popen([os.environ["PROGRAM"]], env={**os.environ, "ADMIN_TOK
 try:
     wait_for_server()
     hard_builds()
+    crossed_hubs()
     largest_builds()
     most_builds()
 finally:
