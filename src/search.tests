@@ -212,6 +212,25 @@ test "accessories that nothing feeds are always placed, however their chains cro
   expect large >= 50
 }
 
+test "accessories that have been put together on a board are always found to fit" {
+  set_time_limit(5m)
+  headers = chain_connectors.map(connector => Slot { name: connector, accepts: [connector] })
+  var rng = random.new(11), large = 0
+  for _ in 0..300 {
+    var catalog = Catalog()
+    for id in 0..3 + rng.below(8) { catalog[id] = Frozen.of(random_accessory(edit rng)) }
+    board = rng.below(catalog.size)
+    catalog[board] = Frozen.of(Part { name: "Board", kind: "board", slots: headers })
+    build = pieces.of(catalog, assembled(edit rng, catalog).first_items(30))
+
+    placement = placing.place(build, steps: 5_000_000)
+    expect placement.unplaced == [] and inspection.is_sound(build, placement)
+    if placement.connections.size >= 40 { large += 1 }
+  }
+
+  expect large >= 50
+}
+
 // ## What's said about a placement
 
 fn is_in_use(host: PieceId, slot: Slot, links: [Link]) -> Bool {
