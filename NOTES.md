@@ -4,7 +4,7 @@
 - **Does a replacement have to fix the whole build?** Here it does. So a build with two unrelated faults may get no suggestion, though one swap would mend one of them.
 - **What can be added to a build that already falls short?** Here, any part that brings no new shortfall and makes none worse. So a part is listed only once the build has the slots, cables and power that it needs.
 - **Does a build have to be a whole computer?** Here it doesn't. The verdict says whether the chosen parts fit, so an empty build fits, and so does a case by itself.
-- **How hard a build has to be answered?** Here the search has a fixed budget, and says `too_complex` past it. That's reached by about 1 in 50 random builds of up to 12 parts, if nearly every part can plug into every other and has slots that disable others. It can happen to a build that would fit.
+- **How hard a build has to be answered?** Here the search has a fixed budget, and says `too_complex` past it. That's reached by 18 cards that each take one M.2 or two SATA drives, with one drive too many. It can happen to a build that would fit, as it does to about 1 in 100 of up to 30 parts, if nearly every part can plug into every other and has slots that disable others. Such a build gets no advice either, and isn't told of a shortfall of power or space.
 
 ## What must always hold
 1. No slot or cable serves two parts.

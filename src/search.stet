@@ -9,6 +9,7 @@
 // a clash in the result. If there's one, it tries each way of banning that clash, and matches
 // again. Every proper seating obeys one of those bans, so none is missed.
 import graph { Graph }
+import random
 import ./bits { Bits, Position }
 import ./layout { Layout }
 import ./plans { Plan, Seat }
@@ -49,7 +50,7 @@ pub fn seat_plugs(layout: Layout, steps: Int = max_steps) -> List<Size?> {
   }
 
   if is_known_short or search.seats.all(seat => seat is not none) { return search.seats }
-  seat_all_at_once(layout, steps) else search.seats
+  find_full_seating(layout, steps) else search.seats
 }
 
 // Where slots are short, a splitter has to get one before the parts that could plug into it, or it
@@ -68,14 +69,39 @@ fn seating_order(layout: Layout) -> List<Size> {
 
 // It's none if that can't be done. A whole build can be far easier to decide than some of its plugs
 // are, as when it has chains of fans and nothing to feed them.
-fn seat_all_at_once(layout: Layout, steps: Int) -> List<Size?>? {
+fn find_full_seating(layout: Layout, steps: Int) -> List<Size?>? {
+  claim if succeeds and result is none { not plans.has_plan(layout) }
+  claim if succeeds and result is some(seats) {
+    seats.size == layout.plugs.size and seats.all(seat => seat is not none)
+  }
+
+  // One bad choice early on can take any number of steps to undo, so many short tries in different
+  // orders find far more than one long try. The seed is fixed, so a build always gets the same
+  // ones.
+  numbers = List.filled_by(layout.plugs.size, number => Size(number))
+  var rng = random.new(0)
+  for _ in 0..short_tries {
+    var order = copy numbers
+    rng.shuffle(edit order)
+    return seat_all(layout, order, steps / short_tries) catch TooComplex(_) { continue }
+  }
+
+  seat_all(layout, numbers, steps)
+}
+
+const short_tries = 100
+
+fn seat_all(layout: Layout, order: [Size], steps: Int) -> List<Size?>? {
+  proved require order.all_distinct(number => number)
+  proved require every number in 0..layout.plugs.size { order.has(number) }
+
   claim if succeeds and result is none { not plans.has_plan(layout) }
   claim if succeeds and result is some(seats) {
     seats.size == layout.plugs.size and seats.all(seat => seat is not none)
   }
 
   var search = Search(layout, steps)
-  search.wanted = List.filled_by(layout.plugs.size, number => Size(number))
+  search.wanted = order
   if search.settle(Bans(layout)) { search.seats } else { none }
 }
 
@@ -210,7 +236,7 @@ fn Search.ways_out_of_rivalry(self, bans: Bans) -> List<Bans>? {
 fn Search.ways_out_of_loop(edit self, bans: Bans) -> List<Bans>? {
   claim if succeeds and result is some(ways_out) { lose_no_plan(@layout, ways_out, bans) }
 
-  looped = try @find_loop()
+  looped = @in_wanted_order(try @find_loop())
   if looped.is_empty() { panic("a loop has a piece in it") }
   if not @can_all_be_fed(bans) { return [] }
   var members = bits.empty()
@@ -234,6 +260,13 @@ fn Search.ways_out_of_loop(edit self, bans: Bans) -> List<Bans>? {
   }
 
   ways_out
+}
+
+// A piece whose plug came first is the first to be tried at the head of the chain.
+fn Search.in_wanted_order(self, pieces: [Size]) -> List<Size> {
+  var turns = List.filled(@layout.piece_count, 0)
+  for turn, plug in reverse @wanted { turns[@layout.plugs[plug].piece] = turn }
+  pieces.sorted_by(piece => turns[piece])
 }
 
 // Whether the pieces could be put in an order in which each only needs those before it, if slots

@@ -175,7 +175,7 @@ test "a build that has been put together is never said to fall short" {
     if placement.connections.size >= 64 { large += 1 }
   }
 
-  expect large >= 20 and undecided <= 60
+  expect large >= 20 and undecided <= 35
 }
 
 const chain_connectors: List<Label> = ["pwm", "rgb", "power"]
@@ -295,6 +295,6 @@ test "each reason is true, and just the slots that are disabled are listed" {
     })
   }
 
-  expect undecided <= if shape.pieces > 6 { 200 } else { 0 }
+  expect undecided <= if shape.pieces > 6 { 30 } else { 0 }
   expect reasons.size == 4 and reasons.all((_, count) => count > 100)
 }
