@@ -80,10 +80,12 @@ def largest_builds():
     assert len([item for item in page["items"] if item["add"]["id"] == root]) == 64
 
 
+M2_OR_TWO_SATA = [{"name": "m2", "accepts": ["m2"], "disables": ["sata0", "sata1"]}] + slots("sata", 2)
+
+
 def hard_builds():
     """Each card takes one M.2 drive or two SATA drives, and the drives just fail to fit."""
-    m2_slot = {"name": "m2", "accepts": ["m2"], "disables": ["sata0", "sata1"]}
-    card = add_part("card", slots=[m2_slot] + slots("sata", 2))
+    card = add_part("card", slots=M2_OR_TWO_SATA)
     m2, sata = add_part("m2", plugs=plugs("m2", 1)), add_part("sata", plugs=plugs("sata", 1))
 
     verdict = call("GET", save_build([card] * 16 + [m2] * 8 + [sata] * 17) + "/verdict")
@@ -94,6 +96,19 @@ def hard_builds():
     assert call("GET", f"{build}/verdict", status=422)["code"] == "too_complex"
     page = call("GET", save_build([card] * 24 + [m2] * 12 + [sata] * 24) + "/additions?kind=sata")
     assert page == {"items": [], "undecided": [sata]}
+
+
+def hard_swaps():
+    """The build is easy to judge, but one candidate makes a hard one in each of 64 ways."""
+    ids = [add_part("any", slots=M2_OR_TWO_SATA) for _ in range(24)]
+    ids += [add_part("any", plugs=plugs("m2", 1)) for _ in range(12)]
+    ids += [add_part("any", plugs=plugs("sata", 1)) for _ in range(24)]
+    ids += [add_part("any", consumes={"watts": 1}) for _ in range(4)]
+    hard = add_part("any", plugs=plugs("sata", 3))
+    add_part("any")
+
+    page = call("GET", f"{save_build(ids)}/replacements?after={ids[-1]}")
+    assert page == {"items": [], "undecided": [hard], "next": hard}
 
 
 def crossed_hubs():
@@ -131,6 +146,7 @@ server = subprocess.Popen([os.environ["PROGRAM"]], env={**os.environ, "ADMIN_TOK
 try:
     wait_for_server()
     hard_builds()
+    hard_swaps()
     crossed_hubs()
     largest_builds()
     most_builds()
