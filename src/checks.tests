@@ -1,3 +1,4 @@
+import random
 import tasks
 
 test "a slow page ends early, and goes on from where it stopped" {
@@ -7,4 +8,31 @@ test "a slow page ends early, and goes on from where it stopped" {
   })
 
   expect page.items == [3, 5] and page.undecided == [5] and page.next == 5
+}
+
+// Like `request.compute`, it fails if it's stopped.
+fn compute_for(time: Duration, candidate: Int) -> Findings<Int> {
+  if tasks.sleep(time) is not :woke { fail error.unavailable() }
+  Findings { items: [candidate] }
+}
+
+test "however long each part takes, every page comes in time and every part is accounted for" {
+  var rng = random.new(12)
+  for _ in 0..100 {
+    times = List.filled_by(8, _ => [1ms, 1.9s, 15s, 29s, 1h][rng.below(5)])
+    ids = List.filled_by(times.size, id => id)
+    var listed = List<Int>(), undecided = List<Int>(), after = -1
+    loop {
+      :whole(page) = tasks.within(30s, () => {
+        try_candidates(ids[after + 1..], id => compute_for(times[id], id))
+      }) else panic("the request ran out of time")
+
+      listed += page.items
+      undecided += page.undecided
+      after = page.next else break
+    }
+
+    expect listed == ids.filter(id => times[id] <= 15s)
+    expect undecided == ids.filter(id => times[id] > 15s)
+  }
 }
