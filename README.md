@@ -57,7 +57,7 @@ Send `Authorization: Bearer TOKEN`. An account's role is `customer`, `editor`, `
 
 - A verdict calls one copy of a part a *piece*, as in `{"part_id": 3, "number": 1}`. A shortfall's `type` is `resource` or `clearance`, with what's `needed` and `available`, or else `slot`, with a `reason`: the slot is `missing`, `taken` or `disabled`, or using it would be `circular`.
 - A list has `items`, and a `next` to pass as `?after=` if there's more. A page of additions or replacements covers up to 200 of the catalog's parts, so it can be empty and still have a `next`.
-- Placing parts is a hard problem in general. If it takes too long a search to tell whether all of a build's plugs can be seated, as with 18 cards that each have slots that disable others, or with fewer that also plug into each other in many ways, its checks answer 422 `too_complex` and don't guess. A part that couldn't be tried for that reason is listed under `undecided`.
+- Placing parts is a hard problem in general. If it takes too long a search to tell whether all of a build's plugs can be seated, as with 18 cards that each have slots that disable others, or with fewer that also plug into each other in many ways, its checks answer 422 `too_complex` and don't guess. A part that couldn't be tried for that reason, or within 20 s, is listed under `undecided`.
 - A write with an `Idempotency-Key` header is safe to repeat, apart from making a token.
 
 ## How sure it is

@@ -4,6 +4,7 @@
 import error
 import json { Json }
 import sql
+import tasks
 import server/db { Tx }
 import server/http { MaybeStaff, Staff }
 import server/verbs { Verbs }
@@ -113,6 +114,9 @@ fn Case.judge(self, request: http.Request) -> Verdict {
 const page_size = 200
 const page_time = 2s
 
+// A request has 30 s in all, and one candidate can need 64 searches.
+const candidate_time = 20s
+
 data Suggestions<T> {
   items: List<T> = [],
   undecided: List<Int> = [],
@@ -134,10 +138,19 @@ fn try_candidates<T>(
       break
     }
 
-    Findings { items, is_undecided } = attempt(candidate)
+    Findings { items, is_undecided } = undecided_if_slow(() => attempt(candidate))
     page.items.append(items)
     if is_undecided { page.undecided.push(candidate) }
   }
 
   page
+}
+
+fn undecided_if_slow<T>(attempt: fn() -> Findings<T> fails error.Error) -> Findings<T> {
+  started = Clock.monotonic()
+  tasks.limit_waits(candidate_time, attempt) catch e {
+    // It was stopped for another reason, such as a shutdown.
+    if Clock.monotonic() - started < candidate_time { fail e }
+    Findings<T> { is_undecided: true }
+  }
 }

@@ -36,3 +36,10 @@ test "however long each part takes, every page comes in time and every part is a
     expect undecided == ids.filter(id => times[id] > 15s)
   }
 }
+
+test "a request that's stopped fails, and doesn't call its parts undecided" {
+  expect tasks.limit_waits(
+    1s,
+    () => try_candidates([3, 5], id => compute_for(2s, id)),
+  ) fails error.Error { status: 503, .. }
+}
