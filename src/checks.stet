@@ -31,6 +31,7 @@ fn show_verdict(user: MaybeStaff<Text>, request: http.Request, id: Int) -> Verdi
     last read_case(_, _, read_id) returned case
       and read_id == id
       and rules.is_right(pieces.of(case.catalog, case.part_ids), result)
+      and verdicts.try_judge(case.catalog, case.part_ids) == result
   }
 
   db.snapshot(tx => read_case(edit tx, access.visible_builds(user), id)).judge(request)
@@ -100,6 +101,10 @@ fn Case.read_candidates(edit self, edit tx: Tx, after: Int, kinds: List<Label>?)
 
 fn Case.judge(self, request: http.Request) -> Verdict {
   claim if succeeds { rules.is_right(pieces.of(@catalog, @part_ids), result) }
+
+  // Many verdicts are right. This is the one that ignores the parts' order, and that advice
+  // foresees.
+  claim if succeeds { verdicts.try_judge(@catalog, @part_ids) == result }
 
   request.compute(() => verdicts.try_judge(@catalog, @part_ids)) else fail error.new(
     422,
