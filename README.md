@@ -62,14 +62,14 @@ Send `Authorization: Bearer TOKEN`. An account's role is `customer`, `editor`, `
 
 ## How sure it is
 
-**Proved,** for any catalog and build, of every verdict that's given. `is_right` in src/rules.stet has the exact terms, and is claimed of what the verdict's handler returns.
+**Proved,** for any catalog and build, of every verdict that's given. `is_right` in src/rules.stet and `order_is_ignored` in src/verdicts.stet have the exact terms, and cover what the verdict's handler returns.
 - If it says that a build doesn't fit, there's no way to put it together within its resources and clearances. It reports a plug with no slot only if there's no way to seat them all.
 - It's the same in whatever order the parts are listed.
 - Each resource and clearance that falls short is reported once, with the right `needed` and `available`, and no others are.
 - Each `reason` is true of the placement that's shown. No plug is left out beside a free, working slot that accepts it, unless using that would make a loop.
 - `disabled` has the slots that a slot in use disables, and no others.
 
-**Proved,** for each part that's tried as an addition or a replacement:
+**Proved,** for each part that's tried as an addition or a replacement, unless it runs out of time:
 - An addition is listed exactly when the build has room for another part, and its verdict would have no new or larger shortfall. So it leaves no plug without a slot that had one, overdraws no resource further, and crowds no part further. `resolves` counts the shortfalls that would go.
 - A swap is listed exactly when it puts a different part of the same kind in place of one in the build, and the build then fits.
 - A part whose build is too complex to judge is marked as undecided, and isn't just dropped.
@@ -80,7 +80,7 @@ Send `Authorization: Bearer TOKEN`. An account's role is `customer`, `editor`, `
 - Each plug is in one slot, or else is reported once as having none. In a build that fits, every plug has a slot.
 
 **Only tested:**
-- That there's an answer at all. The proofs say nothing of a request that ends in `too_complex` or fails the inspection. Tests place thousands of random builds, and some of up to 64 parts that are known to fit.
+- That there's an answer at all. The proofs say nothing of a request that ends in `too_complex` or fails the inspection, or of a part that runs out of time. Tests place thousands of random builds, and some of up to 64 parts that are known to fit.
 - Which plugs are left out when not all can be seated. That's compared with a model that tries every seating, on builds of up to 12 plugs.
 - Loading the right build and parts from the database, choosing which parts to try, the names in the advice, paging and writing the JSON. The routes are compared with the proved functions as a build and the catalog change.
 - Who may see and change what, on every route, and that no reply to another customer or an editor depends on a build's name or parts. NOTES.md has two things that they can learn.
