@@ -76,8 +76,6 @@ pub fn clearance_shortfalls(pieces: [Piece]) -> List<Shortfall> {
         and any done in pieces[..at] { rules.is_too_large(done, it, pieces) }
     }
 
-    invariant every done in pieces[..at] { rules.reports_clearances(done, found, pieces) }
-
     found += oversizes(piece, pieces)
   }
 

@@ -105,7 +105,6 @@ fn number_plugs(build: [Piece], edit connectors: Map<Label, Size>) -> List<PlugA
     invariant plugs.all_distinct(one => (one.piece, one.index))
 
     for index, plug in piece.part.plugs {
-      invariant plugs.all_distinct(one => (one.piece, one.index))
       invariant every one in plugs {
         (one.piece < at or (one.piece == at and one.index < index))
           and numbering.is_plug(build, one)

@@ -27,7 +27,6 @@ pub fn seat(layout: Layout, edit seats: List<Size?>) {
     seats[number] = found
     in_use[slot.piece].add(slot.index)
     prove are_feeders(feeders, layout, seats)
-    prove seating.hangs_from(layout, seats, plug.piece, slot.piece)
     link(edit feeders, plug.piece, slot.piece)
   }
 }

@@ -34,7 +34,6 @@ pub fn seat_plugs(layout: Layout, steps: Int = max_steps) -> List<Size?> {
   var left_out = Set<(Int, Int)>()
   order = seating_order(layout)
   for at, number in order {
-    invariant search.wanted.all_distinct(one => one)
     invariant search.wanted.all(one => order[..at].has(one))
     invariant if is_known_short { not plans.has_plan(layout) }
 

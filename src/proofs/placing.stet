@@ -87,10 +87,6 @@ proof fn plug_is_joined(build: [Piece], numbered: Layout, connections: [Connecti
   piece = build[plug.piece]
   named = piece.part.plugs[plug.index]
   it = connections.first_where(one => one.piece == piece.id and one.plug == named.name) else return
-  prove every other in build { other.id != piece.id or identical(other.part, piece.part) }
-  prove every other in piece.part.plugs {
-    other.name != named.name or other.connector == named.connector
-  }
 
   host = build.find_where(
     one => one.id == it.host
