@@ -1,25 +1,26 @@
 # Notes
 
 ## Open questions about the spec
-- **Does a replacement have to fix the whole build?** Here it does. So a build with two unrelated faults may get no suggestion, though one swap would mend one of them.
-- **What can be added to a build that already falls short?** Here, any part that brings no new shortfall and makes none worse. So a part is listed only once the build has the slots, cables and power that it needs.
-- **Does a build have to be a whole computer?** Here it doesn't. The verdict says whether the chosen parts fit, so an empty build fits, and so does a case by itself.
-- **How hard a build has to be answered?** Here the search has a fixed budget, and says `too_complex` past it. That's reached by 18 cards that each take one M.2 or two SATA drives, with one drive too many. It can happen to a build that would fit, as it does to about 1 in 100 of up to 30 parts, if nearly every part can plug into every other and has slots that disable others. Such a build gets no advice either, and isn't told of a shortfall of power or space.
-- **Should a caller's rate be limited?** Here it isn't, since an admin makes every account. So one account can keep the spare cores busy with hard builds, and store any number of idempotency keys for a day each.
+None.
 
 ## What must always hold
 1. No slot or cable serves two parts.
 2. A disabled slot serves no part.
 3. I get the same verdict in whatever order I added my parts.
-4. A suggested replacement never gives me a new conflict, and nor does a part that's listed as one I can add.
+4. No addition or replacement that I'm offered gives me a new or larger conflict, even by turning a shortfall that I already had into one. Without a checklist, every shortfall is a conflict.
 5. If I'm told that my build fits, every plug has one slot, nothing is plugged in a loop, and there's enough power and space. If I'm told that it doesn't, there really is no way to put it together.
 6. Each shortfall that I'm shown is real, with the right amounts or reason, and none is left out.
-7. Only I can change my builds, and only I and the support staff can see them. Only editors change the catalog.
+7. Only I can change my builds, and only I and the support staff can see them. Only editors change the catalog and the checklists.
+8. My build is called complete only if it fits and has everything on its checklist.
+9. A checklist never changes whether my parts fit, where they're placed, or which shortfalls they have.
 
 ## Other rules
-- A build is saved whether or not it fits. Its verdict is worked out when it's asked for, so it changes if an editor changes one of its parts.
+- A build is saved whether or not it fits. Its verdict is worked out when it's asked for, so it changes if an editor changes one of its parts, its checklist, or any part of a kind that it lacks.
+- A build needn't be a whole computer to fit. An empty one fits, and so does a case by itself.
+- A checklist may need a kind that no part has. That kind is lacking, and nothing awaits it.
+- A wanted part needn't leave room for the rest of what's lacking. An unwanted one that leaves no room isn't tried, so it's never `undecided`.
 - A part that's in any build can't be deleted (409). A build can't name a part that isn't in the catalog (422).
-- So an editor can learn that some build has a part, though not whose. Builds are numbered in sequence, so an id shows how many have been saved.
+- So an editor can learn that some build has a part or a checklist, though not whose. Builds are numbered in sequence, so an id shows how many have been saved.
 - An account can't be removed or given another role. To shut one out, give it a new token and hand that to nobody. Account 1 answers to `ADMIN_TOKEN` as well as to any token that it's given, and replacing one doesn't end the other.
 - Disabling works both ways, whichever slot lists the other, and only within one copy of a part.
 - Parts can't plug into themselves, or into each other in a loop, so splitters can't make power from nothing. So describe a case's lead to the board as a part of its own, which plugs into both.
@@ -28,5 +29,7 @@
 - A part's slots and amounts count even if it has no place itself, so one fault is reported once.
 - A resource that nothing provides has 0 available. A clearance that nothing `allows` has no limit. A part doesn't limit or narrow its own clearance, and what's available can be negative.
 - Everything that provides a resource adds to one pool, as two power supplies do.
-- A replacement swaps one copy for a different part of the same `kind`. A build that fits gets none.
+- A replacement swaps one copy for a different part of the same `kind`, and has to leave no conflict. So a build with two unrelated conflicts may get none, and a build with no conflict gets none.
+- The search has a fixed budget. `too_complex` can happen to a build that would fit, as it does to about 1 in 100 of up to 30 parts, if nearly every part can plug into every other and has slots that disable others. Such a build gets no advice either, and isn't told what it lacks, or of a shortfall of power or space.
+- A caller's rate isn't limited. So one account can keep the spare cores busy with hard builds, and store any number of idempotency keys for a day each.
 - A customer can save 1,000 builds of 64 parts each, and nothing is listed as an addition to a full one. A part can have 64 slots, 16 plugs, 16 connectors for each slot, and 16 amounts of each sort, from 0 to 1,000,000,000. A name has up to 100 characters, a label 40, and a request's body 64 KiB.
