@@ -89,6 +89,22 @@ pub fn parts() -> sql.Rows<Parts> { Parts.rows().read_only() }
 
 pub fn parts_for_editor(_: Editor) -> sql.Writable<Parts, sql.Everyone> { Parts.rows() }
 
+// ## Checklists
+
+pub type Checklists {}
+Checklists is tables.Shared { name = "checklist" }
+
+pub Checklists is row_ids.Table {
+  Key = Int
+  fn column() -> row_ids.Column { Checklists.whole().ids_in("id") }
+}
+
+pub fn checklists() -> sql.Rows<Checklists> { Checklists.rows().read_only() }
+
+pub fn checklists_for_editor(_: Editor) -> sql.Writable<Checklists, sql.Everyone> {
+  Checklists.rows()
+}
+
 // ## Builds
 
 pub type Builds {}

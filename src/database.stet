@@ -63,5 +63,9 @@ pub Migrations is db.Schema {
       "1000 >= (select count(*) from build where customer_id = account.id)",
       message: "A customer can save up to 1,000 builds.",
     ),
+    db.step(
+      "create_checklist",
+      "create table checklist (id bigserial primary key, description jsonb not null)",
+    ),
   ]
 }

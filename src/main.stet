@@ -12,12 +12,14 @@ import ./access { Role }
 import ./accounts
 import ./builds
 import ./catalog
+import ./checklists
 import ./checks
 import ./database
 
 fn add_routes(edit router: http.Router<Text>) {
   accounts.add_routes(edit router)
   catalog.add_routes(edit router)
+  checklists.add_routes(edit router)
   builds.add_routes(edit router)
   checks.add_routes(edit router)
   router.health("/healthz", () => true)

@@ -428,12 +428,83 @@ test "as a build and the catalog change, the routes say what the proved function
 
 fn only_page(items: Str) -> Text { `{"items":` + items + `,"undecided":[]}` }
 
+// ## Checklists
+
+const desktop: Str = `{"name":"Desktop","needs":{"board":1,"cpu":1,"memory":2,"supply":1}}`
+
+fn checklist_json(needs: Str) -> Text { `{"name":"List","needs":` + needs + `}` }
+
+fn add_checklist(description: Str) -> Int { admin().post("/checklists", description).int_at("id") }
+
+test "any account reads checklists, and only editors change them" {
+  with_server(() => {
+    added = add_user("eve", "editor").post("/checklists", desktop)
+    expect added.status() == 201
+    expect added.body
+      == `{"id":1,"name":"Desktop","needs":{"cpu":1,"board":1,"memory":2,"supply":1}}`
+    expect anonymous().get("/checklists").status() == 401
+    for role in ["customer", "support"] {
+      user = add_user(role, role)
+      expect user.post("/checklists", desktop).status() == 403
+      expect user.put("/checklists/1", desktop).status() == 403
+      expect user.delete("/checklists/1").status() == 403
+      expect user.get("/checklists/1").body == added.body
+      expect user.get("/checklists").json_at("items") == "[{added.body}]"
+    }
+  })
+}
+
+fn needs_of_kinds(count: Size, copies: Int) -> Text {
+  json.encode(Map.of(List.filled_by(count, index => index), index => ("kind{index}", copies)))
+}
+
+test "a checklist needs 1 to 16 kinds, at least one of each, and at most 64 parts" {
+  with_server(() => {
+    for needs in [needs_of_kinds(1, 1), needs_of_kinds(1, 64), needs_of_kinds(16, 4)] {
+      expect admin().post("/checklists", checklist_json(needs)).status() == 201
+    }
+
+    for needs in [
+      needs_of_kinds(17, 1),
+      needs_of_kinds(2, Int.max_value()),
+      `{}`,
+      `null`,
+      `{"cpu":0}`,
+      `{"cpu":-1,"memory":2}`,
+      `{"cpu":1,"memory":64}`,
+      `{"cpu":1,"cpu":2}`,
+      `{"CPU":1}`,
+    ] {
+      expect admin().post("/checklists", checklist_json(needs)).status() == 400
+      expect admin().put("/checklists/1", checklist_json(needs)).status() == 400
+    }
+  })
+}
+
+test "checklists are listed in pages, and can be replaced or deleted" {
+  with_server(() => {
+    for _ in 0..3 { _ = add_checklist(desktop) }
+    expect admin().put("/checklists/3", checklist_json(`{"fan":2}`)).int_at("needs.fan") == 2
+
+    first = admin().get("/checklists?limit=2")
+    expect first.int_at("items.size") == 2
+    expect admin().get("/checklists?after={first.text_at("next")}").json_at("items")
+      == `[{"id":3,"name":"List","needs":{"fan":2}}]`
+
+    expect admin().delete("/checklists/2").status() == 204
+    expect admin().get("/checklists/2").status() == 404
+    expect admin().put("/checklists/2", desktop).status() == 404
+    expect admin().delete("/checklists/2").status() == 404
+  })
+}
+
 // ## Every route
 
-// The catalog is everyone's, so it's made before any customer is.
+// The catalog and the checklists are everyone's, so they're made before any customer is.
 fn with_catalog(scene: fn()) {
   with_server(() => {
     _ = add_part(fan)
+    _ = add_checklist(desktop)
     for name in access_test.names { add_parts_for(name) }
     scene()
   })
@@ -467,12 +538,13 @@ fn set_up_customer(name: Str) -> Customer {
     _ = customer.get("{build}/additions")
   }
 
-  // This shows the test a description that's hard to make up.
+  // This shows the test descriptions that are hard to make up.
   twin = `
     {"name":"Twin","kind":"adapter","plugs":[{"name":"edge","connector":"pcie"}],
      "slots":[{"name":"a","accepts":["m2"],"disables":["b"]},{"name":"b","accepts":["sata"]}]}
     `
   _ = admin().put("/parts/{add_part(twin)}", twin)
+  _ = admin().put("/checklists/{add_checklist(desktop)}", desktop)
 
   _ = customer.get("/builds?after={customer.get("/builds?limit=1").text_at("next")}")
   Customer {
@@ -481,16 +553,22 @@ fn set_up_customer(name: Str) -> Customer {
     staff_only: ["/accounts/*", "/builds/:id/replacements"],
     never_changes: [
       ([customer], "select part::text from part"),
+      ([customer], "select checklist::text from checklist"),
       ([customer], "select account::text from account"),
     ],
   }
 }
 
 // This finds each route by itself, and fails if one customer can see or change another's data, or
-// can change the catalog.
+// can change the catalog or a checklist.
 test "each route keeps customers apart" {
   set_time_limit(5m)
-  access_test.run(with_catalog, set_up_customer, [:shared("/parts/*")], read_rows: test_db.rows)
+  access_test.run(
+    with_catalog,
+    set_up_customer,
+    [:shared("/parts/*"), :shared("/checklists/*")],
+    read_rows: test_db.rows,
+  )
 }
 
 test "no reply to another customer or an editor depends on what's in a build" {

@@ -1,0 +1,17 @@
+// What a build is meant to end up with.
+import json { Json }
+import ./parts { Label, Name }
+import ./pieces { max_pieces }
+
+pub type Copies = Int where 1 <= it <= max_pieces
+
+// A number of copies for each kind of part.
+pub type Counts = Map<Label, Copies>
+
+pub type Needs = Counts
+  where 1 <= it.size <= 16, "must have 1 to 16 kinds",
+    it.values().sum() <= max_pieces, "must come to at most 64 parts"
+
+// This is the API's format, and is saved as it is.
+pub data Checklist { name: Name, needs: Needs }
+pub Checklist is Json { is_saved = true }
