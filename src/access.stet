@@ -145,13 +145,21 @@ pub fn visible_builds(user: MaybeStaff<Text>) -> sql.Rows<Builds> {
   Builds.readable(user.caller.owner())
 }
 
-pub data Build is Json, Row { id: Id<Builds>, customer_id: Int, name: Text, parts: PartIds }
+pub data Build is Row {
+  id: Id<Builds>,
+  customer_id: Int,
+  name: Text,
+  parts: PartIds,
+  checklist_id: Int? = none,
+}
+
+pub Build is Json { writes_null = true }
 
 // Whoever may see a build may see its parts.
 pub fn with_parts(builds: sql.Rows<Builds>) -> sql.Rows<Build> {
   pieces = Pieces.whole(Builds.whole()).shared()
   """
-    select id, customer_id, name,
+    select id, customer_id, name, checklist_id,
       array(select part_id from {pieces} where build_id = build.id order by part_id) as parts
     from {builds}
     """

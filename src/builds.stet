@@ -9,6 +9,7 @@ import server/row
 import server/verbs { Verbs }
 import ./access { Build, Builds }
 import ./catalog
+import ./checklists
 import ./parts { Name }
 import ./pieces { PartIds, max_pieces }
 
@@ -43,20 +44,25 @@ fn show_build(user: MaybeStaff<Text>, edit tx: Tx, id: Int) -> Build {
   find(edit tx, access.visible_builds(user), id)
 }
 
-data NewBuild is Json { name: Name, parts: PartIds }
+data NewBuild is Json { name: Name, parts: PartIds, checklist_id: Int? = none }
 
 fn add_build(customer: SignedIn<Text>, edit tx: Tx, new: NewBuild) -> Created<Build> {
-  id = row.required(
-    tx.execute_one<Int>(
-      "insert into {access.own_builds(customer)} (name) values ({new.name}) returning id"
-    )
-  )
+  check_checklist(edit tx, new.checklist_id)
+  id = row.required(tx.execute_one<Int>("""
+    insert into {access.own_builds(customer)} (name, checklist_id)
+    values ({new.name}, {new.checklist_id}) returning id
+    """))
   insert_pieces(edit tx, customer, id, new.parts)
   Created(find_own(edit tx, customer, id))
 }
 
 fn replace_build(customer: SignedIn<Text>, edit tx: Tx, id: Int, new: NewBuild) -> Build {
-  tx.must_change("update {access.own_builds(customer)} set name = {new.name} where id = {id}")
+  _ = find_own(edit tx, customer, id)  // A 404 comes before a 422.
+  check_checklist(edit tx, new.checklist_id)
+  tx.must_change("""
+    update {access.own_builds(customer)} set name = {new.name}, checklist_id = {new.checklist_id}
+    where id = {id}
+    """)
   tx.execute("delete from {access.own_pieces(customer)} where build_id = {id}")
   insert_pieces(edit tx, customer, id, new.parts)
   find_own(edit tx, customer, id)
@@ -86,6 +92,12 @@ fn remove_piece(customer: SignedIn<Text>, edit tx: Tx, id: Int, part_id: Int) ->
   )
   tx.must_change("delete from {own} where id = {piece_id}")
   find_own(edit tx, customer, id)
+}
+
+fn check_checklist(edit tx: Tx, checklist_id: Int?) {
+  if checklist_id is some(id) and checklists.find(edit tx, id) is none {
+    fail error.new(422, "There's no such checklist.", code: "unknown_checklist")
+  }
 }
 
 fn insert_pieces(edit tx: Tx, customer: SignedIn<Text>, build_id: Int, part_ids: [Int]) {

@@ -64,3 +64,7 @@ fn replace_checklist(
 fn delete_checklist(editor: Editor, edit tx: Tx, id: Int) {
   tx.must_change("delete from {access.checklists_for_editor(editor)} where id = {id}")
 }
+
+pub fn find(edit tx: Tx, id: Int) -> Checklist? {
+  tx.find<ChecklistRow>(access.checklists(), id).map(found => found.description.value)
+}

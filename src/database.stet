@@ -67,5 +67,12 @@ pub Migrations is db.Schema {
       "create_checklist",
       "create table checklist (id bigserial primary key, description jsonb not null)",
     ),
+    db.step(
+      "add_build_checklist",
+      """
+        alter table build add column checklist_id bigint references checklist;
+        create index build_by_checklist on build (checklist_id)
+        """,
+    ),
   ]
 }

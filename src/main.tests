@@ -2,6 +2,7 @@
 import json
 import keys { FakeKeys }
 import random
+import sql
 import tasks
 import server/access_test { Customer }
 import server/db { Schema }
@@ -498,6 +499,76 @@ test "checklists are listed in pages, and can be replaced or deleted" {
   })
 }
 
+fn listed_build_json(checklist_id: Int, part_ids: [Int], name: Str = "Mine") -> Text {
+  json.object().put("name", name).put("parts", part_ids).put("checklist_id", checklist_id).finish()
+}
+
+// Saves a build that has a checklist, and returns its path.
+fn shop_for(client: TestClient, checklist_id: Int, part_ids: [Int]) -> Text {
+  "/builds/{client.post("/builds", listed_build_json(checklist_id, part_ids)).int_at("id")}"
+}
+
+test "a build keeps its checklist until it's saved with another, or with none" {
+  with_server(() => {
+    (ann, part_id) = (add_user("ann"), add_part(fan))
+    (first, second) = (add_checklist(desktop), add_checklist(desktop))
+    build = shop_for(ann, first, [])
+    expect add_to(ann, build, part_id).int_at("checklist_id") == first
+    expect ann.delete("{build}/parts/{part_id}").int_at("checklist_id") == first
+    expect ann.get("/builds").int_at("items.0.checklist_id") == first
+    for without in [`{"name":"A","parts":[]}`, `{"name":"A","parts":[],"checklist_id":null}`] {
+      expect ann.put(build, listed_build_json(second, [])).int_at("checklist_id") == second
+      expect ann.put(build, without).json_at("checklist_id") == "null"
+      expect ann.post("/builds", without).json_at("checklist_id") == "null"
+    }
+  })
+}
+
+test "a build's checklist has to exist, and can't be deleted while a build uses it" {
+  with_server(() => {
+    (ann, checklist_id) = (add_user("ann"), add_checklist(desktop))
+    (one, other) = (shop_for(ann, checklist_id, []), shop_for(ann, checklist_id, []))
+    saved = ann.get("/builds").body
+    unknown = listed_build_json(999, [add_part(fan)], "Lost")
+    for refused in [ann.post("/builds", unknown), ann.put(one, unknown)] {
+      expect refused.status() == 422 and refused.text_at("code") == "unknown_checklist"
+    }
+
+    expect add_user("bo").put(one, unknown).status() == 404
+    expect ann.get("/builds").body == saved
+
+    _ = ann.delete(one)
+    expect admin().delete("/checklists/{checklist_id}").status() == 409
+    _ = ann.put(other, build_json([]))
+    expect admin().delete("/checklists/{checklist_id}").status() == 204
+  })
+}
+
+test "when a checklist is deleted as a build takes it up, just one of the two succeeds" {
+  with_server(() => {
+    (ann, checklist_id) = (add_user("ann"), add_checklist(desktop))
+    build = save_build(ann, [])
+    statuses = simulate(only: [], () => tasks.map_index(2, at => if at == 0 {
+      ann.put(build, listed_build_json(checklist_id, [])).status()
+    } else {
+      admin().delete("/checklists/{checklist_id}").status()
+    }))
+
+    expect statuses
+      == if ann.get(build).json_at("checklist_id") == "null" { [422, 204] } else { [200, 409] }
+    expect ann.get("{build}/verdict").json_at("fits") == "true"
+  })
+}
+
+test "a build that was saved before there were checklists has none" {
+  old_rows: [Sql] = ["insert into build (customer_id, name) values (1, 'Old')"]
+  test_db.run(main, database.Migrations.steps[..7], inserts: old_rows, () => {
+    expect admin().get("/builds/1").json_at("checklist_id") == "null"
+    expect admin().get("/builds/1/verdict").body
+      == `{"fits":true,"shortfalls":[],"connections":[],"disabled":[]}`
+  })
+}
+
 // ## Every route
 
 // The catalog and the checklists are everyone's, so they're made before any customer is.
@@ -527,11 +598,11 @@ fn board_for(name: Str) -> Int {
 }
 
 fn set_up_customer(name: Str) -> Customer {
-  (customer, part_id) = (add_user(name), 1)
+  (customer, part_id, checklist_id) = (add_user(name), 1, 1)
   for _ in 0..2 {
     // Anyone may use any part or kind, but the test takes one that only they have used as theirs.
     build = save_build(customer, access_test.names.map(each => board_for(each)), name)
-    _ = customer.put(build, build_json([part_id, board_for(name)], name))
+    _ = customer.put(build, listed_build_json(checklist_id, [part_id, board_for(name)], name))
     _ = add_to(customer, build, part_id)
     _ = customer.delete("{build}/parts/{part_id}")
     _ = customer.get("{build}/additions?kind=fan")
@@ -544,7 +615,8 @@ fn set_up_customer(name: Str) -> Customer {
      "slots":[{"name":"a","accepts":["m2"],"disables":["b"]},{"name":"b","accepts":["sata"]}]}
     `
   _ = admin().put("/parts/{add_part(twin)}", twin)
-  _ = admin().put("/checklists/{add_checklist(desktop)}", desktop)
+  _ = admin().put("/checklists/{checklist_id}", desktop)
+  _ = admin().delete("/checklists/{add_checklist(desktop)}")  // Kept, it would be taken as theirs.
 
   _ = customer.get("/builds?after={customer.get("/builds?limit=1").text_at("next")}")
   Customer {
@@ -577,14 +649,16 @@ test "no reply to another customer or an editor depends on what's in a build" {
     (ann, bo, eve) = (add_user("ann"), add_user("bo"), add_user("eve", "editor"))
     cooler = add_part(fan)
     card = add_part(`{"name":"Blaze","kind":"card","consumes":{"watts":200}}`)
+    checklist_id = add_checklist(desktop)
 
-    // An editor is meant to learn that some build has a part, as it can't be deleted then.
-    _ = save_build(bo, [cooler, card])
+    // An editor is meant to learn that a part or a checklist is in use, as it can't be deleted
+    // then.
+    _ = shop_for(bo, checklist_id, [cooler, card])
     _ = worlds.secretly_either(
       owner: ann,
       outsiders: [bo, eve, anonymous()],
       () => ann.post("/builds", build_json([cooler], "Quiet")),
-      () => ann.post("/builds", build_json(List.filled(64, card), "Loud")),
+      () => ann.post("/builds", listed_build_json(checklist_id, List.filled(64, card), "Loud")),
     )
   })
 }
