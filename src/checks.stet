@@ -12,10 +12,13 @@ import ./access { Builds }
 import ./advice { Addition, Findings, Replacement }
 import ./builds
 import ./catalog
+import ./checklists
+import ./goals { Goal }
 import ./parts { Label }
 import ./pieces { Catalog, PartIds }
+import ./progress { Progress, Report }
 import ./rules
-import ./verdicts { Verdict }
+import ./verdicts
 
 pub fn add_routes(edit router: http.Router<Text>) {
   // A hard build can take a lot of CPU time, so these go on behind other work.
@@ -26,15 +29,17 @@ pub fn add_routes(edit router: http.Router<Text>) {
   })
 }
 
-fn show_verdict(user: MaybeStaff<Text>, request: http.Request, id: Int) -> Verdict {
+fn show_verdict(user: MaybeStaff<Text>, request: http.Request, id: Int) -> Report {
   claim if succeeds {
     last read_case(_, _, read_id) returned case
       and read_id == id
-      and rules.is_right(pieces.of(case.catalog, case.part_ids), result)
-      and verdicts.try_judge(case.catalog, case.part_ids) == result
+      and verdicts.try_judge(case.catalog, case.part_ids) is some(verdict)
+      and rules.is_right(pieces.of(case.catalog, case.part_ids), verdict)
+      and rules.shows_verdict(result, verdict)
   }
 
-  db.snapshot(tx => read_case(edit tx, access.visible_builds(user), id)).judge(request)
+  found = db.snapshot(tx => read_case(edit tx, access.visible_builds(user), id))
+  found.assess(request).report(found.goal)
 }
 
 data AdditionsQuery is http.Query { after: Int = 0, kind: Label? = none }
@@ -55,7 +60,7 @@ fn list_additions(
     found
   })
 
-  now = case.judge(request)
+  now = case.assess(request).verdict
   try_candidates(case.candidates, candidate => {
     request.compute(() => advice.additions(case.catalog, case.part_ids, now, candidate))
   })
@@ -75,7 +80,7 @@ fn list_replacements(
     found
   })
 
-  if case.judge(request).fits { return Suggestions {} }
+  if case.assess(request).verdict.fits { return Suggestions {} }
   try_candidates(case.candidates, candidate => {
     request.compute(() => advice.replacements(case.catalog, case.part_ids, candidate))
   })
@@ -84,11 +89,18 @@ fn list_replacements(
 // ## What a check reads
 
 // The catalog has the build's parts and the candidates, which are parts to try in it.
-type Case { part_ids: PartIds, catalog: Catalog, candidates: List<Int> = [] }
+type Case { part_ids: PartIds, catalog: Catalog, goal: Goal = Goal {}, candidates: List<Int> = [] }
 
 fn read_case(edit tx: Tx, visible: sql.Rows<Builds>, id: Int) -> Case {
-  part_ids = builds.find(edit tx, visible, id).parts
-  Case { part_ids, catalog: catalog.load(edit tx, part_ids) }
+  build = builds.find(edit tx, visible, id)
+  var case = Case { part_ids: build.parts, catalog: catalog.load(edit tx, build.parts) }
+  if build.checklist_id is some(checklist_id) { case.read_goal(edit tx, checklist_id) }
+  case
+}
+
+fn Case.read_goal(edit self, edit tx: Tx, checklist_id: Int) {
+  checklist = checklists.find(edit tx, checklist_id) else panic("a foreign key keeps the checklist")
+  @goal.needs = checklist.needs
 }
 
 // It reads one more than a page's worth, to tell whether there's another page.
@@ -99,14 +111,16 @@ fn Case.read_candidates(edit self, edit tx: Tx, after: Int, kinds: List<Label>?)
   }
 }
 
-fn Case.judge(self, request: http.Request) -> Verdict {
-  claim if succeeds { rules.is_right(pieces.of(@catalog, @part_ids), result) }
+fn Case.assess(self, request: http.Request) -> Progress {
+  claim if succeeds {
+    rules.is_right(pieces.of(@catalog, @part_ids), result.verdict)
+  }
 
   // Many verdicts are right. This is the one that ignores the parts' order, and that advice
   // foresees.
-  claim if succeeds { verdicts.try_judge(@catalog, @part_ids) == result }
+  claim if succeeds { verdicts.try_judge(@catalog, @part_ids) == result.verdict }
 
-  request.compute(() => verdicts.try_judge(@catalog, @part_ids)) else fail error.new(
+  request.compute(() => progress.assess(@catalog, @goal, @part_ids)) else fail error.new(
     422,
     "There are too many ways to place these parts to try them all.",
     code: "too_complex",

@@ -1,7 +1,7 @@
 // What a build is meant to end up with.
 import json { Json }
 import ./parts { Label, Name }
-import ./pieces { max_pieces }
+import ./pieces { Piece, max_pieces }
 
 pub type Copies = Int where 1 <= it <= max_pieces
 
@@ -15,3 +15,19 @@ pub type Needs = Counts
 // This is the API's format, and is saved as it is.
 pub data Checklist { name: Name, needs: Needs }
 pub Checklist is Json { is_saved = true }
+
+// A build with no checklist needs nothing.
+pub data Goal { needs: Counts = Map() }
+
+pub fn Goal.has_checklist(self) -> Bool { not @needs.is_empty() }
+
+// The copies that are still to be chosen.
+pub fn Goal.lacks(self, build: [Piece]) -> Counts {
+  var lacks = Counts()
+  for kind, needed in @needs {
+    chosen = build.count(piece => piece.part.kind == kind)
+    if chosen < needed { lacks[kind] = needed - chosen }
+  }
+
+  lacks
+}

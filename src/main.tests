@@ -569,6 +569,66 @@ test "a build that was saved before there were checklists has none" {
   })
 }
 
+// ## Shopping from a checklist
+
+const shop: List<Str> = [
+  `{"name":"Spark","kind":"cpu","plugs":[{"name":"pins","connector":"k1"}],"consumes":{"watts":100}}`,
+  `{"name":"Ember","kind":"cpu","plugs":[{"name":"pins","connector":"k2"}],"consumes":{"watts":100}}`,
+  `
+    {"name":"Meadow","kind":"board","slots":[{"name":"socket","accepts":["k1"]},
+      {"name":"a","accepts":["d4"]},{"name":"b","accepts":["d4"]}]}
+    `,
+  `
+    {"name":"Prairie","kind":"board","slots":[{"name":"socket","accepts":["k2"]},
+      {"name":"a","accepts":["d5"]},{"name":"b","accepts":["d5"]}]}
+    `,
+  `{"name":"Moss","kind":"memory","plugs":[{"name":"edge","connector":"d4"}]}`,
+  `{"name":"Fern","kind":"memory","plugs":[{"name":"edge","connector":"d5"}]}`,
+  `{"name":"Brook","kind":"supply","provides":{"watts":80}}`,
+  `{"name":"River","kind":"supply","provides":{"watts":300}}`,
+  `{"name":"Glow","kind":"lamp","consumes":{"watts":200}}`,
+  `{"name":"Blaze","kind":"lamp","consumes":{"watts":201}}`,
+  `{"name":"Dot","kind":"sticker"}`,
+]
+
+fn id_of(name: Str) -> Int {
+  1 + (shop.find_where(description => description.contains(name)) else panic("it's in the shop"))
+}
+
+// The scene is given a customer.
+fn with_shop(scene: fn(TestClient)) {
+  with_server(() => {
+    for description in shop { _ = add_part(description) }
+    _ = add_checklist(desktop)
+    scene(add_user("ann"))
+  })
+}
+
+fn save_desktop(client: TestClient, names: [Str]) -> Text {
+  shop_for(client, 1, names.map(name => id_of(name)))
+}
+
+test "a build is complete when it fits and has all that its checklist now needs" {
+  with_shop(ann => {
+    empty = ann.get("{save_desktop(ann, [])}/verdict")
+    expect empty.json_at("fits") == "true" and empty.json_at("complete") == "false"
+    expect empty.json_at("lacks") == `{"cpu":1,"board":1,"memory":2,"supply":1}`
+
+    build = save_desktop(ann, ["Spark", "Meadow", "Moss", "River"])
+    expect ann.get("{build}/verdict").contains(`"fits":true,"complete":false,"lacks":{"memory":1}`)
+    _ = add_to(ann, build, id_of("Moss"))
+    expect ann.get("{build}/verdict").contains(`"fits":true,"complete":true,"lacks":{}`)
+    _ = admin().put("/checklists/1", desktop.replace(`"cpu":1`, `"cpu":1,"lamp":1`))
+    expect ann.get("{build}/verdict").contains(`"fits":true,"complete":false,"lacks":{"lamp":1}`)
+
+    // Extra copies and other kinds are allowed, so long as they fit.
+    for name in ["Glow", "Brook", "Dot"] { _ = add_to(ann, build, id_of(name)) }
+    expect ann.get("{build}/verdict").contains(`"fits":true,"complete":true,"lacks":{}`)
+    _ = add_to(ann, build, id_of("Moss"))
+    expect ann.get("{build}/verdict").contains(`"fits":false,"complete":false,"lacks":{}`)
+  })
+}
+
 // ## Every route
 
 // The catalog and the checklists are everyone's, so they're made before any customer is.

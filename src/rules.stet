@@ -3,6 +3,7 @@
 import ./parts { Label, Slot }
 import ./pieces { Catalog, Piece, PieceId }
 import ./placing { Connection, DisabledSlot, Placement }
+import ./progress { Report }
 import ./shortfalls { Overdrawn, Shortfall, TooLarge, Unplaced }
 import ./verdicts { Verdict }
 
@@ -373,6 +374,16 @@ pub spec fn is_right(build: [Piece], verdict: Verdict) -> Bool {
     and verdict.shortfalls.any(it => it is :resource(_)) == not has_enough_resources(build)
     and verdict.shortfalls.any(it => it is :clearance(_)) == not has_enough_clearance(build)
     and if verdict.fits { fits(build, verdict.connections) }
+}
+
+// ## Checklists
+
+// Whatever else the report says, it has all of this verdict, unchanged.
+pub spec fn shows_verdict(report: Report, verdict: Verdict) -> Bool {
+  report.fits == verdict.fits
+    and report.shortfalls == verdict.shortfalls
+    and report.connections == verdict.connections
+    and report.disabled == verdict.disabled
 }
 
 // ## Advice
