@@ -36,6 +36,24 @@ Only `name` and `kind` are required. Editors make up the kinds, connectors and o
 | `provides`, `consumes` | `{"watts": 650}` | Resources that the build shares. It can't consume more in all than it provides |
 | `allows`, `narrows`, `measures` | `{"card-length": 330}` | Clearances. What a part `measures` has to be within the least that another `allows`, less all that the others `narrow` it by |
 
+## Shopping from a checklist
+
+A checklist, such as `{"name": "Desktop", "needs": {"board": 1, "memory": 2}}`, needs 1 to 16 kinds, at least one of each, and at most 64 parts in all. A build that names one can be chosen in any order, since its verdict tells what's not chosen yet from what conflicts. It gains these fields:
+
+- `lacks` has each kind with copies still to choose, as in `{"memory": 1}`. Extra copies and other kinds are allowed.
+- `complete` says whether the build fits and lacks nothing.
+- Each shortfall `awaits` the lacking kinds that could meet it, sorted. One that awaits nothing is a *conflict*, as is every shortfall of a build with no checklist.
+
+`awaits` comes from the checklist and the whole catalog as they are now:
+
+1. A clearance awaits nothing.
+2. A resource's *deficit* is needed less available. A connector's is how many of its plugs have no slot, for any reason.
+3. A part's *gain* in a resource is what it provides less what it consumes. In a connector, it's the part's slots that accept it, less the part's plugs of it.
+4. Take each lacking kind whose best gain is positive. If those best gains, each times the copies lacking, add up to at least the deficit, all that deficit's shortfalls await those kinds. Otherwise they await nothing.
+5. Where just one copy of a kind is lacking, a single part of that kind must have the gains to cover all the deficits that await that kind alone. If none has, those all await nothing.
+
+**This only counts, so it can overlook a dead end or a roundabout solution.** Two drives can await a board whose two slots disable each other, or that's too large for the case. And a plug is a conflict if no lacking kind has a slot for it, even where one would free a slot by taking another plug. So a build with no conflict can't always be completed, and one with a conflict sometimes can.
+
 ## Routes
 
 Send `Authorization: Bearer TOKEN`. An account's role is `customer`, `editor`, `support` or `admin`. An admin can do what editors and support staff can, and any account can save builds of its own.

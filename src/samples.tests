@@ -1,6 +1,8 @@
 // A small invented catalog, for tests.
 import json
 import random { Rng }
+import ./gains { Gains, Stock }
+import ./goals { Counts }
 import ./parts { Amount, Amounts, Label, Part, Plug, Slot }
 import ./pieces { Catalog }
 
@@ -70,4 +72,31 @@ fn random_amounts(edit rng: Rng, name: Label, most: Int) -> Amounts {
   var amounts = Map<Label, Amount>()
   if rng.below(3) == 0 { amounts[name] = rng.below(most + 1) }
   amounts
+}
+
+pub const shop_shape = Shape { parts: 8, pieces: 4, connectors: 4 }
+
+// A catalog with more kinds, and a checklist's needs for some of them.
+pub fn random_shop(edit rng: Rng) -> (Catalog, Counts) {
+  kinds: List<Label> = ["supply", "cpu", "board", "memory"]
+  var catalog = Catalog(), needs = Counts()
+  for id in 0..shop_shape.parts {
+    kind = kinds[rng.below(kinds.size)]
+    catalog[id] = Frozen.of(Part { ..random_part(edit rng, shop_shape), kind })
+  }
+
+  for _ in kinds { needs[kinds[rng.below(kinds.size)]] = 1 + rng.below(2) }
+  (catalog, needs)
+}
+
+pub fn stock_of(catalog: Catalog) -> Stock {
+  var stock = Stock()
+  for _, it in catalog {
+    stock.get_or_insert(it.kind, []).push(Gains {
+      connectors: gains.in_connectors(it.slots.map(slot => slot.accepts), it.plugs),
+      resources: gains.in_resources(it.provides, it.consumes),
+    })
+  }
+
+  stock
 }

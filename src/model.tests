@@ -1,0 +1,78 @@
+// A slow, plain version of the rules for checklists, written from their words in README.md. It only
+// shares the verdict with the real code.
+import ./goals { Counts }
+import ./parts { Label, Part }
+import ./pieces { Catalog }
+import ./shortfalls { Shortfall }
+import ./verdicts
+
+pub data Model { catalog: Catalog, needs: Counts }
+
+fn Model.kind_of(self, id: Int) -> Label { (@catalog.get(id) else panic("it's a part's id")).kind }
+
+fn Model.parts_of(self, kind: Label) -> List<Frozen<Part>> {
+  @catalog.values().filter(part => part.kind == kind)
+}
+
+pub fn Model.lacks(self, part_ids: List<Int>) -> Counts {
+  var left = @needs.entry_list().flat_map(need => List.filled(need.value, need.key))
+  for id in part_ids {
+    if left.find(@kind_of(id)) is some(at) { left.remove(at) }
+  }
+
+  var lacks = Counts()
+  for kind in left { lacks[kind] = left.count(other => other == kind) }
+  lacks
+}
+
+type Supply = connector(Label) | resource(Label)
+
+fn supply_of(shortfall: Shortfall) -> Supply? {
+  match shortfall {
+    :slot(it) => :connector(it.connector)
+    :resource(it) => :resource(it.name)
+    :clearance(_) => none
+  }
+}
+
+fn gain(part: Part, supply: Supply) -> Int {
+  match supply {
+    :resource(name) => (part.provides.get(name) else 0) - (part.consumes.get(name) else 0)
+    :connector(name) => part.slots.count(slot => slot.accepts.has(name))
+      - part.plugs.count(plug => plug.connector == name)
+  }
+}
+
+// What each of the verdict's shortfalls awaits.
+pub fn Model.awaits(self, part_ids: List<Int>) -> List<List<Label>> {
+  (shortfalls, lacks) = (verdicts.judge(@catalog, part_ids).shortfalls, @lacks(part_ids))
+  var deficits = Map<Supply, Int>(), awaited = Map<Supply, List<Label>>()
+  for shortfall in shortfalls {
+    amount = if shortfall is :resource(it) { it.needed - it.available } else { 1 }
+    deficits.get_or_insert(supply_of(shortfall) else continue, 0) += amount
+  }
+
+  for supply, deficit in deficits {
+    var helps = Map<Label, Int>()
+    for kind, copies in lacks {
+      best = @parts_of(kind).map(part => gain(part, supply)).max() else continue
+      if best > 0 { helps[kind] = best * copies }
+    }
+
+    if helps.values().sum() >= deficit { awaited[supply] = helps.keys().sorted() }
+  }
+
+  for kind, copies in lacks {
+    alone = deficits.entry_list().filter(it => awaited.get(it.key) == List.filled(1, kind))
+    is_covered = @parts_of(kind).any(part => alone.all(it => gain(part, it.key) >= it.value))
+    if copies == 1 and not is_covered {
+      for it in alone { awaited[it.key] = [] }
+    }
+  }
+
+  shortfalls.map(it => if supply_of(it) is some(supply) and awaited.get(supply) is some(kinds) {
+    copy kinds
+  } else {
+    List<Label>()
+  })
+}
