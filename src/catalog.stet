@@ -10,7 +10,8 @@ import server/row
 import server/row_ids { Id }
 import server/verbs { Verbs }
 import ./access { Editor, Parts }
-import ./parts { Label, Part }
+import ./gains { Gains }
+import ./parts { Connectors, Label, Part }
 import ./pieces { Catalog }
 
 // For a route that reads many parts. A page of the largest takes about a quarter of a second, which
@@ -83,4 +84,36 @@ pub fn load_after(edit tx: Tx, after: Int, count: Int, kinds: List<Label>?) -> C
   var rows = access.parts()
   if kinds is some(wanted) { rows = rows.where("kind = any({wanted})") }
   as_catalog(tx.all<PartRow>("select * from {rows} where id > {after} order by id limit {count}"))
+}
+
+// A part without its slots, and what each of those accepts. Most of a large description is what its
+// slots disable, which gains don't depend on.
+data Outline is Row { id: Int, part: AsText<Part>, accepts: AsText<List<Connectors>> }
+
+const outline_batch = 200
+
+// The gains of every part of a kind. It reads them in batches, so as never to hold all the parts.
+pub fn load_gains(edit tx: Tx, kind: Label) -> List<Gains> {
+  var found = List<Gains>(), after = 0
+  loop {
+    batch = tx.all<Outline>("""
+      select id, description - 'slots' as part,
+        jsonb_path_query_array(description, '$.slots[*].accepts') as accepts
+      from (
+        select * from {access.parts()} where kind = {kind} and id > {after}
+        order by id limit {outline_batch}
+      ) batch order by id
+      """)
+    for outline in batch {
+      part = outline.part.value
+      found.push(Gains {
+        connectors: gains.in_connectors(outline.accepts.value, part.plugs),
+        resources: gains.in_resources(part.provides, part.consumes),
+      })
+
+      after = outline.id
+    }
+
+    if batch.size < outline_batch { return found }
+  }
 }

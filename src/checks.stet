@@ -101,6 +101,9 @@ fn read_case(edit tx: Tx, visible: sql.Rows<Builds>, id: Int) -> Case {
 fn Case.read_goal(edit self, edit tx: Tx, checklist_id: Int) {
   checklist = checklists.find(edit tx, checklist_id) else panic("a foreign key keeps the checklist")
   @goal.needs = checklist.needs
+  for kind, _ in @goal.lacks(pieces.of(@catalog, @part_ids)) {
+    @goal.stock[kind] = catalog.load_gains(edit tx, kind)
+  }
 }
 
 // It reads one more than a page's worth, to tell whether there's another page.

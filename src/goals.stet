@@ -1,5 +1,6 @@
 // What a build is meant to end up with.
 import json { Json }
+import ./gains { Stock }
 import ./parts { Label, Name }
 import ./pieces { Piece, max_pieces }
 
@@ -16,8 +17,9 @@ pub type Needs = Counts
 pub data Checklist { name: Name, needs: Needs }
 pub Checklist is Json { is_saved = true }
 
-// A build with no checklist needs nothing.
-pub data Goal { needs: Counts = Map() }
+// A build with no checklist needs nothing, so all of its shortfalls are conflicts. The stock only
+// has to have the kinds that the build lacks, since no addition or swap makes it lack another.
+pub data Goal { needs: Counts = Map(), stock: Stock = Map() }
 
 pub fn Goal.has_checklist(self) -> Bool { not @needs.is_empty() }
 

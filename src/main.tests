@@ -629,6 +629,47 @@ test "a build is complete when it fits and has all that its checklist now needs"
   })
 }
 
+// What each shortfall awaits, as JSON. Plugs come before resources.
+fn awaited(verdict: Reply) -> Text {
+  count = verdict.int_at("shortfalls.size")
+  "[{List.filled_by(count, at => verdict.json_at("shortfalls.{at}.awaits")).join(",")}]"
+}
+
+fn weaken_river() {
+  _ = admin().put("/parts/{id_of("River")}", shop[id_of("River") - 1].replace("300", "99"))
+}
+
+test "a processor awaits a board and a supply, while the catalog has ones that would do" {
+  with_shop(ann => {
+    build = save_desktop(ann, ["Spark"])
+    verdict = ann.get("{build}/verdict")
+    expect verdict.json_at("fits") == "false" and awaited(verdict) == `[["board"],["supply"]]`
+    expect verdict.json_at("lacks") == `{"board":1,"memory":2,"supply":1}`
+    expect verdict.json_at("shortfalls.1")
+      == `{"type":"resource","awaits":["supply"],"name":"watts","needed":100,"available":0}`
+
+    weaken_river()
+    expect awaited(ann.get("{build}/verdict")) == `[["board"],[]]`
+
+    _ = ann.put(build, build_json([id_of("Spark")]))
+    plain = ann.get("{build}/verdict")
+    expect plain.int_at("shortfalls.size") == 2
+    for field in ["lacks", "complete", "awaits"] { expect not plain.contains(field) }
+  })
+}
+
+test "plugs are conflicts when no one board takes them all" {
+  with_shop(ann => {
+    mismatched = save_desktop(ann, ["Spark", "Fern"])
+    expect awaited(ann.get("{mismatched}/verdict")) == `[[],[],["supply"]]`
+
+    build = save_desktop(ann, ["Moss", "Moss"])
+    expect awaited(ann.get("{build}/verdict")) == `[["board"],["board"]]`
+    _ = add_to(ann, build, id_of("Moss"))
+    expect awaited(ann.get("{build}/verdict")) == `[[],[],[]]`
+  })
+}
+
 // ## Every route
 
 // The catalog and the checklists are everyone's, so they're made before any customer is.

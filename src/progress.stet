@@ -1,18 +1,23 @@
 // Says how far a build is from its goal. This only reads the verdict, so a checklist can't change
 // whether parts fit or where they go.
+import format { Flat }
 import json { Json }
+import ./awaiting { Outlook }
 import ./goals { Counts, Goal }
+import ./parts { Label }
 import ./pieces { Catalog, PartIds }
 import ./placing { Connection, DisabledSlot }
 import ./shortfalls { Shortfall }
 import ./verdicts { Verdict }
 
-pub data Progress { verdict: Verdict, lacks: Counts }
+pub data Progress { verdict: Verdict, lacks: Counts, outlooks: List<Outlook> }
 
 // It's none if the build is too complex to judge.
 pub fn assess(catalog: Catalog, goal: Goal, part_ids: PartIds) -> Progress? {
   verdict = try verdicts.try_judge(catalog, part_ids)
-  Progress { verdict, lacks: goal.lacks(pieces.of(catalog, part_ids)) }
+  lacks = goal.lacks(pieces.of(catalog, part_ids))
+  outlooks = awaiting.outlooks(verdict.shortfalls, lacks, goal.stock)
+  Progress { verdict, lacks, outlooks }
 }
 
 // A verdict as clients see it. The optional fields are only for a build that has a checklist.
@@ -20,10 +25,12 @@ pub data Report is Json {
   fits: Bool,
   complete: Bool?,
   lacks: Counts?,
-  shortfalls: List<Shortfall>,
+  shortfalls: List<Reported>,
   connections: List<Connection>,
   disabled: List<DisabledSlot>,
 }
+
+pub data Reported { shortfall: Flat<Shortfall>, awaits: List<Label>? }
 
 pub fn Progress.report(self, goal: Goal) -> Report {
   has_checklist = goal.has_checklist()
@@ -31,7 +38,10 @@ pub fn Progress.report(self, goal: Goal) -> Report {
     fits: @verdict.fits,
     complete: if has_checklist { @verdict.fits and @lacks.is_empty() } else { none },
     lacks: if has_checklist { @lacks } else { none },
-    shortfalls: @verdict.shortfalls,
+    shortfalls: @outlooks.map(it => Reported {
+      shortfall: Flat(it.shortfall),
+      awaits: if has_checklist { it.awaits } else { none },
+    }),
     connections: @verdict.connections,
     disabled: @verdict.disabled,
   }

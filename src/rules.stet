@@ -381,7 +381,7 @@ pub spec fn is_right(build: [Piece], verdict: Verdict) -> Bool {
 // Whatever else the report says, it has all of this verdict, unchanged.
 pub spec fn shows_verdict(report: Report, verdict: Verdict) -> Bool {
   report.fits == verdict.fits
-    and report.shortfalls == verdict.shortfalls
+    and report.shortfalls.map(it => it.shortfall.value) == verdict.shortfalls
     and report.connections == verdict.connections
     and report.disabled == verdict.disabled
 }
