@@ -1,10 +1,12 @@
 // Says which of the catalog's parts a build could take. Each is tried by judging the build that it
 // would make, so the advice can't disagree with the verdict that follows it.
 import json { Json }
+import ./goals { Goal }
 import ./parts { Name, Part }
 import ./pieces { Catalog, PartIds, Piece, max_pieces }
+import ./progress { Progress }
 import ./rules
-import ./shortfalls { Shortfall }
+import ./shortfalls
 import ./verdicts { Verdict }
 
 // What came of trying one part. It's undecided if a build with that part was too complex to judge.
@@ -12,59 +14,58 @@ pub data Findings<T> { items: List<T> = [], is_undecided: Bool = false }
 
 pub data NamedPart is Json { id: Int, name: Name }
 
-// `resolves` counts the build's shortfalls that would go away.
-pub data Addition is Json { part: NamedPart, resolves: Int }
+// `resolves` counts the build's shortfalls that would go away. If the build has a checklist,
+// `wanted` says whether it lacks the part's kind.
+pub data Addition is Json { part: NamedPart, resolves: Int, wanted: Bool? }
 
-// `now` is the verdict on `part_ids`.
+// `now` is the progress of `part_ids`.
 pub fn additions(
   catalog: Catalog,
+  goal: Goal,
   part_ids: PartIds,
-  now: Verdict,
+  now: Progress,
   candidate: Int,
 ) -> Findings<Addition> {
-  // The candidate is listed exactly when it makes nothing worse.
-  claim if part_ids.size == max_pieces {
+  // The candidate is listed exactly when there's room for it, and it makes no conflict worse.
+  claim if not rules.has_place_for(described(catalog, candidate).kind, part_ids, now.lacks) {
     result.items.is_empty() and not result.is_undecided
-  } else if verdicts.try_judge(catalog, part_ids + [candidate]) is some(then) {
+  } else if progress.assess(catalog, goal, part_ids + [candidate]) is some(then) {
     not result.is_undecided
       and result.items.size
-        == if rules.are_no_worse(then.shortfalls, now.shortfalls) { 1 } else { 0 }
+        == if rules.conflicts_no_worse(then.outlooks, now.outlooks) { 1 } else { 0 }
   } else {
     result.items.is_empty() and result.is_undecided
   }
 
   claim every addition in result.items { addition.part.id == candidate }
 
+  // If it leaves nothing lacking, as with no checklist, it makes no shortfall of any sort worse.
   claim every addition in result.items {
-    if rules.is_right(pieces.of(catalog, part_ids), now) {
-      verdicts.try_judge(catalog, part_ids + [candidate]) is some(then)
-        and addition.resolves == rules.resolved_count(then.shortfalls, now.shortfalls)
-        and rules.does_no_harm(
-          pieces.of(catalog, part_ids),
-          now,
-          pieces.of(catalog, part_ids + [candidate]),
-          then,
-        )
+    if rules.is_right_progress(pieces.of(catalog, part_ids), goal, now) {
+      progress.assess(catalog, goal, part_ids + [candidate]) is some(then)
+        and addition.resolves
+          == rules.resolved_count(then.verdict.shortfalls, now.verdict.shortfalls)
+        and if then.lacks.is_empty() or goal.needs.is_empty() {
+          rules.does_no_harm(
+            pieces.of(catalog, part_ids),
+            now.verdict,
+            pieces.of(catalog, part_ids + [candidate]),
+            then.verdict,
+          )
+        }
     }
   }
 
-  if part_ids.size == max_pieces { return Findings {} }
-  then = verdicts.try_judge(catalog, part_ids + [candidate])
+  is_wanted = now.lacks.has(described(catalog, candidate).kind)
+  reserved = if is_wanted { 0 } else { now.lacks.values().sum() }
+  if part_ids.size + reserved >= max_pieces { return Findings {} }
+  then = progress.assess(catalog, goal, part_ids + [candidate])
     else return Findings { is_undecided: true }
-  if not shortfalls.are_no_worse(then.shortfalls, now.shortfalls) { return Findings {} }
-  spec before = pieces.of(catalog, part_ids)
-  spec after = pieces.of(catalog, part_ids + [candidate])
-  prove if rules.is_right(before, now) {
-    rules.does_no_harm(before, now, after, then)
-      and rules.resolved_count(then.shortfalls, now.shortfalls)
-        == now.shortfalls.size - then.shortfalls.size
-  } by {
-    no_worse_is_harmless(before, now, after, then)
-    fewer_are_resolved(then.shortfalls, now.shortfalls)
-  }
+  if not shortfalls.are_no_worse(then.conflicts(), now.conflicts()) { return Findings {} }
 
-  resolves = now.shortfalls.size - then.shortfalls.size
-  Findings { items: [Addition { part: named(catalog, candidate), resolves }] }
+  resolves = shortfalls.resolved_count(then.verdict.shortfalls, now.verdict.shortfalls)
+  wanted: Bool? = if goal.has_checklist() { is_wanted } else { none }
+  Findings { items: [Addition { part: named(catalog, candidate), resolves, wanted }] }
 }
 
 proof fn no_worse_is_harmless(before: [Piece], was: Verdict, after: [Piece], now: Verdict) {
@@ -102,18 +103,6 @@ proof fn no_worse_is_harmless(before: [Piece], was: Verdict, after: [Piece], now
   }
 
   prove rules.crowds_no_further(before, after)
-}
-
-// Each later shortfall stands for a different earlier one, so the rest of those are resolved.
-proof fn fewer_are_resolved(later: [Shortfall], earlier: [Shortfall]) {
-  require rules.has_no_repeats(later), rules.has_no_repeats(earlier)
-  require rules.are_no_worse(later, earlier)
-
-  claim rules.resolved_count(later, earlier) == earlier.size - later.size
-
-  kept = earlier.filter(was => rules.reports(later, rules.subject_of(was)))
-  pigeonhole(later, it => rules.subject_of(it), kept.map(it => rules.subject_of(it)))
-  pigeonhole(kept, it => rules.subject_of(it), later.map(it => rules.subject_of(it)))
 }
 
 // One copy of a part is taken out, and another part of the same kind goes in.

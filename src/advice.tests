@@ -1,10 +1,11 @@
 import random
+import ./model { Model }
 import ./parts { Connectors, Label, Plug, Slot }
 import ./samples { catalog_of, part }
 
-fn addable(catalog: Catalog, part_ids: List<Int>) -> List<Addition> {
-  now = verdicts.judge(catalog, part_ids)
-  catalog.keys().flat_map(candidate => additions(catalog, part_ids, now, candidate).items)
+fn addable(catalog: Catalog, part_ids: List<Int>, goal: Goal = Goal {}) -> List<Addition> {
+  now = progress.assess(catalog, goal, part_ids) else panic("it's a simple build")
+  catalog.keys().flat_map(candidate => additions(catalog, goal, part_ids, now, candidate).items)
 }
 
 fn addable_ids(catalog: Catalog, part_ids: List<Int>) -> List<Int> {
@@ -168,4 +169,40 @@ test "an addition resolves the shortfalls that are gone from the next verdict" {
   }
 
   expect several > 100
+}
+
+// ## With a checklist
+
+fn goal_of(catalog: Catalog, needs: Str) -> Goal {
+  Goal { needs: json.decode<goals.Counts>(needs), stock: samples.stock_of(catalog) }
+}
+
+test "a part isn't offered if it shrinks a shortfall but turns it into a conflict" {
+  catalog = catalog_of([
+    `{"name":"Spark","kind":"cpu","consumes":{"watts":100}}`,
+    `{"name":"Brook","kind":"supply","provides":{"watts":99}}`,
+    `{"name":"River","kind":"supply","provides":{"watts":100}}`,
+  ])
+  expect addable(catalog, [0], goal_of(catalog, `{"supply":1}`)).map(it => it.part.id) == [2]
+  expect addable(catalog, [0], goal_of(catalog, `{"supply":2}`)).map(it => it.part.id) == [0, 1, 2]
+}
+
+test "a wanted part is offered until the build is full, even with no room for the rest" {
+  catalog = catalog_of([`{"name":"Dot","kind":"sticker"}`, `{"name":"Moss","kind":"memory"}`])
+  goal = goal_of(catalog, `{"memory":2}`)
+  expect addable(catalog, List.filled(63, 0), goal).map(it => it.part.id) == [1]
+  expect addable(catalog, List.filled(64, 0), goal) == []
+}
+
+test "with a checklist, the additions agree with the model" {
+  var rng = random.new(21), wanted = 0
+  for _ in 0..500 {
+    (catalog, needs) = samples.random_shop(edit rng)
+    part_ids = samples.random_build(edit rng, samples.shop_shape)
+    expected = Model { catalog, needs }.additions(part_ids)
+    expect addable(catalog, part_ids, Goal { needs, stock: samples.stock_of(catalog) }) == expected
+    wanted += expected.count(it => it.wanted == true and it.resolves > 0)
+  }
+
+  expect wanted > 100
 }

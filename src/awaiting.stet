@@ -39,11 +39,8 @@ fn hope_for(shortfall: Shortfall, shortfalls: [Shortfall], lacks: Counts, stock:
 
 // The plugs of one connector share a deficit.
 fn shared_deficit(shortfall: Shortfall, shortfalls: [Shortfall]) -> Int {
-  match shortfall {
-    :slot(it) => shortfalls.count(other => other is :slot(left) and left.connector == it.connector)
-    :resource(it) => it.needed - it.available
-    :clearance(it) => it.needed - it.available
-  }
+  :slot(it) = shortfall else return shortfall.amount()
+  shortfalls.count(other => other is :slot(left) and left.connector == it.connector)
 }
 
 // It's 0 if no part of that kind has a positive gain.

@@ -50,8 +50,8 @@ fn list_additions(
   id: Int,
   query: AdditionsQuery,
 ) -> Suggestions<Addition> {
-  claim before advice.additions(parts, part_ids, now, _) {
-    rules.is_right(pieces.of(parts, part_ids), now)
+  claim before advice.additions(parts, goal, part_ids, now, _) {
+    rules.is_right_progress(pieces.of(parts, part_ids), goal, now)
   }
 
   case = db.snapshot(tx => {
@@ -60,9 +60,9 @@ fn list_additions(
     found
   })
 
-  now = case.assess(request).verdict
+  now = case.assess(request)
   try_candidates(case.candidates, candidate => {
-    request.compute(() => advice.additions(case.catalog, case.part_ids, now, candidate))
+    request.compute(() => advice.additions(case.catalog, case.goal, case.part_ids, now, candidate))
   })
 }
 
@@ -116,7 +116,7 @@ fn Case.read_candidates(edit self, edit tx: Tx, after: Int, kinds: List<Label>?)
 
 fn Case.assess(self, request: http.Request) -> Progress {
   claim if succeeds {
-    rules.is_right(pieces.of(@catalog, @part_ids), result.verdict)
+    rules.is_right_progress(pieces.of(@catalog, @part_ids), @goal, result)
   }
 
   // Many verdicts are right. This is the one that ignores the parts' order, and that advice

@@ -12,7 +12,9 @@ import server/scenarios {
 import server/test_db
 import server/two_worlds
 import ./advice
+import ./goals { Goal }
 import ./pieces { Catalog }
+import ./progress
 import ./samples
 import ./verdicts
 
@@ -414,7 +416,9 @@ test "as a build and the catalog change, the routes say what the proved function
       }
 
       now = verdicts.judge(parts, part_ids)
-      additions = parts.keys().flat_map(it => advice.additions(parts, part_ids, now, it).items)
+      assessed = progress.assess(parts, Goal {}, part_ids) else panic("it's been judged")
+      additions =
+        parts.keys().flat_map(it => advice.additions(parts, Goal {}, part_ids, assessed, it).items)
       candidates = if now.fits { List<Int>() } else { parts.keys() }
       swaps = candidates.flat_map(it => advice.replacements(parts, part_ids.sorted(), it).items)
       expect ann.get("{build}/verdict").body == json.encode(now)
@@ -667,6 +671,55 @@ test "plugs are conflicts when no one board takes them all" {
     expect awaited(ann.get("{build}/verdict")) == `[["board"],["board"]]`
     _ = add_to(ann, build, id_of("Moss"))
     expect awaited(ann.get("{build}/verdict")) == `[[],[],[]]`
+  })
+}
+
+// Each addition's name, with a star if it's wanted, and how many shortfalls it resolves, if any.
+fn offered(page: Reply) -> Text {
+  items = List.filled_by(page.int_at("items.size"), at => {
+    var item = page.text_at("items.{at}.part.name")
+    if page.contains("wanted") and page.json_at("items.{at}.wanted") == "true" { item += "*" }
+    resolves = page.int_at("items.{at}.resolves")
+    if resolves == 0 { item } else { "{item}{resolves}" }
+  })
+
+  items.join(" ")
+}
+
+fn offered_with(client: TestClient, names: [Str], query: Str = "") -> Text {
+  offered(client.get("{save_desktop(client, names)}/additions{query}"))
+}
+
+test "any part can come first, and unwanted ones leave room for the wanted" {
+  with_shop(ann => {
+    wanted = "Spark* Ember* Meadow* Prairie* Moss* Fern* Brook* River*"
+    expect offered_with(ann, []) == "{wanted} Glow Blaze Dot"
+    build = shop_for(ann, 1, List.filled(58, id_of("Dot")))
+    expect offered(ann.get("{build}/additions")) == "{wanted} Glow Blaze Dot"
+    _ = add_to(ann, build, id_of("Dot"))
+    expect offered(ann.get("{build}/additions")) == wanted
+  })
+}
+
+test "a part is offered if it brings no new or larger conflict, whatever page it's on" {
+  with_shop(ann => {
+    expect offered_with(ann, ["Spark"]) == "Meadow*1 Moss* River*1 Glow Dot"
+    expect offered_with(ann, ["Spark"], "?kind=memory") == "Moss*"
+    expect offered_with(ann, ["Spark"], "?after={id_of("River")}") == "Glow Dot"
+    expect offered_with(ann, ["Spark", "Fern"]) == "Meadow*1 Prairie*1 River*1 Glow Dot"
+    expect offered_with(ann, ["Moss", "Moss"]) == "Spark* Meadow*2 Brook* River* Glow Blaze Dot"
+
+    weaken_river()
+    expect offered_with(ann, ["Spark"]) == "Meadow*1 Moss* Brook* River* Dot"
+  })
+}
+
+test "a build that drops its checklist is offered only what brings no new or larger shortfall" {
+  with_shop(ann => {
+    build = save_desktop(ann, ["Spark"])
+    _ = ann.put(build, build_json([id_of("Spark")]))
+    page = ann.get("{build}/additions")
+    expect offered(page) == "Meadow1 Prairie Brook River1 Dot" and not page.contains("wanted")
   })
 }
 

@@ -1,5 +1,6 @@
 // A slow, plain version of the rules for checklists, written from their words in README.md. It only
 // shares the verdict with the real code.
+import ./advice { Addition, NamedPart }
 import ./goals { Counts }
 import ./parts { Label, Part }
 import ./pieces { Catalog }
@@ -75,4 +76,43 @@ pub fn Model.awaits(self, part_ids: List<Int>) -> List<List<Label>> {
   } else {
     List<Label>()
   })
+}
+
+// What falls short, and by how much.
+fn Model.shortfalls(self, part_ids: List<Int>) -> List<(Text, Int)> {
+  verdicts.judge(@catalog, part_ids).shortfalls.map(shortfall => match shortfall {
+    :slot(it) => ("plug {it.plug} of {it.piece}", 1)
+    :resource(it) => ("resource {it.name}", it.needed - it.available)
+    :clearance(it) => ("clearance {it.name} of {it.piece}", it.needed - it.available)
+  })
+}
+
+fn Model.conflicts(self, part_ids: List<Int>) -> Map<Text, Int> {
+  awaits = @awaits(part_ids)
+  var conflicts = Map<Text, Int>()
+  for at, (what, size) in @shortfalls(part_ids) {
+    if awaits[at].is_empty() { conflicts[what] = size }
+  }
+
+  conflicts
+}
+
+fn Model.named(self, id: Int) -> NamedPart {
+  NamedPart { id, name: (@catalog.get(id) else panic("it's a part's id")).name }
+}
+
+pub fn Model.additions(self, part_ids: List<Int>) -> List<Addition> {
+  now = @conflicts(part_ids)
+  var listed = List<Addition>()
+  for id, part in @catalog {
+    then = [id] + part_ids
+    wanted = @lacks(part_ids).has(part.kind)
+    if then.size > 64 or (not wanted and then.size + @lacks(then).values().sum() > 64) { continue }
+    if @conflicts(then).any((what, size) => size > (now.get(what) else 0)) { continue }
+    left = Map.of_pairs(@shortfalls(then))
+    resolves = @shortfalls(part_ids).count(((what, _)) => not left.has(what))
+    listed.push(Addition { part: @named(id), resolves, wanted })
+  }
+
+  listed
 }

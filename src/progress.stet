@@ -20,6 +20,10 @@ pub fn assess(catalog: Catalog, goal: Goal, part_ids: PartIds) -> Progress? {
   Progress { verdict, lacks, outlooks }
 }
 
+pub fn Progress.conflicts(self) -> List<Shortfall> {
+  @outlooks.filter_map(it => if it.awaits.is_empty() { it.shortfall } else { none })
+}
+
 // A verdict as clients see it. The optional fields are only for a build that has a checklist.
 pub data Report is Json {
   fits: Bool,

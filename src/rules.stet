@@ -1,9 +1,11 @@
 // What it means for a build to fit, as terms for claims. None of this runs, and it calls none of
 // the code that it judges.
+import ./awaiting { Outlook }
+import ./goals { Counts, Goal }
 import ./parts { Label, Slot }
 import ./pieces { Catalog, Piece, PieceId }
 import ./placing { Connection, DisabledSlot, Placement }
-import ./progress { Report }
+import ./progress { Progress, Report }
 import ./shortfalls { Overdrawn, Shortfall, TooLarge, Unplaced }
 import ./verdicts { Verdict }
 
@@ -378,6 +380,23 @@ pub spec fn is_right(build: [Piece], verdict: Verdict) -> Bool {
 
 // ## Checklists
 
+pub spec fn copies_of(build: [Piece], kind: Label) -> Int {
+  build.count(piece => piece.part.kind == kind)
+}
+
+pub spec fn are_the_lacks(build: [Piece], needs: Counts, lacks: Counts) -> Bool {
+  every kind: Label {
+    (lacks.get(kind) else 0) == max(0, (needs.get(kind) else 0) - copies_of(build, kind))
+  }
+}
+
+pub spec fn is_right_progress(build: [Piece], goal: Goal, it: Progress) -> Bool {
+  is_right(build, it.verdict)
+    and are_the_lacks(build, goal.needs, it.lacks)
+    and it.outlooks.map(outlook => outlook.shortfall) == it.verdict.shortfalls
+    and it.outlooks.all(outlook => outlook.awaits.all(kind => it.lacks.has(kind)))
+}
+
 // Whatever else the report says, it has all of this verdict, unchanged.
 pub spec fn shows_verdict(report: Report, verdict: Verdict) -> Bool {
   report.fits == verdict.fits
@@ -396,13 +415,29 @@ pub spec fn deficit(shortfall: Shortfall) -> Int {
   }
 }
 
-// The rule for an addition: no shortfall is new, and none has grown.
+// No shortfall is new, and none has grown.
 pub spec fn are_no_worse(later: [Shortfall], earlier: [Shortfall]) -> Bool {
   every now in later {
     any was in earlier {
       subject_of(was) == subject_of(now) and deficit(now) <= deficit(was)
     }
   }
+}
+
+// The rule for an addition: each conflict was a conflict before, and hasn't grown.
+pub spec fn conflicts_no_worse(later: [Outlook], earlier: [Outlook]) -> Bool {
+  every now in later {
+    not now.awaits.is_empty() or any was in earlier {
+      was.awaits.is_empty()
+        and subject_of(was.shortfall) == subject_of(now.shortfall)
+        and deficit(now.shortfall) <= deficit(was.shortfall)
+    }
+  }
+}
+
+// A part of a kind that isn't lacking has to leave room for all that is.
+pub spec fn has_place_for(kind: Label, part_ids: [Int], lacks: Counts) -> Bool {
+  part_ids.size < 64 and (lacks.has(kind) or part_ids.size + 1 + lacks.values().sum() <= 64)
 }
 
 pub spec fn resolved_count(later: [Shortfall], earlier: [Shortfall]) -> Int {

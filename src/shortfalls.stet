@@ -25,19 +25,36 @@ pub fn are_no_worse(later: [Shortfall], earlier: [Shortfall]) -> Bool {
   later.all(shortfall => earlier.any(known => shortfall.is_within(known)))
 }
 
+// How many of `earlier` are gone from `later`.
+pub fn resolved_count(later: [Shortfall], earlier: [Shortfall]) -> Int {
+  claim result == rules.resolved_count(later, earlier)
+
+  earlier.count(known => not later.any(shortfall => shortfall.has_subject_of(known)))
+}
+
 fn Shortfall.is_within(self, known: Shortfall) -> Bool {
   claim result
     == (rules.subject_of(self) == rules.subject_of(known)
       and rules.deficit(self) <= rules.deficit(known))
 
+  @has_subject_of(known) and @amount() <= known.amount()
+}
+
+fn Shortfall.has_subject_of(self, known: Shortfall) -> Bool {
+  claim result == (rules.subject_of(self) == rules.subject_of(known))
+
   match self {
     :slot(now) => known is :slot(was) and was.piece == now.piece and was.plug == now.plug
-    :resource(now) => known is :resource(was)
-      and was.name == now.name
-      and now.needed - now.available <= was.needed - was.available
-    :clearance(now) => known is :clearance(was)
-      and was.piece == now.piece
-      and was.name == now.name
-      and now.needed - now.available <= was.needed - was.available
+    :resource(now) => known is :resource(was) and was.name == now.name
+    :clearance(now) => known is :clearance(was) and was.piece == now.piece and was.name == now.name
+  }
+}
+
+// How far it falls short.
+pub fn Shortfall.amount(self) -> Int {
+  match self {
+    :slot(_) => 1
+    :resource(it) => it.needed - it.available
+    :clearance(it) => it.needed - it.available
   }
 }
