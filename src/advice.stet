@@ -108,24 +108,32 @@ proof fn no_worse_is_harmless(before: [Piece], was: Verdict, after: [Piece], now
 // One copy of a part is taken out, and another part of the same kind goes in.
 pub data Replacement is Json { remove: NamedPart, add: NamedPart }
 
-// The ways in which the candidate would leave the build with no shortfall at all.
-pub fn replacements(catalog: Catalog, part_ids: PartIds, candidate: Int) -> Findings<Replacement> {
+// The ways in which the candidate would leave the build with no conflict.
+pub fn replacements(
+  catalog: Catalog,
+  goal: Goal,
+  part_ids: PartIds,
+  candidate: Int,
+) -> Findings<Replacement> {
   claim every it in result.items {
     it.add.id == candidate
       and rules.may_swap(catalog, part_ids, it.remove.id, candidate)
-      and verdicts.try_judge(catalog, swapped(part_ids, it.remove.id, candidate)) is some(then)
-      and then.fits
-      and rules.fits(
-        pieces.of(catalog, swapped(part_ids, it.remove.id, candidate)),
-        then.connections,
-      )
+      and progress.assess(catalog, goal, swapped(part_ids, it.remove.id, candidate)) is some(then)
+      and not rules.has_conflict(then.outlooks)
+      and if then.lacks.is_empty() or goal.needs.is_empty() {
+        then.verdict.fits
+          and rules.fits(
+            pieces.of(catalog, swapped(part_ids, it.remove.id, candidate)),
+            then.verdict.connections,
+          )
+      }
   }
 
   // No swap is passed over without a word.
   claim every removed in part_ids {
     if rules.may_swap(catalog, part_ids, removed, candidate) {
-      if verdicts.try_judge(catalog, swapped(part_ids, removed, candidate)) is some(then) {
-        not then.fits or result.items.any(it => it.remove.id == removed)
+      if progress.assess(catalog, goal, swapped(part_ids, removed, candidate)) is some(then) {
+        rules.has_conflict(then.outlooks) or result.items.any(it => it.remove.id == removed)
       } else {
         result.is_undecided
       }
@@ -137,8 +145,8 @@ pub fn replacements(catalog: Catalog, part_ids: PartIds, candidate: Int) -> Find
   for at, removed in distinct_ids {
     invariant every done in distinct_ids[..at] {
       if rules.may_swap(catalog, part_ids, done, candidate) {
-        if verdicts.try_judge(catalog, swapped(part_ids, done, candidate)) is some(then) {
-          not then.fits or found.items.any(it => it.remove.id == done)
+        if progress.assess(catalog, goal, swapped(part_ids, done, candidate)) is some(then) {
+          rules.has_conflict(then.outlooks) or found.items.any(it => it.remove.id == done)
         } else {
           found.is_undecided
         }
@@ -150,12 +158,12 @@ pub fn replacements(catalog: Catalog, part_ids: PartIds, candidate: Int) -> Find
       continue
     }
 
-    then = verdicts.try_judge(catalog, swapped(part_ids, removed, candidate)) else {
+    then = progress.assess(catalog, goal, swapped(part_ids, removed, candidate)) else {
       found.is_undecided = true
       continue
     }
 
-    if then.fits {
+    if not then.has_conflict() {
       found.items.push(Replacement {
         remove: named(catalog, removed),
         add: named(catalog, candidate),

@@ -94,8 +94,9 @@ test "a build that fits can take exactly the parts that leave it fitting" {
   expect listed > 100
 }
 
-fn fixes(catalog: Catalog, part_ids: List<Int>) -> List<(Int, Int)> {
-  found = catalog.keys().flat_map(candidate => replacements(catalog, part_ids, candidate).items)
+fn fixes(catalog: Catalog, part_ids: List<Int>, goal: Goal = Goal {}) -> List<(Int, Int)> {
+  found =
+    catalog.keys().flat_map(candidate => replacements(catalog, goal, part_ids, candidate).items)
   found.map(it => (it.remove.id, it.add.id))
 }
 
@@ -205,4 +206,19 @@ test "with a checklist, the additions agree with the model" {
   }
 
   expect wanted > 100
+}
+
+test "with a checklist, the replacements agree with the model" {
+  var rng = random.new(22), suggested = 0
+  for _ in 0..500 {
+    (catalog, needs) = samples.random_shop(edit rng)
+    part_ids = samples.random_build(edit rng, samples.shop_shape).sorted()
+    plain = Model { catalog, needs }
+    if plain.conflicts(part_ids).is_empty() { continue }  // The route tries no swaps for it.
+    expected = plain.replacements(part_ids).map(it => (it.remove.id, it.add.id))
+    expect fixes(catalog, part_ids, Goal { needs, stock: samples.stock_of(catalog) }) == expected
+    suggested += expected.size
+  }
+
+  expect suggested > 100
 }

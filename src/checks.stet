@@ -80,9 +80,9 @@ fn list_replacements(
     found
   })
 
-  if case.assess(request).verdict.fits { return Suggestions {} }
+  if not case.assess(request).has_conflict() { return Suggestions {} }
   try_candidates(case.candidates, candidate => {
-    request.compute(() => advice.replacements(case.catalog, case.part_ids, candidate))
+    request.compute(() => advice.replacements(case.catalog, case.goal, case.part_ids, candidate))
   })
 }
 

@@ -13,6 +13,7 @@ import server/test_db
 import server/two_worlds
 import ./advice
 import ./goals { Goal }
+import ./model { Model }
 import ./pieces { Catalog }
 import ./progress
 import ./samples
@@ -420,7 +421,8 @@ test "as a build and the catalog change, the routes say what the proved function
       additions =
         parts.keys().flat_map(it => advice.additions(parts, Goal {}, part_ids, assessed, it).items)
       candidates = if now.fits { List<Int>() } else { parts.keys() }
-      swaps = candidates.flat_map(it => advice.replacements(parts, part_ids.sorted(), it).items)
+      swaps =
+        candidates.flat_map(it => advice.replacements(parts, Goal {}, part_ids.sorted(), it).items)
       expect ann.get("{build}/verdict").body == json.encode(now)
       expect ann.get("{build}/additions").body == only_page(json.encode(additions))
       expect sue.get("{build}/replacements").body == only_page(json.encode(swaps))
@@ -720,6 +722,55 @@ test "a build that drops its checklist is offered only what brings no new or lar
     _ = ann.put(build, build_json([id_of("Spark")]))
     page = ann.get("{build}/additions")
     expect offered(page) == "Meadow1 Prairie Brook River1 Dot" and not page.contains("wanted")
+  })
+}
+
+test "a swap is offered if it leaves no conflict, and only to a build that has one" {
+  with_shop(ann => {
+    sue = add_user("sue", "support")
+    found = sue.get("{save_desktop(ann, ["Spark", "Fern"])}/replacements")
+    expect found.int_at("items.size") == 2
+    expect found.json_at("items.0")
+      == `{"remove":{"id":1,"name":"Spark"},"add":{"id":2,"name":"Ember"}}`
+    expect found.json_at("items.1")
+      == `{"remove":{"id":6,"name":"Fern"},"add":{"id":5,"name":"Moss"}}`
+    expect sue.get("{save_desktop(ann, ["Spark"])}/replacements").body == only_page("[]")
+    three = save_desktop(ann, ["Moss", "Moss", "Moss"])
+    expect sue.get("{three}/replacements").body == only_page("[]")
+  })
+}
+
+test "as a build, its checklist and the catalog change, the routes agree with the model" {
+  set_time_limit(120s)
+  seed = each(0..3)
+  with_server(() => {
+    (ann, sue, checklist_id) = (add_user("ann"), add_user("sue", "support"), add_checklist(desktop))
+    var rng = random.new(seed), suggested = 0
+    for _ in 0..samples.shop_shape.parts { _ = add_part(fan) }
+    (build, without) = (save_build(ann, []), save_build(ann, []))
+    for _ in 0..20 {
+      (drawn, needs) = samples.random_shop(edit rng)
+      plain = Model { catalog: Map.of(drawn.entry_list(), it => (it.key + 1, it.value)), needs }
+      part_ids = samples.random_build(edit rng, samples.shop_shape).map(index => index + 1)
+      _ = ann.put(build, listed_build_json(checklist_id, part_ids))
+      _ = ann.put(without, build_json(part_ids.reversed()))
+      for id, part in plain.catalog { _ = admin().put("/parts/{id}", json.encode(part)) }
+      _ = admin().put("/checklists/{checklist_id}", checklist_json(json.encode(needs)))
+
+      (verdict, bare) = (ann.get("{build}/verdict"), ann.get("{without}/verdict"))
+      expect json.encode(json.decode<verdicts.Verdict>(verdict.body)) == bare.body
+      lacks = plain.lacks(part_ids)
+      expect json.decode<goals.Counts>(verdict.json_at("lacks")) == lacks
+      expect verdict.json_at("complete") == "{bare.json_at("fits") == "true" and lacks.is_empty()}"
+      expect awaited(verdict) == json.encode(plain.awaits(part_ids))
+
+      swaps = plain.replacements(part_ids.sorted())
+      expect ann.get("{build}/additions").body == only_page(json.encode(plain.additions(part_ids)))
+      expect sue.get("{build}/replacements").body == only_page(json.encode(swaps))
+      suggested += swaps.size
+    }
+
+    expect suggested > 0
   })
 }
 

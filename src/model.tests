@@ -1,6 +1,6 @@
 // A slow, plain version of the rules for checklists, written from their words in README.md. It only
 // shares the verdict with the real code.
-import ./advice { Addition, NamedPart }
+import ./advice { Addition, NamedPart, Replacement }
 import ./goals { Counts }
 import ./parts { Label, Part }
 import ./pieces { Catalog }
@@ -87,7 +87,7 @@ fn Model.shortfalls(self, part_ids: List<Int>) -> List<(Text, Int)> {
   })
 }
 
-fn Model.conflicts(self, part_ids: List<Int>) -> Map<Text, Int> {
+pub fn Model.conflicts(self, part_ids: List<Int>) -> Map<Text, Int> {
   awaits = @awaits(part_ids)
   var conflicts = Map<Text, Int>()
   for at, (what, size) in @shortfalls(part_ids) {
@@ -112,6 +112,21 @@ pub fn Model.additions(self, part_ids: List<Int>) -> List<Addition> {
     left = Map.of_pairs(@shortfalls(then))
     resolves = @shortfalls(part_ids).count(((what, _)) => not left.has(what))
     listed.push(Addition { part: @named(id), resolves, wanted })
+  }
+
+  listed
+}
+
+pub fn Model.replacements(self, part_ids: List<Int>) -> List<Replacement> {
+  var listed = List<Replacement>()
+  if @conflicts(part_ids).is_empty() { return listed }
+  for added, part in @catalog {
+    for at, removed in part_ids {
+      if added == removed or part.kind != @kind_of(removed) { continue }
+      if @conflicts([added] + part_ids[..at] + part_ids[at + 1..]).is_empty() {
+        listed.push_unique(Replacement { remove: @named(removed), add: @named(added) })
+      }
+    }
   }
 
   listed

@@ -24,6 +24,8 @@ pub fn Progress.conflicts(self) -> List<Shortfall> {
   @outlooks.filter_map(it => if it.awaits.is_empty() { it.shortfall } else { none })
 }
 
+pub fn Progress.has_conflict(self) -> Bool { @outlooks.any(it => it.awaits.is_empty()) }
+
 // A verdict as clients see it. The optional fields are only for a build that has a checklist.
 pub data Report is Json {
   fits: Bool,

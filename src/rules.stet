@@ -424,6 +424,10 @@ pub spec fn are_no_worse(later: [Shortfall], earlier: [Shortfall]) -> Bool {
   }
 }
 
+pub spec fn has_conflict(outlooks: [Outlook]) -> Bool {
+  any it in outlooks { it.awaits.is_empty() }
+}
+
 // The rule for an addition: each conflict was a conflict before, and hasn't grown.
 pub spec fn conflicts_no_worse(later: [Outlook], earlier: [Outlook]) -> Bool {
   every now in later {
