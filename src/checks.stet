@@ -61,7 +61,7 @@ fn list_additions(
   })
 
   now = case.assess(request)
-  try_candidates(case.candidates, candidate => {
+  try_candidates(case.candidates, case.stock_time, candidate => {
     request.compute(() => advice.additions(case.catalog, case.goal, case.part_ids, now, candidate))
   })
 }
@@ -81,7 +81,7 @@ fn list_replacements(
   })
 
   if not case.assess(request).has_conflict() { return Suggestions {} }
-  try_candidates(case.candidates, candidate => {
+  try_candidates(case.candidates, case.stock_time, candidate => {
     request.compute(() => advice.replacements(case.catalog, case.goal, case.part_ids, candidate))
   })
 }
@@ -89,7 +89,13 @@ fn list_replacements(
 // ## What a check reads
 
 // The catalog has the build's parts and the candidates, which are parts to try in it.
-type Case { part_ids: PartIds, catalog: Catalog, goal: Goal = Goal {}, candidates: List<Int> = [] }
+type Case {
+  part_ids: PartIds,
+  catalog: Catalog,
+  goal: Goal = Goal {},
+  stock_time: Duration = 0s,  // how long the goal's stock took to read
+  candidates: List<Int> = [],
+}
 
 fn read_case(edit tx: Tx, visible: sql.Rows<Builds>, id: Int) -> Case {
   build = builds.find(edit tx, visible, id)
@@ -101,9 +107,12 @@ fn read_case(edit tx: Tx, visible: sql.Rows<Builds>, id: Int) -> Case {
 fn Case.read_goal(edit self, edit tx: Tx, checklist_id: Int) {
   checklist = checklists.find(edit tx, checklist_id) else panic("a foreign key keeps the checklist")
   @goal.needs = checklist.needs
+  started = Clock.monotonic()
   for kind, _ in @goal.lacks(pieces.of(@catalog, @part_ids)) {
     @goal.stock[kind] = catalog.load_gains(edit tx, kind)
   }
+
+  @stock_time = Clock.monotonic() - started
 }
 
 // It reads one more than a page's worth, to tell whether there's another page.
@@ -136,6 +145,9 @@ fn Case.assess(self, request: http.Request) -> Progress {
 const page_size = 200
 const page_time = 2s
 
+// Reading a large stock uses up some of a page's time, but leaves it at least this much.
+const min_page_time = 250ms
+
 // A request has 30 s in all, and one candidate can need 64 searches.
 const candidate_time = 20s
 
@@ -150,12 +162,14 @@ Suggestions<T: Json> is Json
 // It always tries at least one, so that a client who follows `next` gets to the end.
 fn try_candidates<T>(
   candidates: [Int],
+  spent: Duration = 0s,
   attempt: fn(Int) -> Findings<T> fails error.Error,
 ) -> Suggestions<T> {
   started = Clock.monotonic()
+  time_left = max(page_time - spent, min_page_time)
   var page = Suggestions<T> {}
   for at, candidate in candidates {
-    if at == page_size or (at > 0 and Clock.monotonic() - started > page_time) {
+    if at == page_size or (at > 0 and Clock.monotonic() - started > time_left) {
       page.next = candidates[at - 1]
       break
     }

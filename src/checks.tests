@@ -10,6 +10,12 @@ test "a slow page ends early, and goes on from where it stopped" {
   expect page.items == [3, 5] and page.undecided == [5] and page.next == 5
 }
 
+test "the time spent reading the stock shortens a page, but not to nothing" {
+  (spent, size) = each((1s, 11), (1h, 3))
+  page = try_candidates(List.filled_by(50, id => id), spent, id => compute_for(95ms, id))
+  expect page.items.size == size and page.next == size - 1
+}
+
 // Like `request.compute`, it fails if it's stopped.
 fn compute_for(time: Duration, candidate: Int) -> Findings<Int> {
   if tasks.sleep(time) is not :woke { fail error.unavailable() }

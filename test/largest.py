@@ -30,8 +30,18 @@ def add_part(kind, **fields):
     return call("POST", "/parts", {"name": kind, "kind": kind, **fields}, 201)["id"]
 
 
-def save_build(part_ids):
-    return "/builds/%d" % call("POST", "/builds", {"name": "Big", "parts": part_ids}, 201)["id"]
+def save_build(part_ids, needs=None):
+    build = {"name": "Big", "parts": part_ids}
+    if needs:
+        build["checklist_id"] = call("POST", "/checklists", {"name": "Big", "needs": needs}, 201)["id"]
+    return "/builds/%d" % call("POST", "/builds", build, 201)["id"]
+
+
+def prompt_page(path):
+    started = time.monotonic()
+    page = call("GET", path)
+    assert time.monotonic() - started < 3, path
+    return page
 
 
 def slots(connector, count):
@@ -78,6 +88,17 @@ def largest_builds():
     # With no root, one piece has nothing to plug into. Any of the 64 can be swapped for the root.
     page = call("GET", save_build(ids[:64]) + "/replacements")
     assert len([item for item in page["items"] if item["add"]["id"] == root]) == 64
+
+
+def many_boards():
+    """Only the last of 2,000 boards takes the build's processor, and that tells on the first page."""
+    memory, cpu = add_part("memory", plugs=plugs("d4", 1)), add_part("cpu", plugs=plugs("k1999", 1))
+    boards = [add_part("main", slots=slots(f"k{n}", 1) + slots("d4", 10)) for n in range(2000)]
+    build = save_build([cpu] + [memory] * 9, {"main": 1, "cpu": 1, "memory": 10})
+    page = prompt_page(f"{build}/additions?after={memory - 1}")
+    assert [item["part"]["id"] for item in page["items"]] == [memory] and page["next"] == boards[197]
+    page = prompt_page(f"{build}/additions?after={boards[1799]}")
+    assert [(item["part"]["id"], item["resolves"]) for item in page["items"]] == [(boards[-1], 10)]
 
 
 M2_OR_TWO_SATA = [{"name": "m2", "accepts": ["m2"], "disables": ["sata0", "sata1"]}] + slots("sata", 2)
@@ -142,14 +163,16 @@ def wait_for_server():
     raise SystemExit("the server didn't start")
 
 
-server = subprocess.Popen([os.environ["PROGRAM"]], env={**os.environ, "ADMIN_TOKEN": TOKEN})
-try:
-    wait_for_server()
-    hard_builds()
-    hard_swaps()
-    crossed_hubs()
-    largest_builds()
-    most_builds()
-finally:
-    server.terminate()
-    server.wait()
+def run(*scenes):
+    server = subprocess.Popen([os.environ["PROGRAM"]], env={**os.environ, "ADMIN_TOKEN": TOKEN})
+    try:
+        wait_for_server()
+        for scene in scenes:
+            scene()
+    finally:
+        server.terminate()
+        server.wait()
+
+
+if __name__ == "__main__":
+    run(hard_builds, hard_swaps, crossed_hubs, largest_builds, many_boards, most_builds)
