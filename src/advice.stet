@@ -38,6 +38,13 @@ pub fn additions(
   }
 
   claim every addition in result.items { addition.part.id == candidate }
+  claim every addition in result.items {
+    if goal.needs.is_empty() {
+      addition.wanted is none
+    } else {
+      addition.wanted == now.lacks.has(described(catalog, candidate).kind)
+    }
+  }
 
   // If it leaves nothing lacking, as with no checklist, it makes no shortfall of any sort worse.
   claim every addition in result.items {
@@ -61,11 +68,44 @@ pub fn additions(
   if part_ids.size + reserved >= max_pieces { return Findings {} }
   then = progress.assess(catalog, goal, part_ids + [candidate])
     else return Findings { is_undecided: true }
-  if not shortfalls.are_no_worse(then.conflicts(), now.conflicts()) { return Findings {} }
+  if not then.is_no_worse_than(now) { return Findings {} }
+
+  spec before = pieces.of(catalog, part_ids)
+  spec after = pieces.of(catalog, part_ids + [candidate])
+  prove if rules.is_right_progress(before, goal, now) and then.lacks.is_empty() {
+    rules.does_no_harm(before, now.verdict, after, then.verdict)
+  } by {
+    all_are_conflicts(after, goal, then)
+    no_shortfall_is_worse(then, now)
+    no_worse_is_harmless(before, now.verdict, after, then.verdict)
+  }
 
   resolves = shortfalls.resolved_count(then.verdict.shortfalls, now.verdict.shortfalls)
   wanted: Bool? = if goal.has_checklist() { is_wanted } else { none }
   Findings { items: [Addition { part: named(catalog, candidate), resolves, wanted }] }
+}
+
+// With nothing lacking, there's nothing to await.
+proof fn all_are_conflicts(build: [Piece], goal: Goal, it: Progress) {
+  require rules.is_right_progress(build, goal, it)
+
+  claim if it.lacks.is_empty() or goal.needs.is_empty() {
+    it.outlooks.all(outlook => outlook.awaits.is_empty())
+      and it.verdict.fits == not rules.has_conflict(it.outlooks)
+  }
+
+  prove every outlook in it.outlooks {
+    outlook.awaits.is_empty() or it.lacks.has(outlook.awaits[0])
+  }
+}
+
+proof fn no_shortfall_is_worse(later: Progress, earlier: Progress) {
+  require later.outlooks.map(it => it.shortfall) == later.verdict.shortfalls
+  require earlier.outlooks.map(it => it.shortfall) == earlier.verdict.shortfalls
+  require later.outlooks.all(it => it.awaits.is_empty())
+  require rules.conflicts_no_worse(later.outlooks, earlier.outlooks)
+
+  claim rules.are_no_worse(later.verdict.shortfalls, earlier.verdict.shortfalls)
 }
 
 proof fn no_worse_is_harmless(before: [Piece], was: Verdict, after: [Piece], now: Verdict) {
@@ -164,6 +204,7 @@ pub fn replacements(
     }
 
     if not then.has_conflict() {
+      proof all_are_conflicts(pieces.of(catalog, swapped(part_ids, removed, candidate)), goal, then)
       found.items.push(Replacement {
         remove: named(catalog, removed),
         add: named(catalog, candidate),

@@ -36,6 +36,9 @@ fn show_verdict(user: MaybeStaff<Text>, request: http.Request, id: Int) -> Repor
       and verdicts.try_judge(case.catalog, case.part_ids) is some(verdict)
       and rules.is_right(pieces.of(case.catalog, case.part_ids), verdict)
       and rules.shows_verdict(result, verdict)
+      and progress.assess(case.catalog, case.goal, case.part_ids) is some(now)
+      and rules.is_right_progress(pieces.of(case.catalog, case.part_ids), case.goal, now)
+      and rules.shows_progress(result, pieces.of(case.catalog, case.part_ids), case.goal, now)
   }
 
   found = db.snapshot(tx => read_case(edit tx, access.visible_builds(user), id))
@@ -131,6 +134,9 @@ fn Case.assess(self, request: http.Request) -> Progress {
   // Many verdicts are right. This is the one that ignores the parts' order, and that advice
   // foresees.
   claim if succeeds { verdicts.try_judge(@catalog, @part_ids) == result.verdict }
+  claim if succeeds {
+    identical(progress.assess(@catalog, @goal, @part_ids), some(result))
+  }
 
   request.compute(() => progress.assess(@catalog, @goal, @part_ids)) else fail error.new(
     422,

@@ -12,6 +12,11 @@ pub type Stock = Map<Label, List<Gains>>
 
 // `accepts` has an item for each of the part's slots.
 pub fn in_connectors(accepts: [Connectors], plugs: Plugs) -> Map<Label, Gain> {
+  claim every name: Label {
+    (result.get(name) else 0)
+      == accepts.count(slot => slot.has(name)) - plugs.count(plug => plug.connector == name)
+  }
+
   var gains = Map<Label, Gain>()
   for connectors in accepts {
     for at, connector in connectors {
@@ -25,6 +30,10 @@ pub fn in_connectors(accepts: [Connectors], plugs: Plugs) -> Map<Label, Gain> {
 }
 
 pub fn in_resources(provides: Amounts, consumes: Amounts) -> Map<Label, Gain> {
+  claim every name: Label {
+    (result.get(name) else 0) == (provides.get(name) else 0) - (consumes.get(name) else 0)
+  }
+
   var gains = Map<Label, Gain>()
   for name, amount in provides { gains[name] = amount }
   for name, amount in consumes { gains[name] = (provides.get(name) else 0) - amount }

@@ -3,6 +3,7 @@ import json { Json }
 import ./gains { Stock }
 import ./parts { Label, Name }
 import ./pieces { Piece, max_pieces }
+import ./rules
 
 pub type Copies = Int where 1 <= it <= max_pieces
 
@@ -25,6 +26,9 @@ pub fn Goal.has_checklist(self) -> Bool { not @needs.is_empty() }
 
 // The copies that are still to be chosen.
 pub fn Goal.lacks(self, build: [Piece]) -> Counts {
+  claim rules.are_the_lacks(build, @needs, result)
+  claim result.is_empty() == rules.has_all_needs(build, @needs)
+
   var lacks = Counts()
   for kind, needed in @needs {
     chosen = build.count(piece => piece.part.kind == kind)

@@ -7,6 +7,7 @@ import ./goals { Counts, Goal }
 import ./parts { Label }
 import ./pieces { Catalog, PartIds }
 import ./placing { Connection, DisabledSlot }
+import ./rules
 import ./shortfalls { Shortfall }
 import ./verdicts { Verdict }
 
@@ -14,13 +15,36 @@ pub data Progress { verdict: Verdict, lacks: Counts, outlooks: List<Outlook> }
 
 // It's none if the build is too complex to judge.
 pub fn assess(catalog: Catalog, goal: Goal, part_ids: PartIds) -> Progress? {
+  claim (result is none) == (verdicts.try_judge(catalog, part_ids) is none)
+  claim if result is some(it) { verdicts.try_judge(catalog, part_ids) == it.verdict }
+  claim if result is some(it) {
+    rules.is_right_progress(pieces.of(catalog, part_ids), goal, it)
+  }
+
   verdict = try verdicts.try_judge(catalog, part_ids)
   lacks = goal.lacks(pieces.of(catalog, part_ids))
   outlooks = awaiting.outlooks(verdict.shortfalls, lacks, goal.stock)
   Progress { verdict, lacks, outlooks }
 }
 
-pub fn Progress.conflicts(self) -> List<Shortfall> {
+// Nothing calls this. It's here for its claim.
+pub fn order_is_ignored(catalog: Catalog, goal: Goal, one: PartIds, other: PartIds) -> Bool {
+  proved require is_permutation(one, other)
+
+  claim result
+
+  proof permutation_sorted(one.sorted(), other.sorted(), (a, b) => a < b)
+  assess(catalog, goal, one) == assess(catalog, goal, other)
+}
+
+// Whether each conflict was already one, and hasn't grown.
+pub fn Progress.is_no_worse_than(self, earlier: Progress) -> Bool {
+  claim result == rules.conflicts_no_worse(@outlooks, earlier.outlooks)
+
+  shortfalls.are_no_worse(@conflicts(), earlier.conflicts())
+}
+
+fn Progress.conflicts(self) -> List<Shortfall> {
   @outlooks.filter_map(it => if it.awaits.is_empty() { it.shortfall } else { none })
 }
 

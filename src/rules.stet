@@ -1,6 +1,7 @@
 // What it means for a build to fit, as terms for claims. None of this runs, and it calls none of
 // the code that it judges.
 import ./awaiting { Outlook }
+import ./gains { Gains, Stock }
 import ./goals { Counts, Goal }
 import ./parts { Label, Slot }
 import ./pieces { Catalog, Piece, PieceId }
@@ -390,11 +391,116 @@ pub spec fn are_the_lacks(build: [Piece], needs: Counts, lacks: Counts) -> Bool 
   }
 }
 
+pub spec fn has_all_needs(build: [Piece], needs: Counts) -> Bool {
+  every kind, needed in needs { copies_of(build, kind) >= needed }
+}
+
+// These follow README.md's numbered rules for `awaits`.
+
+pub spec fn gain(part: Gains, shortfall: Shortfall) -> Int {
+  match shortfall {
+    :slot(it) => part.connectors.get(it.connector) else 0
+    :resource(it) => part.resources.get(it.name) else 0
+    :clearance(_) => 0
+  }
+}
+
+// It's 0 unless it's positive.
+pub spec fn best_gain(parts: [Gains], shortfall: Shortfall) -> Int {
+  claim result >= 0 and every part in parts { gain(part, shortfall) <= result }
+  claim result == 0 or any part in parts { gain(part, shortfall) == result }
+
+  last = parts.last() else return 0
+  max(best_gain(parts[..parts.size - 1], shortfall), gain(last, shortfall))
+}
+
+pub spec fn kind_gain(kind: Label, shortfall: Shortfall, stock: Stock) -> Int {
+  if stock.get(kind) is some(parts) { best_gain(parts, shortfall) } else { 0 }
+}
+
+pub spec fn shared_deficit(shortfall: Shortfall, all: [Shortfall]) -> Int {
+  if shortfall is :slot(it) {
+    all.count(other => other is :slot(left) and left.connector == it.connector)
+  } else {
+    deficit(shortfall)
+  }
+}
+
+pub spec fn reach(shortfall: Shortfall, lacks: Counts, stock: Stock) -> Int {
+  lacks.entry_list().sum(it => kind_gain(it.key, shortfall, stock) * it.value)
+}
+
+// Rule 4.
+pub spec fn could_meet(
+  kind: Label,
+  it: Shortfall,
+  all: [Shortfall],
+  lacks: Counts,
+  stock: Stock,
+) -> Bool {
+  lacks.has(kind)
+    and kind_gain(kind, it, stock) > 0
+    and reach(it, lacks, stock) >= shared_deficit(it, all)
+}
+
+pub spec fn alone_could_meet(
+  kind: Label,
+  it: Shortfall,
+  all: [Shortfall],
+  lacks: Counts,
+  stock: Stock,
+) -> Bool {
+  every other: Label { could_meet(other, it, all, lacks, stock) == (other == kind) }
+}
+
+// Rule 5.
+pub spec fn is_dead_end(kind: Label, all: [Shortfall], lacks: Counts, stock: Stock) -> Bool {
+  lacks.get(kind) == 1
+    and not (stock.get(kind) is some(parts) and any part in parts {
+      every it in all {
+        if alone_could_meet(kind, it, all, lacks, stock) {
+          gain(part, it) >= shared_deficit(it, all)
+        }
+      }
+    })
+}
+
+pub spec fn awaits(
+  kind: Label,
+  it: Shortfall,
+  all: [Shortfall],
+  lacks: Counts,
+  stock: Stock,
+) -> Bool {
+  it is not :clearance(_)
+    and could_meet(kind, it, all, lacks, stock)
+    and not (alone_could_meet(kind, it, all, lacks, stock) and is_dead_end(kind, all, lacks, stock))
+}
+
+pub spec fn is_right_outlook(it: Outlook, all: [Shortfall], lacks: Counts, stock: Stock) -> Bool {
+  it.awaits.is_sorted() and it.awaits.all_distinct(kind => kind) and every kind: Label {
+    it.awaits.has(kind) == awaits(kind, it.shortfall, all, lacks, stock)
+  }
+}
+
+// Whatever the rules say, nobody is sent for a kind that they have enough of, or that can't help.
+pub spec fn raises_no_false_hope(it: Outlook, lacks: Counts, stock: Stock) -> Bool {
+  every kind in it.awaits {
+    lacks.has(kind)
+      and stock.get(kind) is some(parts)
+      and any part in parts { gain(part, it.shortfall) > 0 }
+  }
+}
+
 pub spec fn is_right_progress(build: [Piece], goal: Goal, it: Progress) -> Bool {
   is_right(build, it.verdict)
     and are_the_lacks(build, goal.needs, it.lacks)
+    and it.lacks.is_empty() == has_all_needs(build, goal.needs)
     and it.outlooks.map(outlook => outlook.shortfall) == it.verdict.shortfalls
-    and it.outlooks.all(outlook => outlook.awaits.all(kind => it.lacks.has(kind)))
+    and every outlook in it.outlooks {
+      is_right_outlook(outlook, it.verdict.shortfalls, it.lacks, goal.stock)
+        and raises_no_false_hope(outlook, it.lacks, goal.stock)
+    }
 }
 
 // Whatever else the report says, it has all of this verdict, unchanged.
@@ -403,6 +509,19 @@ pub spec fn shows_verdict(report: Report, verdict: Verdict) -> Bool {
     and report.shortfalls.map(it => it.shortfall.value) == verdict.shortfalls
     and report.connections == verdict.connections
     and report.disabled == verdict.disabled
+}
+
+pub spec fn shows_progress(report: Report, build: [Piece], goal: Goal, it: Progress) -> Bool {
+  if goal.needs.is_empty() {
+    report.complete is none
+      and report.lacks is none
+      and report.shortfalls.all(shown => shown.awaits is none)
+  } else {
+    report.complete == (fits(build, report.connections) and has_all_needs(build, goal.needs))
+      and identical(report.lacks, some(it.lacks))
+      and report.shortfalls.size == it.outlooks.size
+      and every at, shown in report.shortfalls { shown.awaits == it.outlooks[at].awaits }
+  }
 }
 
 // ## Advice
