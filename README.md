@@ -1,6 +1,6 @@
 # Computer Build Checker
 
-An HTTP service that checks a whole computer build for connectors, clearances and shared resources. It places each part in a slot, reports any shortfall, lists the parts that can still be added, and tells support staff which single replacements would fix a build. Its data is in Postgres, and any number of copies can share one database.
+An HTTP service that checks a whole computer build for connectors, clearances and shared resources. It places each part in a slot, reports any shortfall, says what's left to buy from a checklist, lists the parts that can still be added, and tells support staff which single replacements would fix a build. Its data is in Postgres, and any number of copies can share one database.
 
 ## Running it
 
@@ -54,6 +54,8 @@ A checklist, such as `{"name": "Desktop", "needs": {"board": 1, "memory": 2}}`, 
 
 **This only counts, so it can overlook a dead end or a roundabout solution.** Two drives can await a board whose two slots disable each other, or that's too large for the case. And a plug is a conflict if no lacking kind has a slot for it, even where one would free a slot by taking another plug. So a build with no conflict can't always be completed, and one with a conflict sometimes can.
 
+An addition may bring new shortfalls that await something, but no new or larger conflict. It's `wanted` if its kind is lacking now. One that isn't has to leave room, within 64 parts, for everything that's lacking.
+
 ## Routes
 
 Send `Authorization: Bearer TOKEN`. An account's role is `customer`, `editor`, `support` or `admin`. An admin can do what editors and support staff can, and any account can save builds of its own.
@@ -64,13 +66,15 @@ Send `Authorization: Bearer TOKEN`. An account's role is `customer`, `editor`, `
 | `POST /accounts/:id/token` | admin | Gives it a new token, and ends its last |
 | `GET /parts?kind=`, `GET /parts/:id` | any account | Shows the catalog |
 | `POST /parts`, `PUT` or `DELETE /parts/:id` | editor | Changes the catalog |
-| `POST /builds`, `PUT` or `DELETE /builds/:id` | owner | Saves `{"name", "parts"}`, with a part's id once for each copy |
+| `GET /checklists`, `GET /checklists/:id` | any account | Shows the checklists |
+| `POST /checklists`, `PUT` or `DELETE /checklists/:id` | editor | Changes them. One that a build uses can't be deleted (409) |
+| `POST /builds`, `PUT` or `DELETE /builds/:id` | owner | Saves `{"name", "parts", "checklist_id"}`, with a part's id once for each copy. If `checklist_id` is absent or null, the build has none |
 | `POST /builds/:id/parts` | owner | Adds a copy of `{"part_id"}` |
 | `DELETE /builds/:id/parts/:part_id` | owner | Removes one copy |
 | `GET /builds?customer_id=`, `GET /builds/:id` | owner, support | Shows builds |
 | `GET /builds/:id/verdict` | owner, support | Says whether it `fits`, with its `shortfalls`, `connections` and `disabled` slots |
 | `GET /builds/:id/additions?kind=` | owner, support | Lists each `part` that can be added, and how many shortfalls it `resolves` |
-| `GET /builds/:id/replacements` | support | Lists each swap, as `remove` and `add`, after which the build fits |
+| `GET /builds/:id/replacements` | support | Lists each swap, as `remove` and `add`, after which a build that has a conflict has none |
 | `GET /healthz` | anyone | Says whether the server is ready |
 
 - A verdict calls one copy of a part a *piece*, as in `{"part_id": 3, "number": 1}`. A shortfall's `type` is `resource` or `clearance`, with what's `needed` and `available`, or else `slot`, with a `reason`: the slot is `missing`, `taken` or `disabled`, or using it would be `circular`.
@@ -87,9 +91,15 @@ Send `Authorization: Bearer TOKEN`. An account's role is `customer`, `editor`, `
 - Each `reason` is true of the placement that's shown. No plug is left out beside a free, working slot that accepts it, unless using that would make a loop.
 - `disabled` has the slots that a slot in use disables, and no others.
 
+**Proved,** of every verdict, for whatever checklist and gains were read. `is_right_progress`, `shows_verdict` and `shows_progress` in src/rules.stet have the terms.
+- A checklist doesn't change whether the parts fit, where they're placed or which shortfalls they have. Without one, there's no `lacks`, `complete` or `awaits`.
+- `lacks` has exactly the copies still to choose, and a build is `complete` exactly when it fits and has everything on its checklist.
+- `awaits` follows the five rules above. It never names a kind that isn't lacking, or that has no part with a gain in what's short. Gains are worked out by rule 3, but gathering them for every part of each lacking kind is only tested.
+- None of these depends on the order of the parts.
+
 **Proved,** for each part that's tried as an addition or a replacement, unless it runs out of time:
-- An addition is listed exactly when the build has room for another part, and its verdict would have no new or larger shortfall. So it leaves no plug without a slot that had one, overdraws no resource further, and crowds no part further. `resolves` counts the shortfalls that would go.
-- A swap is listed exactly when it puts a different part of the same kind in place of one in the build, and the build then fits.
+- An addition is listed exactly when the build has room for it, and each conflict that it would leave is a conflict now and is no larger. If there's no checklist, or nothing would be lacking, it leaves no plug without a slot that had one, overdraws no resource further, and crowds no part further. `resolves` counts the shortfalls that would go, and `wanted` says whether its kind is lacking.
+- A swap is listed exactly when it puts a different part of the same kind in place of one in the build, and leaves no conflict. If there's no checklist, or nothing is lacking, the build then fits.
 - A part whose build is too complex to judge is marked as undecided, and isn't just dropped.
 
 **Checked on every call,** by an inspection that's proved to pass exactly the placements that keep these rules. If the search ever broke one, the request would fail and show no placement. What "fits" promises, here and above, rests on this.
@@ -100,9 +110,9 @@ Send `Authorization: Bearer TOKEN`. An account's role is `customer`, `editor`, `
 **Only tested:**
 - That there's an answer at all. The proofs say nothing of a request that ends in `too_complex` or fails the inspection, or of a part that runs out of time. Tests place thousands of random builds, and some of up to 64 parts that are known to fit.
 - Which plugs are left out when not all can be seated. That's compared with a model that tries every seating, on builds of up to 12 plugs.
-- Loading the right build and parts from the database, choosing which parts to try, the names in the advice, paging and writing the JSON. The routes are compared with the proved functions as a build and the catalog change.
-- Who may see and change what, on every route, and that no reply to another customer or an editor depends on a build's name or parts. NOTES.md has two things that they can learn.
+- Loading the right build, checklist, parts and gains from the database, choosing which parts to try (no swaps, if there's no conflict), the names in the advice, paging and writing the JSON. As a build and the catalog change, the routes are compared with the proved functions, and for checklists with a slow model (src/model.tests).
+- Who may see and change what, on every route, and that no reply to another customer or an editor depends on a build's name, parts or checklist. NOTES.md has two things that they can learn.
 - Saving, races and retries.
-- The largest requests, against the built program (test/largest.py).
+- The largest requests, against the built program (test/largest.py). With 2,000 parts of a lacking kind, a ten-part build's page of additions takes under 0.2 s if they're ordinary, and about 2 s if all their lists are full (slow/checklists.py, which is run by hand).
 
 NOTES.md has the open questions and the smaller rules.
