@@ -18,7 +18,7 @@ None.
 - A build is saved whether or not it fits. Its verdict is worked out when it's asked for, so it changes if an editor changes one of its parts, its checklist, or any part of a kind that it lacks.
 - A build needn't be a whole computer to fit. An empty one fits, and so does a case by itself.
 - A checklist may need a kind that no part has. That kind is lacking, and nothing awaits it.
-- Each check of a build with a checklist reads every part of the kinds that it lacks, and that time shortens a page of advice. At worst, with 1,024 different 40-character connectors on every part, 2,000 parts take over 2 s to read and nearly all the memory that a request may use.
+- Each check of a build with a checklist reads every part of the kinds that it lacks, and that time shortens a page of advice. At worst, with 1,024 different 40-character connectors on every part, 2,000 parts take about 2 s to read and the server peaks near 330 MB, so many more of those would pass a request's memory limit (507).
 - A wanted part needn't leave room for the rest of what's lacking. An unwanted one that leaves no room isn't tried, so it's never `undecided`.
 - A part that's in any build can't be deleted (409). A build can't name a part that isn't in the catalog (422).
 - So an editor can learn that some build has a part or a checklist, though not whose. Builds are numbered in sequence, so an id shows how many have been saved.
