@@ -1,7 +1,8 @@
 # Notes
 
 ## Open questions about the spec
-None.
+- **Should `partial=true` list a swap that leaves fewer conflicts, but brings a new or larger one?** The ticket only asks for fewer, as when a shorter card ends two clearance conflicts but overdraws the supply. SPEC.md and rule 4 below forbid that, and the ticket doesn't lift them, so such a swap isn't listed. Some builds therefore still can't be mended one listed swap at a time.
+- **Is a conflict new if the part that comes in has the same fault as the one that went out,** as when a card that's too long makes way for one that draws less power and is also too long? The verdict names another part, so it's taken as new, as it is for an addition, and that swap isn't listed.
 
 ## What must always hold
 1. No slot or cable serves two parts.
@@ -13,6 +14,8 @@ None.
 7. Only I can change my builds, and only I and the support staff can see them. Only editors change the catalog and the checklists.
 8. My build is called complete only if it fits and has everything on its checklist.
 9. A checklist never changes whether my parts fit, where they're placed, or which shortfalls they have.
+10. If I make a listed swap, my verdict has exactly as many conflicts as its `remaining` said.
+11. Every swap that would leave me no conflict is still offered when partial ones are asked for.
 
 ## Other rules
 - A build is saved whether or not it fits. Its verdict is worked out when it's asked for, so it changes if an editor changes one of its parts, its checklist, or any part of a kind that it lacks.
@@ -30,7 +33,8 @@ None.
 - A part's slots and amounts count even if it has no place itself, so one fault is reported once.
 - A resource that nothing provides has 0 available. A clearance that nothing `allows` has no limit. A part doesn't limit or narrow its own clearance, and what's available can be negative.
 - Everything that provides a resource adds to one pool, as two power supplies do.
-- A replacement swaps one copy for a different part of the same `kind`, and has to leave no conflict. So a build with two unrelated conflicts may get none, and a build with no conflict gets none.
+- A replacement swaps one copy for a different part of the same `kind`. It has to leave no conflict, or with `partial=true` fewer conflicts, none of them new or larger. A build with no conflict gets none.
+- Any copy of a part may be the one that's swapped, and the later copies then move down a number. That alone doesn't make their conflicts new.
 - The search has a fixed budget. `too_complex` can happen to a build that would fit, as it does to about 1 in 100 of up to 30 parts, if nearly every part can plug into every other and has slots that disable others. Such a build gets no advice either, and isn't told what it lacks, or of a shortfall of power or space.
 - A caller's rate isn't limited. So one account can keep the spare cores busy with hard builds, and store any number of idempotency keys for a day each.
 - A customer can save 1,000 builds of 64 parts each, and nothing is listed as an addition to a full one. A part can have 64 slots, 16 plugs, 16 connectors for each slot, and 16 amounts of each sort, from 0 to 1,000,000,000. A name has up to 100 characters, a label 40, and a request's body 64 KiB.
