@@ -145,28 +145,33 @@ proof fn no_worse_is_harmless(before: [Piece], was: Verdict, after: [Piece], now
   prove rules.crowds_no_further(before, after)
 }
 
-// One copy of a part is taken out, and another part of the same kind goes in.
-pub data Replacement is Json { remove: NamedPart, add: NamedPart }
+// One copy of a part is taken out, and another part of the same kind goes in. If partial swaps were
+// asked for, `remaining` counts the conflicts that the build would then have.
+pub data Replacement is Json { remove: NamedPart, add: NamedPart, remaining: Int? = none }
 
-// The ways in which the candidate would leave the build with no conflict.
+// The ways in which the candidate would leave the build with no conflict, or if `allows_partial`,
+// would get it part of the way there. `now` is the progress of `part_ids`.
 pub fn replacements(
   catalog: Catalog,
   goal: Goal,
   part_ids: PartIds,
+  now: Progress,
   candidate: Int,
+  allows_partial: Bool = false,
 ) -> Findings<Replacement> {
   claim every it in result.items {
     it.add.id == candidate
       and rules.may_swap(catalog, part_ids, it.remove.id, candidate)
       and progress.assess(catalog, goal, swapped(part_ids, it.remove.id, candidate)) is some(then)
-      and not rules.has_conflict(then.outlooks)
-      and if then.lacks.is_empty() or goal.needs.is_empty() {
-        then.verdict.fits
-          and rules.fits(
-            pieces.of(catalog, swapped(part_ids, it.remove.id, candidate)),
-            then.verdict.connections,
-          )
-      }
+      and (allows_partial or not rules.has_conflict(then.outlooks))
+      and if not rules.has_conflict(then.outlooks)
+          and (then.lacks.is_empty() or goal.needs.is_empty()) {
+            then.verdict.fits
+              and rules.fits(
+                pieces.of(catalog, swapped(part_ids, it.remove.id, candidate)),
+                then.verdict.connections,
+              )
+          }
   }
 
   // No swap is passed over without a word.
@@ -203,16 +208,22 @@ pub fn replacements(
       continue
     }
 
-    if not then.has_conflict() {
+    if not then.has_conflict() or (allows_partial and helps(then, now)) {
       proof all_are_conflicts(pieces.of(catalog, swapped(part_ids, removed, candidate)), goal, then)
       found.items.push(Replacement {
         remove: named(catalog, removed),
         add: named(catalog, candidate),
+        remaining: if allows_partial { then.conflict_count() } else { none },
       })
     }
   }
 
   found
+}
+
+// Having fewer conflicts isn't enough, since a swap mustn't trade two for a new or larger one.
+fn helps(then: Progress, now: Progress) -> Bool {
+  then.conflict_count() < now.conflict_count() and then.is_no_worse_than(now)
 }
 
 fn swapped(part_ids: PartIds, removed: Int, added: Int) -> PartIds {

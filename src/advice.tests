@@ -95,8 +95,8 @@ test "a build that fits can take exactly the parts that leave it fitting" {
 }
 
 fn fixes(catalog: Catalog, part_ids: List<Int>, goal: Goal = Goal {}) -> List<(Int, Int)> {
-  found =
-    catalog.keys().flat_map(candidate => replacements(catalog, goal, part_ids, candidate).items)
+  now = progress.assess(catalog, goal, part_ids) else panic("it's a simple build")
+  found = catalog.keys().flat_map(id => replacements(catalog, goal, part_ids, now, id).items)
   found.map(it => (it.remove.id, it.add.id))
 }
 
@@ -221,4 +221,47 @@ test "with a checklist, the replacements agree with the model" {
   }
 
   expect suggested > 100
+}
+
+// ## Partial swaps
+
+// Each is what's removed, what's added, and how many conflicts remain.
+fn steps(catalog: Catalog, part_ids: List<Int>, goal: Goal = Goal {}) -> List<(Int, Int, Int)> {
+  now = progress.assess(catalog, goal, part_ids) else panic("it's a simple build")
+  found = catalog.keys().flat_map(id => {
+    replacements(catalog, goal, part_ids, now, id, allows_partial: true).items
+  })
+
+  found.map(it => as_step(it))
+}
+
+fn as_step(it: Replacement) -> (Int, Int, Int) {
+  (it.remove.id, it.add.id, it.remaining else panic("partial swaps were asked for"))
+}
+
+test "a partial swap ends a conflict, and makes none that's new or larger" {
+  catalog = catalog_of([
+    `{"name":"Box","kind":"case","provides":{"watts":100},"allows":{"length":9,"width":9}}`,
+    part(`"consumes":{"watts":200},"measures":{"length":20,"width":20}`),
+    part(`"consumes":{"watts":200}`),
+    part(`"consumes":{"watts":101}`),
+    part(`"consumes":{"watts":100}`),
+    part(`"consumes":{"watts":201}`),  // One conflict is left, but it's larger.
+    part(`"consumes":{"lanes":1}`),    // One is left, but it's new.
+    part(`"measures":{"length":10}`),  // So is this, since it's another part that's too long.
+    `{"name":"Crate","kind":"case","provides":{"watts":199},"allows":{"length":19,"width":19}}`,
+  ])
+  expect steps(catalog, [0, 1]) == [(1, 2, 1), (1, 3, 1), (1, 4, 0)]
+}
+
+test "a partial swap doesn't turn a shortfall that awaits a part into a conflict" {
+  catalog = catalog_of([
+    `{"name":"Spark","kind":"cpu","plugs":[{"name":"pins","connector":"k1"}]}`,
+    `{"name":"Meadow","kind":"board","slots":[{"name":"a","accepts":["k1"]}]}`,
+    `{"name":"Prairie","kind":"board","slots":[{"name":"a","accepts":["d5"]}]}`,
+    part(`"consumes":{"a":1,"b":1,"c":1}`),
+    part(`"consumes":{"a":1,"b":1}`),
+    part(`"plugs":[{"name":"edge","connector":"d5"}]`),  // No one board takes this and Spark.
+  ])
+  expect steps(catalog, [0, 3], goal_of(catalog, `{"board":1}`)) == [(3, 4, 2)]
 }

@@ -69,7 +69,10 @@ fn list_additions(
   })
 }
 
-data ReplacementsQuery is http.Query { after: Int = 0 }
+// A query's Bool would also take words such as "on" and "1".
+type TrueOrFalse = Text where it == "true" or it == "false", "must be true or false"
+
+data ReplacementsQuery is http.Query { after: Int = 0, partial: TrueOrFalse = "false" }
 
 fn list_replacements(
   staff: Staff<Text>,
@@ -83,9 +86,13 @@ fn list_replacements(
     found
   })
 
-  if not case.assess(request).has_conflict() { return Suggestions {} }
+  now = case.assess(request)
+  if not now.has_conflict() { return Suggestions {} }
+  allows_partial = query.partial == "true"
   try_candidates(case.candidates, case.stock_time, candidate => {
-    request.compute(() => advice.replacements(case.catalog, case.goal, case.part_ids, candidate))
+    request.compute(() => {
+      advice.replacements(case.catalog, case.goal, case.part_ids, now, candidate, allows_partial)
+    })
   })
 }
 

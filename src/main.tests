@@ -421,8 +421,10 @@ test "as a build and the catalog change, the routes say what the proved function
       additions =
         parts.keys().flat_map(it => advice.additions(parts, Goal {}, part_ids, assessed, it).items)
       candidates = if now.fits { List<Int>() } else { parts.keys() }
-      swaps =
-        candidates.flat_map(it => advice.replacements(parts, Goal {}, part_ids.sorted(), it).items)
+      swaps = candidates.flat_map(it => {
+        advice.replacements(parts, Goal {}, part_ids.sorted(), assessed, it).items
+      })
+
       expect ann.get("{build}/verdict").body == json.encode(now)
       expect ann.get("{build}/additions").body == only_page(json.encode(additions))
       expect sue.get("{build}/replacements").body == only_page(json.encode(swaps))
@@ -597,8 +599,8 @@ const shop: List<Str> = [
   `{"name":"Dot","kind":"sticker"}`,
 ]
 
-fn id_of(name: Str) -> Int {
-  1 + (shop.find_where(description => description.contains(name)) else panic("it's in the shop"))
+fn id_of(name: Str, among: [Str] = shop) -> Int {
+  1 + (among.find_where(description => description.contains(name)) else panic("it's a part's name"))
 }
 
 // The scene is given a customer.
@@ -771,6 +773,116 @@ test "as a build, its checklist and the catalog change, the routes agree with th
     }
 
     expect suggested > 0
+  })
+}
+
+// ## Mending a build one swap at a time
+
+const workshop: List<Str> = [
+  `{"name":"Nook","kind":"case","allows":{"card-length":300}}`,
+  `{"name":"Hall","kind":"case","allows":{"card-length":400}}`,
+  `{"name":"Brook","kind":"supply","provides":{"watts":200}}`,
+  `{"name":"Creek","kind":"supply","provides":{"watts":250}}`,
+  `{"name":"River","kind":"supply","provides":{"watts":400}}`,
+  `
+    {"name":"Meadow","kind":"board","slots":[{"name":"socket","accepts":["k1"]},
+      {"name":"a","accepts":["d4"]},{"name":"b","accepts":["d4"]}]}
+    `,
+  `
+    {"name":"Prairie","kind":"board","slots":[{"name":"socket","accepts":["k1"]},
+      {"name":"a","accepts":["d5"]},{"name":"b","accepts":["d5"]}]}
+    `,
+  `{"name":"Spark","kind":"cpu","plugs":[{"name":"pins","connector":"k1"}],"consumes":{"watts":100}}`,
+  `{"name":"Comet","kind":"card","measures":{"card-length":340},"consumes":{"watts":200}}`,
+  `{"name":"Wren","kind":"card","measures":{"card-length":250},"consumes":{"watts":100}}`,
+  `{"name":"Moss","kind":"memory","plugs":[{"name":"edge","connector":"d4"}]}`,
+  `{"name":"Fern","kind":"memory","plugs":[{"name":"edge","connector":"d5"}]}`,
+]
+
+const faulty: List<Str> = ["Nook", "Brook", "Meadow", "Spark", "Comet", "Fern", "Fern"]
+
+fn workshop_ids(names: [Str]) -> List<Int> { names.map(name => id_of(name, workshop)) }
+
+// The scene is given a customer, and one of the support staff.
+fn with_workshop(scene: fn(TestClient, TestClient)) {
+  with_server(() => {
+    for description in workshop { _ = add_part(description) }
+    scene(add_user("ann"), add_user("sue", "support"))
+  })
+}
+
+// Each is written as "Added for Removed (remaining)".
+fn partial_swaps(staff: TestClient, build: Str, query: Str = "") -> List<Text> {
+  page = staff.get("{build}/replacements?partial=true{query}")
+  List.filled_by(page.int_at("items.size"), at => {
+    added = page.text_at("items.{at}.add.name")
+    removed = page.text_at("items.{at}.remove.name")
+    "{added} for {removed} ({page.int_at("items.{at}.remaining")})"
+  })
+}
+
+test "a build with four conflicts is mended one swap at a time" {
+  with_workshop((ann, sue) => {
+    build = save_build(ann, workshop_ids(faulty))
+    expect ann.get("{build}/verdict").int_at("shortfalls.size") == 4
+    expect sue.get("{build}/replacements").body == only_page("[]")
+    expect partial_swaps(sue, build) == [
+      "Hall for Nook (3)",
+      "River for Brook (3)",
+      "Prairie for Meadow (2)",
+      "Wren for Comet (2)",
+      "Moss for Fern (3)",
+    ]
+
+    make_swap(ann, build, "Meadow", "Prairie")
+    expect ann.get("{build}/verdict").int_at("shortfalls.size") == 2
+    expect partial_swaps(sue, build)
+      == ["Hall for Nook (1)", "River for Brook (1)", "Wren for Comet (0)"]
+    for query in ["", "?partial=false"] {
+      expect sue.get("{build}/replacements{query}").body
+        == only_page(`[{"remove":{"id":9,"name":"Comet"},"add":{"id":10,"name":"Wren"}}]`)
+    }
+
+    make_swap(ann, build, "Comet", "Wren")
+    expect ann.get("{build}/verdict").json_at("fits") == "true"
+    expect sue.get("{build}/replacements?partial=true").body == only_page("[]")
+  })
+}
+
+fn make_swap(owner: TestClient, build: Str, removed: Str, added: Str) {
+  _ = owner.delete("{build}/parts/{id_of(removed, workshop)}")
+  _ = add_to(owner, build, id_of(added, workshop))
+}
+
+test "a shortfall that awaits a part isn't counted as remaining" {
+  with_workshop((ann, sue) => {
+    checklist_id = add_checklist(checklist_json(`{"board":1,"card":1,"case":1,"cpu":1,"supply":1}`))
+    part_ids = workshop_ids(["Nook", "Brook", "Spark", "Comet"])
+    expect partial_swaps(sue, shop_for(ann, checklist_id, part_ids))
+      == ["Hall for Nook (1)", "River for Brook (1)", "Wren for Comet (0)"]
+    expect partial_swaps(sue, save_build(ann, part_ids))
+      == ["Hall for Nook (2)", "River for Brook (2)", "Wren for Comet (1)"]
+  })
+}
+
+test "partial swaps come in pages" {
+  with_workshop((ann, sue) => {
+    for _ in 0..189 { _ = add_part(workshop[id_of("Hall", workshop) - 1]) }
+    build = save_build(ann, workshop_ids(faulty))
+    first = sue.get("{build}/replacements?partial=true")
+    expect first.int_at("items.size") == 5 + 188 and first.int_at("next") == 200
+    expect partial_swaps(sue, build, "&after=200") == ["Hall for Nook (3)"]
+  })
+}
+
+test "partial is true or false, and only support staff may ask" {
+  with_workshop((ann, sue) => {
+    build = save_build(ann, workshop_ids(faulty))
+    odd: List<Str> = ["maybe", "", "1", "0", "on", "off", "yes", "TRUE", "true&partial=false"]
+    expect odd.filter(it => sue.get("{build}/replacements?partial={it}").status() != 400) == []
+    for other in [ann, add_user("eve", "editor")] {
+      expect other.get("{build}/replacements?partial=true").status() == 403
+    }
   })
 }
 

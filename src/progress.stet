@@ -50,6 +50,8 @@ fn Progress.conflicts(self) -> List<Shortfall> {
 
 pub fn Progress.has_conflict(self) -> Bool { @outlooks.any(it => it.awaits.is_empty()) }
 
+pub fn Progress.conflict_count(self) -> Int { @outlooks.count(it => it.awaits.is_empty()) }
+
 // A verdict as clients see it. The optional fields are only for a build that has a checklist.
 pub data Report is Json {
   fits: Bool,
