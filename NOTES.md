@@ -34,7 +34,7 @@
 - A resource that nothing provides has 0 available. A clearance that nothing `allows` has no limit. A part doesn't limit or narrow its own clearance, and what's available can be negative.
 - Everything that provides a resource adds to one pool, as two power supplies do.
 - A replacement swaps one copy for a different part of the same `kind`. It has to leave no conflict, or with `partial=true` fewer conflicts, none of them new or larger. A build with no conflict gets none.
-- Any copy of a part may be the one that's swapped, and the later copies then move down a number. That alone doesn't make their conflicts new.
+- A swap can renumber the copies of a part. So a conflict that it moves to another copy of the same part isn't new, unless more copies have it than before.
 - The search has a fixed budget. `too_complex` can happen to a build that would fit, as it does to about 1 in 100 of up to 30 parts, if nearly every part can plug into every other and has slots that disable others. Such a build gets no advice either, and isn't told what it lacks, or of a shortfall of power or space.
 - A caller's rate isn't limited. So one account can keep the spare cores busy with hard builds, and store any number of idempotency keys for a day each.
 - A customer can save 1,000 builds of 64 parts each, and nothing is listed as an addition to a full one. A part can have 64 slots, 16 plugs, 16 connectors for each slot, and 16 amounts of each sort, from 0 to 1,000,000,000. A name has up to 100 characters, a label 40, and a request's body 64 KiB.

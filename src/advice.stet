@@ -208,7 +208,7 @@ pub fn replacements(
       continue
     }
 
-    if not then.has_conflict() or (allows_partial and helps(then, now)) {
+    if not then.has_conflict() or (allows_partial and then.improves_on(now)) {
       proof all_are_conflicts(pieces.of(catalog, swapped(part_ids, removed, candidate)), goal, then)
       found.items.push(Replacement {
         remove: named(catalog, removed),
@@ -219,11 +219,6 @@ pub fn replacements(
   }
 
   found
-}
-
-// Having fewer conflicts isn't enough, since a swap mustn't trade two for a new or larger one.
-fn helps(then: Progress, now: Progress) -> Bool {
-  then.conflict_count() < now.conflict_count() and then.is_no_worse_than(now)
 }
 
 fn swapped(part_ids: PartIds, removed: Int, added: Int) -> PartIds {

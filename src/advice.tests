@@ -265,3 +265,29 @@ test "a partial swap doesn't turn a shortfall that awaits a part into a conflict
   ])
   expect steps(catalog, [0, 3], goal_of(catalog, `{"board":1}`)) == [(3, 4, 2)]
 }
+
+test "a conflict isn't new just because it falls to another copy of the same part" {
+  frugal = part(`"plugs":[{"name":"edge","connector":"d4"}]`)
+  catalog = catalog_of([
+    `{"name":"Meadow","kind":"board","slots":[{"name":"a","accepts":["d4"]},{"name":"b","accepts":["d4"]}]}`,
+    frugal,
+    part(`"plugs":[{"name":"edge","connector":"d4"}],"consumes":{"watts":2}`),
+    frugal,
+    `{"name":"Brook","kind":"supply","provides":{"watts":5}}`,
+  ])
+
+  // The third copy of part 2 has no slot, and after the swap it's the second.
+  expect steps(catalog, [0, 2, 2, 2, 4]) == [(2, 1, 1)]
+
+  // The second copy of part 3 has no slot, and after the swap it's the third.
+  expect steps(catalog, [0, 2, 3, 3]) == [(2, 1, 1), (2, 3, 1)]
+}
+
+test "a conflict is new if one more copy of a part has it" {
+  catalog = catalog_of([
+    `{"name":"Box","kind":"case","allows":{"length":9}}`,
+    part(`"measures":{"length":10}`),
+    part(`"consumes":{"watts":1,"lanes":1}`),
+  ])
+  expect steps(catalog, [0, 1, 2]) == []
+}

@@ -44,6 +44,13 @@ pub fn Progress.is_no_worse_than(self, earlier: Progress) -> Bool {
   shortfalls.are_no_worse(@conflicts(), earlier.conflicts())
 }
 
+// Whether the swap that led here helped. Leaving fewer conflicts isn't enough, since it mustn't
+// trade two for a new or larger one.
+pub fn Progress.improves_on(self, earlier: Progress) -> Bool {
+  @conflict_count() < earlier.conflict_count()
+    and shortfalls.are_no_worse_by_part(@conflicts(), earlier.conflicts())
+}
+
 fn Progress.conflicts(self) -> List<Shortfall> {
   @outlooks.filter_map(it => if it.awaits.is_empty() { it.shortfall } else { none })
 }

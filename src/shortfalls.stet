@@ -25,6 +25,32 @@ pub fn are_no_worse(later: [Shortfall], earlier: [Shortfall]) -> Bool {
   later.all(shortfall => earlier.any(known => shortfall.is_within(known)))
 }
 
+// The same, where the copies of a part may have changed places. So it doesn't matter which copies
+// fall short in some way, but no more of them may.
+pub fn are_no_worse_by_part(later: [Shortfall], earlier: [Shortfall]) -> Bool {
+  (now, was) = (later.group_by(it => it.fault()), earlier.group_by(it => it.fault()))
+  later.all(it => count_as_bad(it, now) <= count_as_bad(it, was))
+}
+
+// What a shortfall is about, whichever copy of a part has it.
+type Fault =
+  | plug(part_id: Int, name: Label)
+  | resource(Label)
+  | clearance(part_id: Int, name: Label)
+
+fn Shortfall.fault(self) -> Fault {
+  match self {
+    :slot(it) => :plug(it.piece.part_id, it.plug)
+    :resource(it) => :resource(it.name)
+    :clearance(it) => :clearance(it.piece.part_id, it.name)
+  }
+}
+
+fn count_as_bad(shortfall: Shortfall, by_fault: Map<Fault, List<Shortfall>>) -> Int {
+  alike = by_fault.get(shortfall.fault()) else return 0
+  alike.count(other => other.amount() >= shortfall.amount())
+}
+
 // How many of `earlier` are gone from `later`.
 pub fn resolved_count(later: [Shortfall], earlier: [Shortfall]) -> Int {
   claim result == rules.resolved_count(later, earlier)
