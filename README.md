@@ -56,6 +56,16 @@ A checklist, such as `{"name": "Desktop", "needs": {"board": 1, "memory": 2}}`, 
 
 An addition may bring new shortfalls that await something, but no new or larger conflict. It's `wanted` if its kind is lacking now. One that isn't has to leave room, within 64 parts, for everything that's lacking.
 
+## Mending a build one swap at a time
+
+If a build has two things wrong with it, no single swap may mend both. `GET /builds/:id/replacements?partial=true` also lists the swaps that get part of the way, and gives every item a `remaining`: how many conflicts the verdict would then list. It's 0 for a swap that mends everything.
+
+    {"remove": {"id": 3, "name": "Brook"}, "add": {"id": 5, "name": "River"}, "remaining": 1}
+
+- A swap has to leave fewer conflicts than the build has now. Only making one smaller isn't enough.
+- Like any replacement, it may bring no new or larger conflict, however many it ends. A plug's or a clearance's conflict is new if more copies of that part have it than before, even if the part that went out had the same fault.
+- `partial` is `true` or `false` (else 400). If it's `false` or absent, only the swaps that leave no conflict are listed, with no `remaining`.
+
 ## Routes
 
 Send `Authorization: Bearer TOKEN`. An account's role is `customer`, `editor`, `support` or `admin`. An admin can do what editors and support staff can, and any account can save builds of its own.
@@ -74,7 +84,7 @@ Send `Authorization: Bearer TOKEN`. An account's role is `customer`, `editor`, `
 | `GET /builds?customer_id=`, `GET /builds/:id` | owner, support | Shows builds |
 | `GET /builds/:id/verdict` | owner, support | Says whether it `fits`, with its `shortfalls`, `connections` and `disabled` slots |
 | `GET /builds/:id/additions?kind=` | owner, support | Lists each `part` that can be added, and how many shortfalls it `resolves` |
-| `GET /builds/:id/replacements` | support | Lists each swap, as `remove` and `add`, after which a build that has a conflict has none |
+| `GET /builds/:id/replacements?partial=` | support | Lists each swap, as `remove` and `add`, after which a build that has a conflict has none, or with `partial=true` has fewer |
 | `GET /healthz` | anyone | Says whether the server is ready |
 
 - A verdict calls one copy of a part a *piece*, as in `{"part_id": 3, "number": 1}`. A shortfall's `type` is `resource` or `clearance`, with what's `needed` and `available`, or else `slot`, with a `reason`: the slot is `missing`, `taken` or `disabled`, or using it would be `circular`.

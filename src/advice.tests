@@ -291,3 +291,22 @@ test "a conflict is new if one more copy of a part has it" {
   ])
   expect steps(catalog, [0, 1, 2]) == []
 }
+
+test "with or without a checklist, the partial swaps agree with the model" {
+  has_checklist = each(true, false)
+  var rng = random.new(23), partial = 0
+  for _ in 0..500 {
+    (catalog, drawn) = samples.random_shop(edit rng)
+    needs = if has_checklist { drawn } else { goals.Counts() }
+    part_ids =
+      samples.random_build(edit rng, samples.Shape { ..samples.shop_shape, pieces: 7 }).sorted()
+    (plain, goal) = (Model { catalog, needs }, Goal { needs, stock: samples.stock_of(catalog) })
+    if plain.conflicts(part_ids).is_empty() { continue }  // The route tries no swaps for it.
+    found = steps(catalog, part_ids, goal)
+    expect found == plain.partial_replacements(part_ids).map(it => as_step(it))
+    expect found.filter(it => it.2 == 0).map(it => (it.0, it.1)) == fixes(catalog, part_ids, goal)
+    partial += found.count(it => it.2 > 0)
+  }
+
+  expect partial > 100
+}

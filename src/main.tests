@@ -747,7 +747,7 @@ test "as a build, its checklist and the catalog change, the routes agree with th
   seed = each(0..3)
   with_server(() => {
     (ann, sue, checklist_id) = (add_user("ann"), add_user("sue", "support"), add_checklist(desktop))
-    var rng = random.new(seed), suggested = 0
+    var rng = random.new(seed), suggested = 0, partial = 0
     for _ in 0..samples.shop_shape.parts { _ = add_part(fan) }
     (build, without) = (save_build(ann, []), save_build(ann, []))
     for _ in 0..20 {
@@ -770,9 +770,17 @@ test "as a build, its checklist and the catalog change, the routes agree with th
       expect ann.get("{build}/additions").body == only_page(json.encode(plain.additions(part_ids)))
       expect sue.get("{build}/replacements").body == only_page(json.encode(swaps))
       suggested += swaps.size
+
+      steps = plain.partial_replacements(part_ids.sorted())
+      expect sue.get("{build}/replacements?partial=true").body == only_page(json.encode(steps))
+      partial += steps.size - swaps.size
+      step = rng.choice(steps) else continue
+      _ = ann.delete("{build}/parts/{step.remove.id}")
+      _ = add_to(ann, build, step.add.id)
+      expect step.remaining == ann.get("{build}/verdict").body.count(`"awaits":[]`)
     }
 
-    expect suggested > 0
+    expect suggested > 0 and partial > 0
   })
 }
 

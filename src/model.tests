@@ -1,5 +1,5 @@
-// A slow, plain version of the rules for checklists, written from their words in README.md. It only
-// shares the verdict with the real code.
+// A slow, plain version of the rules for checklists and partial swaps, written from their words in
+// README.md. It only shares the verdict with the real code.
 import ./advice { Addition, NamedPart, Replacement }
 import ./goals { Counts }
 import ./parts { Label, Part }
@@ -126,6 +126,48 @@ pub fn Model.replacements(self, part_ids: List<Int>) -> List<Replacement> {
       if @conflicts([added] + part_ids[..at] + part_ids[at + 1..]).is_empty() {
         listed.push_unique(Replacement { remove: @named(removed), add: @named(added) })
       }
+    }
+  }
+
+  listed
+}
+
+// Each conflict's size, and what it's about, without a copy's number. The smallest come first.
+fn Model.faults(self, part_ids: List<Int>) -> List<(Int, Text)> {
+  awaits = @awaits(part_ids)
+  var faults = List<(Int, Text)>()
+  for at, shortfall in verdicts.judge(@catalog, part_ids).shortfalls {
+    if not awaits[at].is_empty() { continue }
+    faults.push(match shortfall {
+      :slot(it) => (1, "plug {it.plug} of {it.piece.part_id}")
+      :resource(it) => (it.needed - it.available, "resource {it.name}")
+      :clearance(it) => (it.needed - it.available, "clearance {it.name} of {it.piece.part_id}")
+    })
+  }
+
+  faults.sorted()
+}
+
+// Each conflict afterward crosses off one from before, and at least one has to be left over.
+fn Model.helps(self, before: List<Int>, after: List<Int>) -> Bool {
+  var known = @faults(before)
+  for (size, what) in @faults(after) {
+    at = known.find_where(it => it.1 == what and it.0 >= size) else return false
+    known.remove(at)
+  }
+
+  not known.is_empty()
+}
+
+pub fn Model.partial_replacements(self, part_ids: List<Int>) -> List<Replacement> {
+  var listed = List<Replacement>()
+  for added, part in @catalog {
+    for at, removed in part_ids {
+      if added == removed or part.kind != @kind_of(removed) { continue }
+      then = [added] + part_ids[..at] + part_ids[at + 1..]
+      if not @helps(part_ids, then) { continue }
+      remaining = @conflicts(then).size
+      listed.push_unique(Replacement { remove: @named(removed), add: @named(added), remaining })
     }
   }
 
