@@ -86,8 +86,27 @@ def largest_builds():
     assert page["items"] and page["next"] and not page["undecided"]
 
     # With no root, one piece has nothing to plug into. Any of the 64 can be swapped for the root.
-    page = call("GET", save_build(ids[:64]) + "/replacements")
+    build = save_build(ids[:64])
+    page = call("GET", f"{build}/replacements")
     assert len([item for item in page["items"] if item["add"]["id"] == root]) == 64
+    page = call("GET", f"{build}/replacements?partial=true")
+    assert [item["remaining"] for item in page["items"] if item["add"]["id"] == root] == [0] * 64
+
+
+def most_conflicts():
+    """Each of 64 parts has 16 conflicts of each sort, and a swap ends one part's 48."""
+    names = [f"{n:040}" for n in range(64 * 16)]
+    faults = {
+        "plugs": [{"name": name, "connector": name} for name in names[:16]],
+        "allows": dict.fromkeys(names[:16], 0),
+        "measures": dict.fromkeys(names[:16], 1),
+    }
+    ids = [add_part("faulty", consumes=dict.fromkeys(names[n::64], 1), **faults) for n in range(64)]
+    sound = add_part("faulty")
+    page = call("GET", f"{save_build(ids)}/replacements?partial=true&after={ids[-1]}")
+    assert [(it["remove"]["id"], it["add"]["id"], it["remaining"]) for it in page["items"]] == [
+        (removed, sound, 63 * 48) for removed in ids
+    ]
 
 
 def many_boards():
@@ -128,8 +147,9 @@ def hard_swaps():
     hard = add_part("any", plugs=plugs("sata", 3))
     add_part("any")
 
-    page = call("GET", f"{save_build(ids)}/replacements?after={ids[-1]}")
-    assert page == {"items": [], "undecided": [hard], "next": hard}
+    for query in ["", "&partial=true"]:
+        page = call("GET", f"{save_build(ids)}/replacements?after={ids[-1]}{query}")
+        assert page == {"items": [], "undecided": [hard], "next": hard}
 
 
 def crossed_hubs():
@@ -175,4 +195,4 @@ def run(*scenes):
 
 
 if __name__ == "__main__":
-    run(hard_builds, hard_swaps, crossed_hubs, largest_builds, many_boards, most_builds)
+    run(hard_builds, hard_swaps, crossed_hubs, largest_builds, most_conflicts, many_boards, most_builds)
