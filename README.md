@@ -109,7 +109,9 @@ Send `Authorization: Bearer TOKEN`. An account's role is `customer`, `editor`, `
 
 **Proved,** for each part that's tried as an addition or a replacement, unless it runs out of time:
 - An addition is listed exactly when the build has room for it, and each conflict that it would leave is a conflict now and is no larger. If there's no checklist, or nothing would be lacking, it leaves no plug without a slot that had one, overdraws no resource further, and crowds no part further. `resolves` counts the shortfalls that would go, and `wanted` says whether its kind is lacking.
-- A swap is listed exactly when it puts a different part of the same kind in place of one in the build, and leaves no conflict. If there's no checklist, or nothing is lacking, the build then fits.
+- A swap is listed exactly when it puts a different part of the same kind in place of one in the build, and leaves no conflict, or with `partial=true` leaves fewer and none that's new or larger. So asking for partial swaps drops none that mends everything.
+- If there's no checklist, or nothing is lacking, no listed swap overdraws a resource further, and one that leaves no conflict makes the build fit.
+- With `partial=true`, `remaining` is the number of conflicts in the swapped build's verdict. Otherwise there's no `remaining`.
 - A part whose build is too complex to judge is marked as undecided, and isn't just dropped.
 
 **Checked on every call,** by an inspection that's proved to pass exactly the placements that keep these rules. If the search ever broke one, the request would fail and show no placement. What "fits" promises, here and above, rests on this.
@@ -120,9 +122,9 @@ Send `Authorization: Bearer TOKEN`. An account's role is `customer`, `editor`, `
 **Only tested:**
 - That there's an answer at all. The proofs say nothing of a request that ends in `too_complex` or fails the inspection, or of a part that runs out of time. Tests place thousands of random builds, and some of up to 64 parts that are known to fit.
 - Which plugs are left out when not all can be seated. That's compared with a model that tries every seating, on builds of up to 12 plugs.
-- Loading the right build, checklist, parts and gains from the database, choosing which parts to try (no swaps, if there's no conflict), the names in the advice, paging and writing the JSON. As a build and the catalog change, the routes are compared with the proved functions, and for checklists with a slow model (src/model.tests).
+- Loading the right build, checklist, parts and gains from the database, choosing which parts to try (no swaps, if there's no conflict), the names in the advice, paging and writing the JSON. As a build and the catalog change, the routes are compared with the proved functions, and for checklists and partial swaps with a slow model (src/model.tests).
 - Who may see and change what, on every route, and that no reply to another customer or an editor depends on a build's name, parts or checklist. NOTES.md has two things that they can learn.
 - Saving, races and retries.
-- The largest requests, against the built program (test/largest.py). With 2,000 parts of a lacking kind, a ten-part build's page of additions takes under 0.2 s if they're ordinary, and about 2 s if all their lists are full (slow/checklists.py, which is run by hand).
+- The largest requests, against the built program (test/largest.py). With 2,000 parts of a lacking kind, a ten-part build's page of additions takes under 0.2 s if they're ordinary, and about 2 s if all their lists are full (slow/checklists.py, which is run by hand). Trying one part as a partial swap for each of 64, in a build with 3,072 conflicts, takes about 0.4 s.
 
 NOTES.md has the open questions and the smaller rules.

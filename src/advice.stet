@@ -163,22 +163,32 @@ pub fn replacements(
     it.add.id == candidate
       and rules.may_swap(catalog, part_ids, it.remove.id, candidate)
       and progress.assess(catalog, goal, swapped(part_ids, it.remove.id, candidate)) is some(then)
-      and (allows_partial or not rules.has_conflict(then.outlooks))
-      and if not rules.has_conflict(then.outlooks)
-          and (then.lacks.is_empty() or goal.needs.is_empty()) {
-            then.verdict.fits
-              and rules.fits(
-                pieces.of(catalog, swapped(part_ids, it.remove.id, candidate)),
-                then.verdict.connections,
-              )
-          }
+      and rules.is_worth_swapping(then.outlooks, now.outlooks, allows_partial)
+      and if allows_partial {
+        it.remaining is some(count) and count == rules.conflict_count(then.outlooks)
+      } else {
+        it.remaining is none
+      }
+  }
+
+  claim every it in result.items {
+    ids = swapped(part_ids, it.remove.id, candidate)
+    progress.assess(catalog, goal, ids) is some(then)
+      and rules.swap_does_no_harm(
+        pieces.of(catalog, part_ids),
+        now,
+        pieces.of(catalog, ids),
+        then,
+        goal,
+      )
   }
 
   // No swap is passed over without a word.
   claim every removed in part_ids {
     if rules.may_swap(catalog, part_ids, removed, candidate) {
       if progress.assess(catalog, goal, swapped(part_ids, removed, candidate)) is some(then) {
-        rules.has_conflict(then.outlooks) or result.items.any(it => it.remove.id == removed)
+        not rules.is_worth_swapping(then.outlooks, now.outlooks, allows_partial)
+          or result.items.any(it => it.remove.id == removed)
       } else {
         result.is_undecided
       }
@@ -191,7 +201,8 @@ pub fn replacements(
     invariant every done in distinct_ids[..at] {
       if rules.may_swap(catalog, part_ids, done, candidate) {
         if progress.assess(catalog, goal, swapped(part_ids, done, candidate)) is some(then) {
-          rules.has_conflict(then.outlooks) or found.items.any(it => it.remove.id == done)
+          not rules.is_worth_swapping(then.outlooks, now.outlooks, allows_partial)
+            or found.items.any(it => it.remove.id == done)
         } else {
           found.is_undecided
         }
@@ -209,7 +220,8 @@ pub fn replacements(
     }
 
     if not then.has_conflict() or (allows_partial and then.improves_on(now)) {
-      proof all_are_conflicts(pieces.of(catalog, swapped(part_ids, removed, candidate)), goal, then)
+      spec after = pieces.of(catalog, swapped(part_ids, removed, candidate))
+      proof swap_is_harmless(pieces.of(catalog, part_ids), now, after, then, goal)
       found.items.push(Replacement {
         remove: named(catalog, removed),
         add: named(catalog, candidate),
@@ -219,6 +231,45 @@ pub fn replacements(
   }
 
   found
+}
+
+proof fn swap_is_harmless(
+  before: [Piece],
+  was: Progress,
+  after: [Piece],
+  now: Progress,
+  goal: Goal,
+) {
+  require rules.is_right_progress(after, goal, now)
+  require rules.is_worth_swapping(now.outlooks, was.outlooks, allows_partial: true)
+
+  claim rules.swap_does_no_harm(before, was, after, now, goal)
+
+  all_are_conflicts(after, goal, now)
+  prove rules.swap_brings_no_conflict(now.outlooks, was.outlooks)
+  if rules.is_right_progress(before, goal, was)
+      and (now.lacks.is_empty() or goal.needs.is_empty()) {
+    each_shortfall_was_as_bad(now, was)
+    no_resource_is_worse(before, was.verdict, after, now.verdict)
+  }
+}
+
+proof fn each_shortfall_was_as_bad(later: Progress, earlier: Progress) {
+  require later.outlooks.map(it => it.shortfall) == later.verdict.shortfalls
+  require earlier.outlooks.map(it => it.shortfall) == earlier.verdict.shortfalls
+  require later.outlooks.all(it => it.awaits.is_empty())
+  require rules.swap_brings_no_conflict(later.outlooks, earlier.outlooks)
+
+  claim every it in later.verdict.shortfalls {
+    earlier.verdict.shortfalls.any(known => rules.is_as_bad(known, it))
+  }
+}
+
+proof fn no_resource_is_worse(before: [Piece], was: Verdict, after: [Piece], now: Verdict) {
+  require rules.is_right(before, was), rules.is_right(after, now)
+  require every it in now.shortfalls { was.shortfalls.any(known => rules.is_as_bad(known, it)) }
+
+  claim rules.overdraws_no_further(before, after)
 }
 
 fn swapped(part_ids: PartIds, removed: Int, added: Int) -> PartIds {

@@ -80,6 +80,12 @@ fn list_replacements(
   id: Int,
   query: ReplacementsQuery,
 ) -> Suggestions<Replacement> {
+  claim before advice.replacements(parts, goal, part_ids, now, _, allows_partial) {
+    rules.is_right_progress(pieces.of(parts, part_ids), goal, now)
+      and identical(progress.assess(parts, goal, part_ids), some(now))
+      and allows_partial == (query.partial == "true")
+  }
+
   case = db.snapshot(tx => {
     var found = read_case(edit tx, access.builds_for_staff(staff), id)
     found.read_candidates(edit tx, query.after, found.catalog.map((_, part) => part.kind))

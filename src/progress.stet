@@ -47,17 +47,27 @@ pub fn Progress.is_no_worse_than(self, earlier: Progress) -> Bool {
 // Whether the swap that led here helped. Leaving fewer conflicts isn't enough, since it mustn't
 // trade two for a new or larger one.
 pub fn Progress.improves_on(self, earlier: Progress) -> Bool {
+  claim result == rules.swap_helps(@outlooks, earlier.outlooks)
+
   @conflict_count() < earlier.conflict_count()
     and shortfalls.are_no_worse_by_part(@conflicts(), earlier.conflicts())
 }
 
 fn Progress.conflicts(self) -> List<Shortfall> {
+  claim every it: Shortfall {
+    result.count(other => rules.is_as_bad(other, it)) == rules.conflicts_as_bad(it, @outlooks)
+  }
+
   @outlooks.filter_map(it => if it.awaits.is_empty() { it.shortfall } else { none })
 }
 
 pub fn Progress.has_conflict(self) -> Bool { @outlooks.any(it => it.awaits.is_empty()) }
 
-pub fn Progress.conflict_count(self) -> Int { @outlooks.count(it => it.awaits.is_empty()) }
+pub fn Progress.conflict_count(self) -> Int {
+  claim result == rules.conflict_count(@outlooks)
+
+  @outlooks.count(it => it.awaits.is_empty())
+}
 
 // A verdict as clients see it. The optional fields are only for a build that has a checklist.
 pub data Report is Json {

@@ -623,3 +623,65 @@ pub spec fn may_swap(catalog: Catalog, part_ids: [Int], removed: Int, added: Int
     and catalog.get(added) is some(new_part)
     and old_part.kind == new_part.kind
 }
+
+pub spec fn conflict_count(outlooks: [Outlook]) -> Int {
+  outlooks.count(it => it.awaits.is_empty())
+}
+
+// They're about the same thing, though perhaps on different copies of a part.
+pub spec fn is_same_fault(one: Shortfall, other: Shortfall) -> Bool {
+  match one {
+    :slot(it) =>
+      other is :slot(that) and that.piece.part_id == it.piece.part_id and that.plug == it.plug
+    :resource(it) => other is :resource(that) and that.name == it.name
+    :clearance(it) =>
+      other is :clearance(that) and that.piece.part_id == it.piece.part_id and that.name == it.name
+  }
+}
+
+pub spec fn is_as_bad(other: Shortfall, it: Shortfall) -> Bool {
+  is_same_fault(it, other) and deficit(other) >= deficit(it)
+}
+
+pub spec fn conflicts_as_bad(it: Shortfall, outlooks: [Outlook]) -> Int {
+  outlooks.count(other => other.awaits.is_empty() and is_as_bad(other.shortfall, it))
+}
+
+// The rule for a partial swap: there are fewer conflicts, and none is new, is larger or has spread
+// to more copies of its part.
+pub spec fn swap_helps(later: [Outlook], earlier: [Outlook]) -> Bool {
+  conflict_count(later) < conflict_count(earlier) and every it in later {
+    not it.awaits.is_empty()
+      or conflicts_as_bad(it.shortfall, later) <= conflicts_as_bad(it.shortfall, earlier)
+  }
+}
+
+pub spec fn is_worth_swapping(later: [Outlook], earlier: [Outlook], allows_partial: Bool) -> Bool {
+  not has_conflict(later) or (allows_partial and swap_helps(later, earlier))
+}
+
+// Whatever that rule says, each conflict after a swap was a conflict before, and hasn't grown.
+pub spec fn swap_brings_no_conflict(later: [Outlook], earlier: [Outlook]) -> Bool {
+  every now in later {
+    not now.awaits.is_empty() or any was in earlier {
+      was.awaits.is_empty() and is_as_bad(was.shortfall, now.shortfall)
+    }
+  }
+}
+
+// If nothing is lacking, as with no checklist, it also overdraws no resource further, and a build
+// that's left with no conflict fits.
+pub spec fn swap_does_no_harm(
+  before: [Piece],
+  was: Progress,
+  after: [Piece],
+  now: Progress,
+  goal: Goal,
+) -> Bool {
+  swap_brings_no_conflict(now.outlooks, was.outlooks)
+    and if now.lacks.is_empty() or goal.needs.is_empty() {
+      (if is_right_progress(before, goal, was) { overdraws_no_further(before, after) })
+        and (has_conflict(now.outlooks)
+          or (now.verdict.fits and fits(after, now.verdict.connections)))
+    }
+}

@@ -28,7 +28,12 @@ pub fn are_no_worse(later: [Shortfall], earlier: [Shortfall]) -> Bool {
 // The same, where the copies of a part may have changed places. So it doesn't matter which copies
 // fall short in some way, but no more of them may.
 pub fn are_no_worse_by_part(later: [Shortfall], earlier: [Shortfall]) -> Bool {
-  (now, was) = (later.group_by(it => it.fault()), earlier.group_by(it => it.fault()))
+  claim result == every it in later {
+    later.count(other => rules.is_as_bad(other, it))
+      <= earlier.count(other => rules.is_as_bad(other, it))
+  }
+
+  (now, was) = (group_by_fault(later), group_by_fault(earlier))
   later.all(it => count_as_bad(it, now) <= count_as_bad(it, was))
 }
 
@@ -46,9 +51,37 @@ fn Shortfall.fault(self) -> Fault {
   }
 }
 
-fn count_as_bad(shortfall: Shortfall, by_fault: Map<Fault, List<Shortfall>>) -> Int {
-  alike = by_fault.get(shortfall.fault()) else return 0
-  alike.count(other => other.amount() >= shortfall.amount())
+type ByFault = Map<Fault, List<Shortfall>>
+
+fn group_by_fault(all: [Shortfall]) -> ByFault {
+  claim every it: Shortfall {
+    as_bad_in_group(it, result) == all.count(other => rules.is_as_bad(other, it))
+  } by {
+    counted_by_fault(it, all)
+  }
+
+  all.group_by(it => it.fault())
+}
+
+fn count_as_bad(it: Shortfall, groups: ByFault) -> Int {
+  claim result == as_bad_in_group(it, groups)
+
+  alike = groups.get(it.fault()) else return 0
+  alike.count(other => other.amount() >= it.amount())
+}
+
+spec fn as_bad_in_group(it: Shortfall, groups: ByFault) -> Int {
+  alike = groups.get(it.fault()) else return 0
+  alike.count(other => rules.deficit(other) >= rules.deficit(it))
+}
+
+proof fn counted_by_fault(it: Shortfall, all: [Shortfall]) {
+  claim all
+      .filter(other => other.fault() == it.fault())
+      .count(other => rules.deficit(other) >= rules.deficit(it))
+    == all.count(other => rules.is_as_bad(other, it))
+
+  if not all.is_empty() { counted_by_fault(it, all[..all.size - 1]) }
 }
 
 // How many of `earlier` are gone from `later`.
