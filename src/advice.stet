@@ -249,19 +249,7 @@ proof fn swap_is_harmless(
   prove rules.swap_brings_no_conflict(now.outlooks, was.outlooks)
   if rules.is_right_progress(before, goal, was)
       and (now.lacks.is_empty() or goal.needs.is_empty()) {
-    each_shortfall_was_as_bad(now, was)
     no_resource_is_worse(before, was.verdict, after, now.verdict)
-  }
-}
-
-proof fn each_shortfall_was_as_bad(later: Progress, earlier: Progress) {
-  require later.outlooks.map(it => it.shortfall) == later.verdict.shortfalls
-  require earlier.outlooks.map(it => it.shortfall) == earlier.verdict.shortfalls
-  require later.outlooks.all(it => it.awaits.is_empty())
-  require rules.swap_brings_no_conflict(later.outlooks, earlier.outlooks)
-
-  claim every it in later.verdict.shortfalls {
-    earlier.verdict.shortfalls.any(known => rules.is_as_bad(known, it))
   }
 }
 
