@@ -138,7 +138,7 @@ def hard_builds():
     assert page == {"items": [], "undecided": [sata]}
 
 
-def hard_swaps():
+def hard_swaps(query=""):
     """The build is easy to judge, but one candidate makes a hard one in each of 64 ways."""
     ids = [add_part("any", slots=M2_OR_TWO_SATA) for _ in range(24)]
     ids += [add_part("any", plugs=plugs("m2", 1)) for _ in range(12)]
@@ -147,9 +147,8 @@ def hard_swaps():
     hard = add_part("any", plugs=plugs("sata", 3))
     add_part("any")
 
-    for query in ["", "&partial=true"]:
-        page = call("GET", f"{save_build(ids)}/replacements?after={ids[-1]}{query}")
-        assert page == {"items": [], "undecided": [hard], "next": hard}
+    page = call("GET", f"{save_build(ids)}/replacements?after={ids[-1]}{query}")
+    assert page == {"items": [], "undecided": [hard], "next": hard}
 
 
 def crossed_hubs():
