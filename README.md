@@ -94,27 +94,31 @@ Send `Authorization: Bearer TOKEN`. An account's role is `customer`, `editor`, `
 
 ## How sure it is
 
-**Proved,** for any catalog and build, of every verdict that's given. `is_right` in src/rules.stet and `order_is_ignored` in src/verdicts.stet have the exact terms, and cover what the verdict's handler returns.
+The proofs cover working out an answer from the data that was read. Reading that data and sending the answer are only tested. src/rules.stet has the exact terms.
+
+**Proved,** of every verdict that's given:
 - If it says that a build doesn't fit, there's no way to put it together within its resources and clearances. It reports a plug with no slot only if there's no way to seat them all.
-- It's the same in whatever order the parts are listed.
+- It's the same in whatever order the parts were added.
 - Each resource and clearance that falls short is reported once, with the right `needed` and `available`, and no others are.
 - Each `reason` is true of the placement that's shown. No plug is left out beside a free, working slot that accepts it, unless using that would make a loop.
 - `disabled` has the slots that a slot in use disables, and no others.
 
-**Proved,** of every verdict, for whatever checklist and gains were read. `is_right_progress`, `shows_verdict` and `shows_progress` in src/rules.stet have the terms.
+**Proved,** of checklists:
 - A checklist doesn't change whether the parts fit, where they're placed or which shortfalls they have. Without one, there's no `lacks`, `complete` or `awaits`.
 - `lacks` has exactly the copies still to choose, and a build is `complete` exactly when it fits and has everything on its checklist.
-- `awaits` follows the five rules above. It never names a kind that isn't lacking, or that has no part with a gain in what's short. Gains are worked out by rule 3, but gathering them for every part of each lacking kind is only tested.
-- None of these depends on the order of the parts.
+- `awaits` follows the five rules above. It only names a kind that's lacking, and that has a part with a positive gain in what's short.
+- None of these depends on the order in which the parts were added.
 
 **Proved,** for each part that's tried as an addition or a replacement, unless it runs out of time:
-- An addition is listed exactly when the build has room for it, and each conflict that it would leave is a conflict now and is no larger. If there's no checklist, or nothing would be lacking, it leaves no plug without a slot that had one, overdraws no resource further, and crowds no part further. `resolves` counts the shortfalls that would go, and `wanted` says whether its kind is lacking.
-- A swap is listed exactly when it puts a different part of the same kind in place of one in the build, and leaves no conflict, or with `partial=true` leaves fewer and none that's new or larger. So asking for partial swaps drops none that mends everything.
-- If there's no checklist, or nothing is lacking, no listed swap overdraws a resource further, and one that leaves no conflict makes the build fit.
+- An addition is offered exactly when the build has room for it, and it brings no new or larger conflict. `resolves` counts the shortfalls that would go, and `wanted` says whether its kind is lacking.
+- A swap is offered exactly when it replaces one copy with a different part of the same kind, and leaves no conflict. With `partial=true`, all of those are still offered, along with exactly those that leave fewer conflicts and no new or larger one.
 - With `partial=true`, `remaining` is the number of conflicts in the swapped build's verdict. Otherwise there's no `remaining`.
-- A part whose build is too complex to judge is marked as undecided, and isn't just dropped.
+- If there's no checklist, or nothing would be lacking afterwards, then neither makes the build any shorter of a resource. An addition then also costs no plug its slot and makes no clearance fall further short, and a swap that leaves no conflict makes the build fit.
+- A part is marked as undecided if the build would be too complex to judge with it.
 
-**Checked on every call,** by an inspection that's proved to pass exactly the placements that keep these rules. If the search ever broke one, the request would fail and show no placement. What "fits" promises, here and above, rests on this.
+**A conflict is one of the placement that's shown, which may not be the best.** When not every plug can be seated, more may be left out than have to be, and the parts' ids help to decide which. So two parts that are just alike can get different `awaits`, `remaining` and advice. REVIEWS.md has examples.
+
+**Checked on every call.** Each placement is inspected before it's used, and if it ever broke one of these rules, the request would fail. The inspection is proved right. What "fits" promises, here and above, rests on it.
 - No slot or cable serves two plugs, and a disabled slot serves none.
 - Each connection joins a plug to another piece's slot that accepts it, and no pieces plug into each other in a loop.
 - Each plug is in one slot, or else is reported once as having none. In a build that fits, every plug has a slot.
@@ -122,7 +126,8 @@ Send `Authorization: Bearer TOKEN`. An account's role is `customer`, `editor`, `
 **Only tested:**
 - That there's an answer at all. The proofs say nothing of a request that ends in `too_complex` or fails the inspection, or of a part that runs out of time. Tests place thousands of random builds, and some of up to 64 parts that are known to fit.
 - Which plugs are left out when not all can be seated. That's compared with a model that tries every seating, on builds of up to 12 plugs.
-- Loading the right build, checklist, parts and gains from the database, choosing which parts to try (no swaps, if there's no conflict), the names in the advice, paging and writing the JSON. As a build and the catalog change, the routes are compared with the proved functions, and for checklists and partial swaps with a slow model (src/model.tests).
+- Reading the query, and loading the right build, checklist and parts, including the gains of every part of each lacking kind.
+- Choosing which parts to try (no swaps, if there's no conflict), and getting each offer and undecided part into the reply: its names, its page and the JSON. As a build and the catalog change, the routes are compared with the proved functions, and for checklists and partial swaps with a slow model (src/model.tests).
 - Who may see and change what, on every route, and that no reply to another customer or an editor depends on a build's name, parts or checklist. NOTES.md has two things that they can learn.
 - Saving, races and retries.
 - The largest requests, against the built program (test/largest.py). With 2,000 parts of a lacking kind, a ten-part build's page of additions takes under 0.2 s if they're ordinary, and about 2 s if all their lists are full (slow/checklists.py, which is run by hand). Trying one part as a partial swap for each of 64, in a build with 3,072 conflicts, takes about 0.4 s.
