@@ -23,3 +23,48 @@ Each of these follows README.md or NOTES.md, but could hurt a user. All were see
 6. **`awaits` can send a customer for a part that can't help.** An M.2 and a SATA drive both await a board, though the only board's two slots disable each other. They're shown no conflict, no addition and no replacement.
 7. **A case and a board that plug into each other never fit.** With the board in the case's tray, and the case's lead on the board's header, the board is `circular`. Only NOTES.md tells editors to make the lead a part of its own.
 8. **A very wide catalog stops verdicts.** With 3,000 parts of one kind, each with 1,024 different 40-character connectors, a one-part build that lacks that kind gets 507. With 2,000 it takes 1.4 s.
+
+## 2027-01-07, at 195306e
+**Two bugs found,** both with ordinary chained fans. This review looked where the last didn't, on the built server with Postgres.
+
+Both use this catalog, in this order:
+
+| Id | Part | Kind | Plugs | Slots |
+|-|-|-|-|-|
+| 1 | Breeze | fan | `pwm` | `pwm` |
+| 2 | Board | board | | three `pwm`, `rgb`, `x16` |
+| 3 | Half | fan | `pwm`, `rgb` | `rgb` |
+| 4 | Halo | fan | `pwm`, `rgb` | `pwm`, `rgb` |
+| 5 | Comet | card | `x16`, `8pin` | |
+| 6 | River | supply | | `8pin` |
+
+*The build* is the board and three of each fan: `[2, 1, 1, 1, 3, 3, 3, 4, 4, 4]`. Its verdict says that it fits.
+
+### Bug 1: a card with no power cable makes a fan that fitted a conflict
+- **Input.** The build, with a checklist that needs `{"board": 1, "card": 1, "supply": 1}`. Ask for its additions. Then add Comet, and ask for the verdict and the replacements.
+- **The right answer.** Comet is offered, as wanted. With it, the one shortfall is its `8pin` plug, which awaits `["supply"]`, so there are no replacements. Comet uses nothing that a fan can, and adding River makes the build complete. README.md says that a build with a checklist can be chosen in any order, and rule 6 that each shortfall is real. The program gives just these answers if Board is entered before Breeze.
+- **What it did.** `additions?kind=card` is `{"items": [], "undecided": []}`. With Comet, the verdict also says that the third Half's `pwm` plug is `circular` and awaits nothing. Support is offered four swaps of fans that have nothing wrong with them. Adding River makes that conflict vanish.
+- **How often.** I added a processor that has no socket to 4,355 random builds of a board, fans, hubs and splitters, all of which fit. In 173, that plug wasn't the only shortfall that came back.
+- NOTES.md admits that a plug may be left out after too long a search, and README.md that more may be left out than have to be. I still count it, since it's a wrong answer about 11 ordinary parts, and nothing in the reply warns of it.
+
+### Bug 2: a ten-part build's advice takes 20 minutes
+- **Input.** Fill the catalog to 2,000 parts with supplies that only provide 500 watts. With no checklist, follow `next` through the build's additions. Then add Comet and supply 7, and do the same for its replacements.
+- **The right answer.** Each list within seconds. The checklists' ticket names this size of catalog and build. If Board is entered before Breeze, each list takes 10 pages and 0.2 s in all.
+- **What it did.** The 1,998 additions took 453 pages and 21 minutes. The one replacement took 444 pages and 20 minutes to list. A page covers four or five parts, and takes up to 3.2 s. (Two or three such lists were being read at once, on four cores. Alone, the first four pages of additions covered 20 parts in 11 s.)
+- **Another input.** The catalog begins with Breeze, Halo and a light strip that has an `rgb` plug and slot. With three, six and two of those and no board yet, the additions took 356 pages and 16 minutes. Of 3,000 random lifelike builds with such fans, 35 took over 0.1 s for a verdict.
+
+### For the owner to decide
+These follow on from the last review's list. All were seen.
+
+9. **With a checklist, the time to list all additions grows with the square of the catalog.** For ten ordinary parts, it's 1 s with 2,000 in the catalog, 24 s with 10,000 and 86 s with 20,000. Without the checklist, that last takes 1 s.
+10. **`/healthz` says `ok` while the database can't be reached,** and verdicts get 503. README.md says that it tells whether the server is ready.
+11. **One case is enough for `too_complex`.** If each of its 18 bays takes one large drive or two small ones, then 9 large and 19 small get 422, and the customer isn't told that it's one too many. README.md's example needs 18 cards.
+
+### Tried, with nothing found
+- Two copies started at once on an empty database, with up to 64 customers changing their own builds through both. No write failed or was lost.
+- 480 keyed writes, retried while the database's connections were cut at random. Each took effect once.
+- One idempotency key from two accounts, on another copy, with another request, and after the build was deleted.
+- Upgrading the database of da7ef28 while that version still ran. 900 verdicts and pages of advice were unchanged, and a write from before was safe to repeat.
+- 12,872 verdicts while the build, its parts and its checklist were being replaced and deleted. None was wrong.
+- 100 callers asking for additions with a checklist, with 20,000 parts in the catalog. All were answered, and another customer waited under 2 s.
+- Labels such as `null`, `1e5` and `..`, a chain of 768 plugs that all have to move, and rings of 64 parts.
