@@ -894,6 +894,106 @@ test "partial is true or false, and only support staff may ask" {
   })
 }
 
+// ## Chained fans
+
+const fan_shop: List<Str> = [
+  `
+    {"name":"Breeze","kind":"fan","plugs":[{"name":"pwm","connector":"pwm"}],
+     "slots":[{"name":"pwm","accepts":["pwm"]}]}
+    `,
+  `
+    {"name":"Board","kind":"board","slots":[{"name":"a","accepts":["pwm"]},
+      {"name":"b","accepts":["pwm"]},{"name":"c","accepts":["pwm"]},
+      {"name":"rgb","accepts":["rgb"]},{"name":"x16","accepts":["x16"]}]}
+    `,
+  `
+    {"name":"Half","kind":"fan",
+     "plugs":[{"name":"pwm","connector":"pwm"},{"name":"rgb","connector":"rgb"}],
+     "slots":[{"name":"rgb","accepts":["rgb"]}]}
+    `,
+  `
+    {"name":"Halo","kind":"fan",
+     "plugs":[{"name":"pwm","connector":"pwm"},{"name":"rgb","connector":"rgb"}],
+     "slots":[{"name":"pwm","accepts":["pwm"]},{"name":"rgb","accepts":["rgb"]}]}
+    `,
+  `
+    {"name":"Comet","kind":"card",
+     "plugs":[{"name":"x16","connector":"x16"},{"name":"8pin","connector":"8pin"}]}
+    `,
+  `{"name":"River","kind":"supply","slots":[{"name":"8pin","accepts":["8pin"]}]}`,
+  `
+    {"name":"Strip","kind":"light","plugs":[{"name":"rgb","connector":"rgb"}],
+     "slots":[{"name":"rgb","accepts":["rgb"]}]}
+    `,
+  `{"name":"Spark","kind":"cpu","plugs":[{"name":"k1","connector":"k1"}]}`,
+]
+
+// Enters the parts in this order, and returns their ids.
+fn enter(names: [Str]) -> Map<Text, Int> {
+  var ids = Map<Text, Int>()
+  for name in names { ids[name] = add_part(fan_shop[id_of(name, fan_shop) - 1]) }
+  ids
+}
+
+fn copies(ids: Map<Text, Int>, counts: [(Str, Int)]) -> List<Int> {
+  counts.flat_map(((name, count)) => List.filled(count, ids.get(name) else panic("it's entered")))
+}
+
+const the_ten: List<(Str, Int)> = [("Board", 1), ("Breeze", 3), ("Half", 3), ("Halo", 3)]
+
+// Each is written as "PART#COPY.PLUG reason".
+fn unplaced(verdict: Reply) -> List<Text> {
+  List.filled_by(verdict.int_at("shortfalls.size"), at => {
+    part_id = verdict.int_at("shortfalls.{at}.piece.part_id")
+    number = verdict.int_at("shortfalls.{at}.piece.number")
+    plug = verdict.text_at("shortfalls.{at}.plug")
+    "{part_id}#{number}.{plug} {verdict.text_at("shortfalls.{at}.reason")}"
+  })
+}
+
+test "a card with no power cable leaves the fans alone, in whatever order they were entered" {
+  set_time_limit(120s)
+  var names: List<Str> = ["Halo"]
+  names.insert(each(0..2), "Half")
+  names.insert(each(0..3), "Board")
+  names.insert(each(0..4), "Breeze")
+  with_server(() => {
+    ids = enter(names + ["Comet", "River"])
+    checklist_id = add_checklist(checklist_json(`{"board":1,"card":1,"supply":1}`))
+    build = shop_for(admin(), checklist_id, copies(ids, the_ten))
+    expect admin().get("{build}/verdict").json_at("fits") == "true"
+    expect admin().get("{build}/additions?kind=card").body
+      == only_page(`[{"part":{"id":5,"name":"Comet"},"resolves":0,"wanted":true}]`)
+
+    _ = add_to(admin(), build, 5)
+    verdict = admin().get("{build}/verdict")
+    expect unplaced(verdict) == ["5#1.8pin missing"] and awaited(verdict) == `[["supply"]]`
+    expect admin().get("{build}/replacements").body == only_page("[]")
+
+    _ = add_to(admin(), build, 6)
+    expect admin().get("{build}/verdict").json_at("complete") == "true"
+  })
+}
+
+test "a card too many leaves the fans alone" {
+  with_server(() => {
+    ids = enter(["Breeze", "Board", "Half", "Halo", "Comet", "River"])
+    build = save_build(admin(), copies(ids, the_ten + [("Comet", 2), ("River", 1)]))
+    expect unplaced(admin().get("{build}/verdict")) == ["5#2.x16 taken", "5#2.8pin taken"]
+  })
+}
+
+test "a processor with no socket leaves the fans and lights alone" {
+  with_server(() => {
+    ids = enter(["Half", "Board", "Spark", "Strip", "Breeze", "Halo"])
+    counts: List<(Str, Int)> = [("Board", 1), ("Strip", 1), ("Half", 3), ("Breeze", 4), ("Halo", 6)]
+    build = save_build(admin(), copies(ids, counts))
+    expect admin().get("{build}/verdict").json_at("fits") == "true"
+    _ = add_to(admin(), build, 3)
+    expect unplaced(admin().get("{build}/verdict")) == ["3#1.k1 missing"]
+  })
+}
+
 // ## Every route
 
 // The catalog and the checklists are everyone's, so they're made before any customer is.
