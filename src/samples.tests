@@ -100,3 +100,34 @@ pub fn stock_of(catalog: Catalog) -> Stock {
 
   stock
 }
+
+pub const chain_connectors: List<Label> = ["pwm", "rgb", "power"]
+
+// A fan, a light, a splitter or a hub. It only has slots for what it takes in itself.
+pub fn random_accessory(edit rng: Rng) -> Part {
+  var plugs = List<Plug>(), slots = List<Slot>()
+  for connector in chain_connectors {
+    if rng.below(2) == 0 { continue }
+    plugs.push(Plug { name: connector, connector })
+    for index in 0..[0, 1, 1, 2, 6][rng.below(5)] {
+      slots.push(Slot { name: "{connector}{index}", accepts: [connector] })
+    }
+  }
+
+  Part { name: "Accessory", kind: "accessory", plugs, slots }
+}
+
+// A few accessories, and a board with a few headers for them.
+pub fn random_accessories(edit rng: Rng) -> Catalog {
+  var catalog = Catalog(), headers = List<Slot>()
+  for id in 0..3 + rng.below(6) { catalog[id] = Frozen.of(random_accessory(edit rng)) }
+  for connector in chain_connectors {
+    for index in 0..1 + rng.below(3) {
+      headers.push(Slot { name: "{connector}{index}", accepts: [connector] })
+    }
+  }
+
+  board = rng.below(catalog.size)
+  catalog[board] = Frozen.of(Part { name: "Board", kind: "board", slots: headers })
+  catalog
+}

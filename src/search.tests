@@ -178,29 +178,13 @@ test "a build that has been put together is never said to fall short" {
   expect large >= 20 and undecided <= 35
 }
 
-const chain_connectors: List<Label> = ["pwm", "rgb", "power"]
-
-// A fan, a light, a splitter or a hub. It only has slots for what it takes in itself.
-fn random_accessory(edit rng: Rng) -> Part {
-  var plugs = List<Plug>(), slots = List<Slot>()
-  for connector in chain_connectors {
-    if rng.below(2) == 0 { continue }
-    plugs.push(Plug { name: connector, connector })
-    for index in 0..[0, 1, 1, 2, 6][rng.below(5)] {
-      slots.push(Slot { name: "{connector}{index}", accepts: [connector] })
-    }
-  }
-
-  Part { name: "Accessory", kind: "accessory", plugs, slots }
-}
-
 test "accessories that nothing feeds are always placed, however their chains cross" {
   set_time_limit(120s)
   var rng = random.new(9), large = 0
   for _ in 0..300 {
     var catalog = Catalog()
     shape = Shape { parts: 2 + rng.below(10), pieces: max_pieces }
-    for id in 0..shape.parts { catalog[id] = Frozen.of(random_accessory(edit rng)) }
+    for id in 0..shape.parts { catalog[id] = Frozen.of(samples.random_accessory(edit rng)) }
     build = pieces.of(catalog, samples.random_build(edit rng, shape))
 
     placement = placing.place(build, steps: 5_000_000)
@@ -214,11 +198,12 @@ test "accessories that nothing feeds are always placed, however their chains cro
 
 test "accessories that have been put together on a board are always found to fit" {
   set_time_limit(5m)
-  headers = chain_connectors.map(connector => Slot { name: connector, accepts: [connector] })
+  headers =
+    samples.chain_connectors.map(connector => Slot { name: connector, accepts: [connector] })
   var rng = random.new(11), large = 0
   for _ in 0..300 {
     var catalog = Catalog()
-    for id in 0..3 + rng.below(8) { catalog[id] = Frozen.of(random_accessory(edit rng)) }
+    for id in 0..3 + rng.below(8) { catalog[id] = Frozen.of(samples.random_accessory(edit rng)) }
     board = rng.below(catalog.size)
     catalog[board] = Frozen.of(Part { name: "Board", kind: "board", slots: headers })
     build = pieces.of(catalog, assembled(edit rng, catalog).first_items(30))
@@ -229,6 +214,86 @@ test "accessories that have been put together on a board are always found to fit
   }
 
   expect large >= 50
+}
+
+// ## Adding a part that has no slots
+
+// Its plugs are for the catalog's connectors, or for one that nothing accepts.
+fn random_slotless(edit rng: Rng, connectors: [Label]) -> Part {
+  plugs = List.filled_by(1 + rng.below(3), index => Plug {
+    name: "p{index}",
+    connector: rng.choice(connectors + ["unheard-of"]) else panic("there's a connector"),
+  })
+
+  Part { name: "Extra", kind: "extra", plugs }
+}
+
+// Each id n becomes 2n + 1, and the extra part gets one that's anywhere among them.
+fn with_any_id(edit rng: Rng, take catalog: Catalog, take extra: Part) -> (Catalog, Int) {
+  id = rng.below(catalog.size + 1)
+  var moved = Map.of(catalog.entry_list(), it => (2 * it.key + 1, it.value))
+  moved[2 * id] = Frozen.of(extra)
+  (moved, 2 * id)
+}
+
+test "a part with no slots only takes slots from accessories that have its connectors" {
+  set_time_limit(120s)
+  var rng = random.new(12), crowded = 0
+  for _ in 0..1000 {
+    accessories = samples.random_accessories(edit rng)
+    part_ids = assembled(edit rng, accessories).first_items(20).map(id => 2 * id + 1)
+    extra = random_slotless(edit rng, samples.chain_connectors)
+    (catalog, added) = with_any_id(edit rng, accessories, extra)
+    expect placing.place(pieces.of(catalog, part_ids)).unplaced == []
+
+    // No slot takes two connectors, so each is short by just as many as its plugs outnumber them.
+    build = pieces.of(catalog, part_ids + [added])
+    unplaced = placing.place(build).unplaced
+    for connector in samples.chain_connectors + ["unheard-of"] {
+      plugs = needs_of(build).count(it => it.plug.connector == connector)
+      slots = build.sum(it => it.part.slots.count(slot => slot.accepts.has(connector)))
+      expect unplaced.count(it => it.connector == connector) == max(0, plugs - slots)
+    }
+
+    if unplaced.any(it => it.piece.part_id != added) { crowded += 1 }
+  }
+
+  expect crowded >= 10
+}
+
+// With so few steps, the search often gives up on a plug that it could have seated.
+test "however hard a build was to fit, a part with no slots only takes slots for its connectors" {
+  set_time_limit(120s)
+  steps = each(3000, 100_000)
+  var rng = random.new(13), checked = 0
+  for round in 0..300 {
+    shape = Shape { parts: 8, connectors: [3, 8][round % 2], slots: 8, plugs: 4 }
+    var tangle = samples.random_catalog(edit rng, shape)
+    chosen = assembled(edit rng, tangle).first_items(8 + rng.below(16))
+
+    // Beside those, one drive fills one bay.
+    bay = Slot { name: "bay", accepts: ["bay"] }
+    tangle[8] = Frozen.of(Part { name: "Cage", kind: "cage", slots: [bay] })
+    tangle[9] = Frozen.of(Part {
+      name: "Drive",
+      kind: "drive",
+      plugs: [Plug { name: "p", connector: "bay" }],
+    })
+
+    part_ids = (chosen + [8, 9]).map(id => 2 * id + 1)
+    extra = random_slotless(edit rng, ["bay"])
+    (catalog, added) = with_any_id(edit rng, tangle, extra)
+    _ = placing.place(pieces.of(catalog, part_ids), steps) catch TooComplex(_) { continue }
+
+    build = pieces.of(catalog, part_ids + [added])
+    placement = placing.place(build, steps) catch TooComplex(_) { continue }
+    expect inspection.is_sound(build, placement)
+    expect placement.unplaced.map(it => it.connector).sorted()
+      == extra.plugs.map(it => it.connector).sorted()
+    checked += 1
+  }
+
+  expect checked >= 100
 }
 
 // ## What's said about a placement
