@@ -1,0 +1,83 @@
+#!/usr/bin/env python3
+"""Lists all of the advice for builds of chained fans, with 2,000 parts in the catalog."""
+import itertools
+import sys
+import time
+
+sys.dont_write_bytecode = True
+from largest import add_part, call, plugs, run, save_build, slots
+
+PWM, RGB = plugs("pwm", 1), plugs("rgb", 1)
+PARTS = {
+    "Breeze": {"kind": "fan", "plugs": PWM, "slots": slots("pwm", 1)},
+    "Board": {"kind": "board", "slots": slots("pwm", 3) + slots("rgb", 1) + slots("x16", 1)},
+    "Half": {"kind": "fan", "plugs": PWM + RGB, "slots": slots("rgb", 1)},
+    "Halo": {"kind": "fan", "plugs": PWM + RGB, "slots": slots("pwm", 1) + slots("rgb", 1)},
+    "Comet": {"kind": "card", "plugs": plugs("x16", 1) + plugs("8pin", 1)},
+    "River": {"kind": "supply", "slots": slots("8pin", 1)},
+    "Strip": {"kind": "light", "plugs": RGB, "slots": slots("rgb", 1)},
+    "Plain": {"kind": "supply", "provides": {"watts": 500}},
+}
+IDS = range(1, 2001)
+
+
+def describe(names, first=1):
+    """Gives the parts from `first` on these descriptions, and returns each name's id."""
+    for part_id, name in enumerate(names, first):
+        call("PUT", f"/parts/{part_id}", {"name": name, **PARTS[name]})
+    return {name: part_id for part_id, name in enumerate(names, first)}
+
+
+def whole_list(path):
+    started, items, after = time.monotonic(), [], 0
+    while after is not None:
+        page = call("GET", f"{path}?after={after}")
+        assert not page["undecided"] and time.monotonic() - started < 10, path
+        items += page["items"]
+        after = page.get("next")
+    return items
+
+
+def the_ten(ids):
+    return [ids["Board"]] + [ids["Breeze"], ids["Half"], ids["Halo"]] * 3
+
+
+def expect_all_but_half_and_comet(ids):
+    added = [item["part"]["id"] for item in whole_list(save_build(the_ten(ids)) + "/additions")]
+    assert added == [part_id for part_id in IDS if part_id not in (ids["Half"], ids["Comet"])]
+
+
+def each_order_of_the_six():
+    for order in itertools.permutations(["Breeze", "Board", "Half", "Halo"]):
+        yield describe([*order, "Comet", "River"])
+
+
+def fill_catalog():
+    for _ in IDS:
+        add_part(**PARTS["Plain"])
+
+
+def fans_with_no_board():
+    for order in itertools.permutations(["Breeze", "Halo", "Strip"]):
+        ids = describe(order)
+        build = save_build([ids["Breeze"]] * 3 + [ids["Halo"]] * 6 + [ids["Strip"]] * 2)
+        shortfalls = call("GET", f"{build}/verdict")["shortfalls"]
+        assert sorted(it["connector"] for it in shortfalls) == ["pwm", "rgb"]
+        resolved = {it["part"]["id"]: it["resolves"] for it in whole_list(f"{build}/additions")}
+        assert all(resolved[supply] == 0 for supply in IDS[3:])
+
+
+def the_ten_among_supplies():
+    for ids in each_order_of_the_six():
+        expect_all_but_half_and_comet(ids)
+        swaps = whole_list(save_build(the_ten(ids) + [ids["Comet"], 7]) + "/replacements")
+        assert [(it["remove"]["id"], it["add"]["id"]) for it in swaps] == [(7, ids["River"])]
+
+
+def the_ten_among_fans():
+    describe(["Breeze"] * 1994, first=7)
+    for ids in each_order_of_the_six():
+        expect_all_but_half_and_comet(ids)
+
+
+run(fill_catalog, fans_with_no_board, the_ten_among_supplies, the_ten_among_fans)
