@@ -1,6 +1,7 @@
 #!/usr/bin/env python3
 """Lists all of the advice for builds of chained fans, with 2,000 parts in the catalog."""
 import itertools
+import random
 import sys
 import time
 
@@ -80,4 +81,30 @@ def the_ten_among_fans():
         expect_all_but_half_and_comet(ids)
 
 
-run(fill_catalog, fans_with_no_board, the_ten_among_supplies, the_ten_among_fans)
+def random_accessory(rng):
+    """A fan, a light, a splitter or a hub. It only has slots for what it takes in itself."""
+    part = {"name": "Accessory", "kind": "fan", "plugs": [], "slots": []}
+    for connector in rng.choice([["pwm"], ["rgb"], ["pwm", "rgb"], ["pwm", "rgb"]]):
+        part["plugs"] += plugs(connector, 1)
+        part["slots"] += slots(connector, rng.choice([0, 1, 1, 1, 2, 4]))
+    return part
+
+
+def builds_like_them():
+    """At this pace, a list of 2,000 parts takes under ten seconds."""
+    rng = random.Random(1)
+    for _ in range(150):
+        parts = [random_accessory(rng) for _ in range(5)] + [PARTS["Board"]]
+        rng.shuffle(parts)
+        for part_id, part in enumerate(parts, 1):
+            call("PUT", f"/parts/{part_id}", {"name": "Any", **part})
+        board = 1 + parts.index(PARTS["Board"])
+        chosen = rng.choices([part_id for part_id in range(1, 7) if part_id != board], k=rng.randint(8, 16))
+        build = save_build(chosen + [board] * rng.randint(0, 1))
+
+        started = time.monotonic()
+        page = call("GET", f"{build}/additions")
+        assert page["next"] == 200 and not page["undecided"] and time.monotonic() - started < 1, (parts, chosen)
+
+
+run(fill_catalog, fans_with_no_board, the_ten_among_supplies, the_ten_among_fans, builds_like_them)
