@@ -45,7 +45,7 @@ pub fn place(build: [Piece], steps: Int = search.max_steps) -> Placement {
     assembly_has_plan(build, numbered, connections)
   }
 
-  var seats = search.seat_plugs(numbered, steps)
+  var seats = search.seat_plugs(numbered, steps).seats
   leftovers.seat(numbered, edit seats)
   describe(build, numbered, seats)
 }

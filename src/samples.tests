@@ -4,7 +4,7 @@ import random { Rng }
 import ./gains { Gains, Stock }
 import ./goals { Counts }
 import ./parts { Amount, Amounts, Label, Part, Plug, Slot }
-import ./pieces { Catalog }
+import ./pieces { Catalog, Piece }
 
 // Each part's id is its position.
 pub fn catalog_of(descriptions: [Str]) -> Catalog {
@@ -119,15 +119,39 @@ pub fn random_accessory(edit rng: Rng) -> Part {
 
 // A few accessories, and a board with a few headers for them.
 pub fn random_accessories(edit rng: Rng) -> Catalog {
-  var catalog = Catalog(), headers = List<Slot>()
+  var catalog = Catalog()
   for id in 0..3 + rng.below(6) { catalog[id] = Frozen.of(random_accessory(edit rng)) }
-  for connector in chain_connectors {
-    for index in 0..1 + rng.below(3) {
-      headers.push(Slot { name: "{connector}{index}", accepts: [connector] })
-    }
+  slots = chain_connectors.flat_map(connector => headers(connector, 1 + rng.below(3)))
+  board = rng.below(catalog.size)
+  catalog[board] = Frozen.of(Part { name: "Board", kind: "board", slots })
+  catalog
+}
+
+// Most of these pass on just what they take, so the order of a chain matters. The last is a board.
+fn random_fans(edit rng: Rng) -> Catalog {
+  var catalog = Catalog()
+  for id in 0..2 + rng.below(4) {
+    connectors = [chain_connectors[..1], chain_connectors[1..2], chain_connectors[..2]][min(2, rng.below(4))]
+    catalog[id] = Frozen.of(Part {
+      name: "Fan",
+      kind: "fan",
+      plugs: connectors.map(connector => Plug { name: connector, connector }),
+      slots: connectors.flat_map(connector => headers(connector, [0, 1, 1, 1, 2][rng.below(5)])),
+    })
   }
 
-  board = rng.below(catalog.size)
-  catalog[board] = Frozen.of(Part { name: "Board", kind: "board", slots: headers })
+  slots = headers("pwm", 1 + rng.below(4)) + headers("rgb", 1 + rng.below(2))
+  catalog[catalog.size] = Frozen.of(Part { name: "Board", kind: "board", slots })
   catalog
+}
+
+// Half of them have a board.
+pub fn random_fan_build(edit rng: Rng, most_fans: Int) -> List<Piece> {
+  catalog = random_fans(edit rng)
+  fans = random_build(edit rng, Shape { parts: catalog.size - 1, pieces: most_fans })
+  pieces.of(catalog, fans + List.filled(rng.below(2), catalog.size - 1))
+}
+
+fn headers(connector: Label, count: Size) -> List<Slot> {
+  List.filled_by(count, index => Slot { name: "{connector}{index}", accepts: [connector] })
 }

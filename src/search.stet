@@ -8,10 +8,14 @@
 // could to make power from nothing. So the search matches plugs to slots regardless, and looks for
 // a clash in the result. If there's one, it tries each way of banning that clash, and matches
 // again. Every proper seating obeys one of those bans, so none is missed.
+//
+// Chained fans can loop in far too many ways to ban them one at a time. So once a build has made
+// many loops, the search starts again, and first finds an order for the pieces by counting.
 import graph { Graph }
 import random
 import ./bits { Bits, Position }
 import ./layout { Layout }
+import ./ordering
 import ./plans { Plan, Seat }
 
 part proofs/search
@@ -22,13 +26,48 @@ pub const max_steps = 50_000_000
 
 pub data TooComplex {}
 
-// Returns each plug's slot, or none for one that's left out. It only gives up if it can't tell
-// whether they can all be seated.
-pub fn seat_plugs(layout: Layout, steps: Int = max_steps) -> List<Size?> {
-  claim if succeeds { result.size == layout.plugs.size }
-  claim if succeeds and plans.has_plan(layout) { result.all(seat => seat is not none) }
+// A build that makes more loops than this is tangled. Banning so few is about as quick as counting.
+const max_loops = 100
 
-  var search = Search(layout, steps), is_known_short = false
+pub data Found {
+  seats: List<Size?>,            // each plug's slot, or none for one that's left out
+  given_up: List<Size> = [],     // those that were left out because the steps ran out
+  is_known_short: Bool = false,  // It's been shown that they can't all be seated.
+}
+
+pub fn Found.is_full(self) -> Bool { @seats.all(seat => seat is not none) }
+
+// It only fails if it can't tell whether the plugs can all be seated.
+pub fn seat_plugs(layout: Layout, steps: Int = max_steps) -> Found {
+  claim if succeeds { result.seats.size == layout.plugs.size }
+  claim if succeeds and plans.has_plan(layout) { result.is_full() }
+
+  found = seat_in_turn(layout, steps, :ban_a_few) else seat_tangled(layout, steps)
+  if found.is_known_short or found.is_full() { return found }
+  Found { seats: find_full_seating(layout, steps) else return found }
+}
+
+fn seat_tangled(layout: Layout, steps: Int) -> Found {
+  var whole = Search(layout, steps, :count)
+  outcome = whole.try_all()
+  if outcome is :seated { return Found { seats: whole.seats } }
+
+  var counted = seat_in_turn(layout, steps, :count) else panic("counting has no limit on loops")
+  if outcome is :impossible { counted.is_known_short = true }
+  if counted.given_up.is_empty() and (counted.is_known_short or counted.is_full()) {
+    return counted
+  }
+
+  // Counting can mislead where slots disable others or take several connectors.
+  banned = seat_in_turn(layout, steps, :ban_all) else panic("it has no limit on loops")
+  if banned.given_up.is_empty() { return banned }
+  if banned.is_known_short { counted.is_known_short = true }
+  counted
+}
+
+// It's none if it was only to ban a few loops, and there are more.
+fn seat_in_turn(layout: Layout, steps: Int, on_loops: OnLoops) -> Found? {
+  var search = Search(layout, steps, on_loops), given_up = List<Size>(), is_known_short = false
 
   // Once a plug is left out, so are its piece's others with that connector.
   var left_out = Set<(Int, Int)>()
@@ -44,12 +83,13 @@ pub fn seat_plugs(layout: Layout, steps: Int = max_steps) -> List<Size?> {
     // If a hard plug has used up the steps, each later one still gets a share.
     search.steps_left = max(search.steps_left, steps / layout.plugs.size)
     outcome = search.try_adding(number)
+    if search.has_too_many_loops() { return none }
     if outcome is not :seated { left_out.add(need) }
     if outcome is :impossible { is_known_short = true }
+    if outcome is :out_of_steps { given_up.push(number) }
   }
 
-  if is_known_short or search.seats.all(seat => seat is not none) { return search.seats }
-  find_full_seating(layout, steps) else search.seats
+  Found { seats: search.seats, given_up, is_known_short }
 }
 
 // Where slots are short, a splitter has to get one before the parts that could plug into it, or it
@@ -99,27 +139,34 @@ fn seat_all(layout: Layout, order: [Size], steps: Int) -> List<Size?>? {
     seats.size == layout.plugs.size and seats.all(seat => seat is not none)
   }
 
-  var search = Search(layout, steps)
+  var search = Search(layout, steps, :ban_all)
   search.wanted = order
   if search.settle(Bans(layout)) { search.seats } else { none }
 }
 
+type OnLoops = ban_a_few | ban_all | count
+
 type Search {
   layout: read Layout,
+  on_loops: OnLoops,
   wanted: List<Size> = [],  // the plugs that have to be seated
   seats: List<Size?>,       // each plug's slot
   holders: List<Size?>,     // for each group of slots, the plug that it serves
   steps_left: Int,
+  loops_met: Int = 0,
 }
 
-fn Search.new(layout: Layout, steps: Int) -> Search {
+fn Search.new(layout: Layout, steps: Int, on_loops: OnLoops) -> Search {
   Search {
     layout,
+    on_loops,
     seats: List.filled(layout.plugs.size, none),
     holders: List.filled(layout.slots.size, none),
     steps_left: steps,
   }
 }
+
+fn Search.has_too_many_loops(self) -> Bool { @on_loops is :ban_a_few and @loops_met > max_loops }
 
 // What one branch of the search has ruled out.
 type Bans {
@@ -159,6 +206,17 @@ fn Bans.with_hosts(self, piece: Size, hosts: Bits) -> Bans {
   bans
 }
 
+// None of these pieces can plug into one that comes later.
+fn Bans.with_order(self, order: [Position]) -> Bans {
+  var bans = self, later = bits.empty()
+  for piece in reverse order {
+    bans.hosts[piece].add_all(later)
+    later.add(piece)
+  }
+
+  bans
+}
+
 type Outcome = seated | impossible | out_of_steps
 
 // Unless the plug is seated, the seats stay as they were.
@@ -171,13 +229,31 @@ fn Search.try_adding(edit self, plug: Size) -> Outcome {
 
   (seats, holders) = (copy @seats, copy @holders)
   @wanted.push(plug)
-  is_settled: Bool? = @settle(Bans(@layout)) catch TooComplex(_) { none }
-  if is_settled == true { return :seated }
+  outcome = @seat_wanted() catch TooComplex(_) { Outcome.out_of_steps }
+  if outcome is :seated { return :seated }
 
   _ = @wanted.pop()
   @seats = seats
   @holders = holders
-  if is_settled is none { :out_of_steps } else { :impossible }
+  outcome
+}
+
+fn Search.try_all(edit self) -> Outcome {
+  @wanted = List.filled_by(@layout.plugs.size, number => Size(number))
+  @seat_wanted() catch TooComplex(_) { :out_of_steps }
+}
+
+fn Search.seat_wanted(edit self) -> Outcome {
+  bans = Bans(@layout)
+  if @on_loops is :count {
+    @spend(@seats.size + @layout.piece_count)
+    if not @match_wanted(bans) { return :impossible }
+    if @ways_out_of_rivalry(bans) is none and @find_loop() is none { return :seated }
+    order = ordering.find(@layout, @wanted, edit @steps_left) else return :impossible
+    if @settle(bans.with_order(order)) { return :seated }
+  }
+
+  if @settle(bans) { :seated } else { :impossible }
 }
 
 // Seats all of the wanted plugs with no clash, or returns false if `bans` leave no way to.
@@ -237,6 +313,8 @@ fn Search.ways_out_of_loop(edit self, bans: Bans) -> List<Bans>? {
 
   looped = @in_wanted_order(try @find_loop())
   if looped.is_empty() { panic("a loop has a piece in it") }
+  @loops_met += 1
+  if @has_too_many_loops() { fail TooComplex {} }
   if not @can_all_be_fed(bans) { return [] }
   var members = bits.empty()
   for at, piece in looped {
@@ -422,7 +500,9 @@ fn Search.put(edit self, plug: Size, slot: Size) {
   @holders[@group_of(slot)] = plug
 }
 
-fn Search.spend(edit self, steps: Int) {
-  if steps > @steps_left { fail TooComplex {} }
-  @steps_left -= steps
+fn Search.spend(edit self, steps: Int) { spend(edit @steps_left, steps) }
+
+pub fn spend(edit steps_left: Int, steps: Int) {
+  if steps > steps_left { fail TooComplex {} }
+  steps_left -= steps
 }

@@ -71,6 +71,10 @@ fn expect_same_as_model(build: [Piece]) {
     == needs.filter(it => seated.has(it)).map(it => (it.piece, it.plug.name))
 
   _ = links_of(build, placement)
+
+  // These builds are too small to be tangled, but counting has to get them right too.
+  counted = seat_tangled(layout.of(build), max_steps)
+  expect counted.seats.map(seat => seat is not none) == needs.map(it => seated.has(it))
 }
 
 // It also expects each to be allowed.
@@ -214,6 +218,25 @@ test "accessories that have been put together on a board are always found to fit
   }
 
   expect large >= 50
+}
+
+test "counting seats the same plugs of chained fans as banning loops does, until that gives up" {
+  set_time_limit(120s)
+  var rng = random.new(14), rescued = 0, short = 0
+  for _ in 0..1500 {
+    numbered = layout.of(samples.random_fan_build(edit rng, most_fans: 16))
+    banned = seat_in_turn(numbered, 100_000, :ban_all) else panic("it has no limit on loops")
+    counted = seat_tangled(numbered, 1_000_000)
+    if not counted.is_full() { short += 1 }
+    first_to_differ = seating_order(numbered).first_where(plug => {
+      (counted.seats[plug] is none) != (banned.seats[plug] is none)
+    }) else continue
+
+    expect banned.given_up.has(first_to_differ)
+    rescued += 1
+  }
+
+  expect rescued >= 10 and short >= 300
 }
 
 // ## Adding a part that has no slots
