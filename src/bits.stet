@@ -39,14 +39,19 @@ pub fn Bits.has_all(self, other: Bits) -> Bool {
 pub fn Bits.overlaps(self, other: Bits) -> Bool {
   claim result == any at: Position { @has(at) and other.has(at) }
 
-  both = Bits { mask: @mask & other.mask }
-  not both.is_empty()
+  not @among(other).is_empty()
 }
 
 pub fn Bits.without(self, other: Bits) -> Bits {
   claim every at: Position { result.has(at) == (@has(at) and not other.has(at)) }
 
   Bits { mask: @mask & ~other.mask }
+}
+
+pub fn Bits.among(self, other: Bits) -> Bits {
+  claim every at: Position { result.has(at) == (@has(at) and other.has(at)) }
+
+  Bits { mask: @mask & other.mask }
 }
 
 pub fn Bits.size(self) -> Int { @mask.count_ones() }

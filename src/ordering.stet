@@ -8,17 +8,27 @@ import ./bits { Bits, Position }
 import ./layout { Layout }
 import ./search
 
+// A piece never plugs into a later copy of its part. That only matters where the two have different
+// plugs to seat, and heeding it takes longer.
+pub type Copies = ignored | heeded
+
 // Returns the pieces whose order matters, or none if no order leaves a slot for each of the plugs.
-pub fn find(layout: Layout, plugs: [Size], edit steps_left: Int) -> List<Position>? {
+pub fn find(layout: Layout, plugs: [Size], copies: Copies, edit steps_left: Int) -> List<Position>? {
   search.spend(edit steps_left, layout.accepting.sum(slots => slots.size + layout.piece_count))
   counted = plugs_of_hosts(layout, plugs)
-  var ordering = Ordering { tallies: tallies_of(layout, counted) }
+  var ordering = Ordering {
+    tallies: tallies_of(layout, counted),
+    shut_out: List.filled(layout.accepting.size, bits.empty()),
+  }
+
+  if copies is :heeded { ordering.bar_later_copies(layout) }
   start = Stage {
     waiting: bits.below(layout.piece_count),
     spare: List.filled(layout.accepting.size, 0),
     unmet: count_connectors(layout, counted),
   }
 
+  if ordering.is_stuck_on_one_connector(start, edit steps_left) { return none }
   order = try ordering.finish(start, edit steps_left)
   order.filter(piece => ordering.tallies[piece].needs.any(count => count > 0))
 }
@@ -39,8 +49,13 @@ fn count_connectors(layout: Layout, plugs: [Size]) -> List<Int> {
   counts
 }
 
-// How many plugs and slots a piece has, for each connector.
-type Tally { needs: List<Int>, gives: List<Int> }
+// All that matters about a piece, so two with the same tally can trade places.
+type Tally {
+  needs: List<Int>,                   // for each connector, its plugs
+  gives: List<Int>,                   // for each connector, its slots
+  barred_guests: Bits = bits.empty(),  // the pieces that can't plug into it
+  barred_hosts: Bits = bits.empty(),   // those that it can't plug into
+}
 
 fn tallies_of(layout: Layout, plugs: [Size]) -> List<Tally> {
   zeros = List.filled(layout.accepting.size, 0)
@@ -57,51 +72,82 @@ fn tallies_of(layout: Layout, plugs: [Size]) -> List<Tally> {
   tallies
 }
 
+// A free slot that some of the waiting pieces can't use.
+type Reserved { connector: Size, barred_guests: Bits }
+
+fn Reserved.is_open_to(self, piece: Position, connector: Size) -> Bool {
+  @connector == connector and not @barred_guests.has(piece)
+}
+
 // A build that's partly put together.
 type Stage {
-  waiting: Bits,     // the pieces that aren't in yet
-  spare: List<Int>,  // for each connector, the free slots on those that are
-  unmet: List<Int>,  // for each connector, the plugs on those that aren't
+  waiting: Bits,                  // the pieces that aren't in yet
+  spare: List<Int>,               // for each connector, the free slots on those that are
+  unmet: List<Int>,               // for each connector, the plugs on those that aren't
+  reserved: List<Reserved> = [],  // These are among the spare ones.
 }
 
-fn Stage.has_room_for(self, tally: Tally) -> Bool {
+fn Stage.has_room_for(self, piece: Position, tally: Tally) -> Bool {
   for connector, count in tally.needs {
-    if count > @spare[connector] { return false }
+    if count == 0 { continue }
+    barred = @reserved.count(it => it.connector == connector and it.barred_guests.has(piece))
+    if count > @spare[connector] - barred { return false }
   }
 
   true
 }
 
-// Putting it in now can't keep another piece out, since each slot that it takes is either made up
-// for or won't be missed.
-fn Stage.loses_nothing_to(self, tally: Tally) -> Bool {
-  for connector, count in tally.needs {
-    if count > tally.gives[connector] and @spare[connector] < @unmet[connector] { return false }
-  }
-
-  true
+// There's already a slot for every waiting plug with this connector, whichever ones they take.
+fn Stage.has_plenty(self, connector: Size) -> Bool {
+  @spare[connector] - @reserved.count(it => it.connector == connector) >= @unmet[connector]
 }
 
-fn Stage.after(self, piece: Position, tally: Tally) -> Stage {
-  Stage {
-    waiting: @waiting.without(bits.only(piece)),
-    spare: List.filled_by(@spare.size, at => @spare[at] + tally.gives[at] - tally.needs[at]),
-    unmet: List.filled_by(@unmet.size, at => @unmet[at] - tally.needs[at]),
+type Ordering {
+  tallies: List<Tally>,
+  shut_out: List<Bits>,  // for each connector, the pieces that need it and can't use all its slots
+  dead_ends: Set<Stage> = Set(),
+}
+
+// Neighbors with the same plugs to seat need no bar, since the earlier is always put in first.
+fn Ordering.bar_later_copies(edit self, layout: Layout) {
+  for piece, barred in layout.barred_hosts {
+    var is_alike = true
+    for host in piece + 1..layout.piece_count {
+      is_alike = is_alike and @tallies[host].needs == @tallies[piece].needs
+      if is_alike or not barred.has(host) { continue }
+      @tallies[piece].barred_hosts.add(host)
+      @tallies[host].barred_guests.add(piece)
+      for connector, count in @tallies[piece].needs {
+        if count > 0 and @tallies[host].gives[connector] > 0 { @shut_out[connector].add(piece) }
+      }
+    }
   }
 }
 
-type Ordering { tallies: List<Tally>, dead_ends: Set<Stage> = Set() }
+// If the bars on one connector leave no order, that's far quicker to find with the others lifted.
+fn Ordering.is_stuck_on_one_connector(self, start: Stage, edit steps_left: Int) -> Bool {
+  for connector, barred in @shut_out {
+    if barred.is_empty() { continue }
+    var eased = Ordering { tallies: @tallies, shut_out: List.filled(@shut_out.size, bits.empty()) }
+    eased.shut_out[connector] = barred
+    if eased.finish(start, edit steps_left) is none { return true }
+  }
+
+  false
+}
 
 // Returns an order for the waiting pieces.
 // allow(may-not-terminate): each level has one piece fewer waiting.
 fn Ordering.finish(edit self, stage: Stage, edit steps_left: Int) -> List<Position>? {
   if stage.waiting.is_empty() { return [] }
-  search.spend(edit steps_left, @tallies.size * (stage.spare.size + 1))
+  search.spend(edit steps_left, @tallies.size * (stage.spare.size + stage.reserved.size + 1))
   if @dead_ends.has(stage) { return none }
   for piece in @choices(stage) {
-    var order = @finish(stage.after(piece, @tallies[piece]), edit steps_left) else continue
-    order.insert(0, piece)
-    return order
+    for left in ways_to_plug_in(piece, @tallies[piece], stage.reserved, edit steps_left) {
+      var order = @finish(@after(stage, piece, left), edit steps_left) else continue
+      order.insert(0, piece)
+      return order
+    }
   }
 
   @dead_ends.add(stage)
@@ -112,10 +158,77 @@ fn Ordering.finish(edit self, stage: Stage, edit steps_left: Int) -> List<Positi
 fn Ordering.choices(self, stage: Stage) -> List<Position> {
   var choices = List<Position>()
   for piece, tally in @tallies {
-    if not stage.waiting.has(piece) or not stage.has_room_for(tally) { continue }
-    if stage.loses_nothing_to(tally) { return [piece] }
+    if not stage.waiting.has(piece) or not stage.has_room_for(piece, tally) { continue }
+    if @is_harmless(stage, tally) { return [piece] }
     if not choices.any(other => @tallies[other] == tally) { choices.push(piece) }
   }
 
   choices
+}
+
+// Putting it in now can't keep another piece out, since each slot that it takes is either made up
+// for or won't be missed.
+fn Ordering.is_harmless(self, stage: Stage, tally: Tally) -> Bool {
+  for connector, count in tally.needs {
+    if count == 0 or stage.has_plenty(connector) { continue }
+
+    // While slots differ in who can use them, a piece may be needed later to trade one for another.
+    if count > tally.gives[connector] or @shut_out[connector].overlaps(stage.waiting) {
+      return false
+    }
+  }
+
+  true
+}
+
+// Each way is the reserved slots that it leaves. A plug takes one of those if it can, since any
+// other is at least as useful to the pieces that follow.
+fn ways_to_plug_in(
+  piece: Position,
+  tally: Tally,
+  reserved: List<Reserved>,
+  edit steps_left: Int,
+) -> List<List<Reserved>> {
+  var ways: List<List<Reserved>> = [reserved]
+  if reserved.is_empty() { return ways }
+  for connector, count in tally.needs {
+    for _ in 0..count {
+      var next = Set<List<Reserved>>()
+      for way in ways {
+        open = Set.of(way.filter(it => it.is_open_to(piece, connector)))
+        search.spend(edit steps_left, way.size * (open.size + 1))
+        if open.is_empty() { next.add(way) }
+        for taken in open {
+          at = way.find(taken) else panic("it came from that list")
+          next.add(way[..at] + way[at + 1..])
+        }
+      }
+
+      ways = next.keys()
+    }
+  }
+
+  ways
+}
+
+// `left` is the reserved slots that the piece didn't take.
+fn Ordering.after(self, stage: Stage, piece: Position, left: [Reserved]) -> Stage {
+  tally = @tallies[piece]
+  waiting = stage.waiting.without(bits.only(piece))
+  var reserved = left.filter_map(it => reserve(it.connector, it.barred_guests.among(waiting)))
+  for connector, count in tally.gives {
+    barred = tally.barred_guests.among(@shut_out[connector]).among(waiting)
+    if reserve(connector, barred) is some(slot) { reserved.grow_by(count, slot) }
+  }
+
+  Stage {
+    waiting,
+    spare: List.filled_by(tally.needs.size, at => stage.spare[at] + tally.gives[at] - tally.needs[at]),
+    unmet: List.filled_by(tally.needs.size, at => stage.unmet[at] - tally.needs[at]),
+    reserved,
+  }
+}
+
+fn reserve(connector: Size, barred_guests: Bits) -> Reserved? {
+  if barred_guests.is_empty() { none } else { Reserved { connector, barred_guests } }
 }

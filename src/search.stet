@@ -217,7 +217,12 @@ fn Bans.with_order(self, order: [Position]) -> Bans {
   bans
 }
 
-type Outcome = seated | impossible | out_of_steps
+type Outcome =
+  | seated
+  | impossible
+  // That's impossible too, but only what's proved may show that a build is short.
+  | needs_later_copy
+  | out_of_steps
 
 // Unless the plug is seated, the seats stay as they were.
 fn Search.try_adding(edit self, plug: Size) -> Outcome {
@@ -249,8 +254,10 @@ fn Search.seat_wanted(edit self) -> Outcome {
     @spend(@seats.size + @layout.piece_count)
     if not @match_wanted(bans) { return :impossible }
     if @ways_out_of_rivalry(bans) is none and @find_loop() is none { return :seated }
-    order = ordering.find(@layout, @wanted, edit @steps_left) else return :impossible
-    if @settle(bans.with_order(order)) { return :seated }
+    rough = ordering.find(@layout, @wanted, :ignored, edit @steps_left) else return :impossible
+    if @settle(bans.with_order(rough)) { return :seated }
+    exact = ordering.find(@layout, @wanted, :heeded, edit @steps_left) else return :needs_later_copy
+    if @settle(bans.with_order(exact)) { return :seated }
   }
 
   if @settle(bans) { :seated } else { :impossible }

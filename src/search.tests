@@ -239,6 +239,19 @@ test "counting seats the same plugs of chained fans as banning loops does, until
   expect rescued >= 10 and short >= 300
 }
 
+// That's a few milliseconds, so thousands of parts can be tried in such a build.
+test "every plug of up to 20 chained fans is decided in few steps" {
+  set_time_limit(120s)
+  var rng = random.new(15), tangled = 0
+  for _ in 0..3000 {
+    numbered = layout.of(samples.random_fan_build(edit rng, most_fans: 20))
+    expect seat_plugs(numbered, steps: 2_000_000).given_up == []
+    if seat_in_turn(numbered, max_steps, :ban_a_few) is none { tangled += 1 }
+  }
+
+  expect tangled >= 100
+}
+
 // ## Adding a part that has no slots
 
 // Its plugs are for the catalog's connectors, or for one that nothing accepts.
