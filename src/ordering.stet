@@ -13,7 +13,12 @@ import ./search
 pub type Copies = ignored | heeded
 
 // Returns the pieces whose order matters, or none if no order leaves a slot for each of the plugs.
-pub fn find(layout: Layout, plugs: [Size], copies: Copies, edit steps_left: Int) -> List<Position>? {
+pub fn find(
+  layout: Layout,
+  plugs: [Size],
+  copies: Copies,
+  edit steps_left: Int,
+) -> List<Position>? {
   search.spend(edit steps_left, layout.accepting.sum(slots => slots.size + layout.piece_count))
   counted = plugs_of_hosts(layout, plugs)
   var ordering = Ordering {
@@ -51,8 +56,8 @@ fn count_connectors(layout: Layout, plugs: [Size]) -> List<Int> {
 
 // All that matters about a piece, so two with the same tally can trade places.
 type Tally {
-  needs: List<Int>,                   // for each connector, its plugs
-  gives: List<Int>,                   // for each connector, its slots
+  needs: List<Int>,                    // for each connector, its plugs
+  gives: List<Int>,                    // for each connector, its slots
   barred_guests: Bits = bits.empty(),  // the pieces that can't plug into it
   barred_hosts: Bits = bits.empty(),   // those that it can't plug into
 }
@@ -223,7 +228,10 @@ fn Ordering.after(self, stage: Stage, piece: Position, left: [Reserved]) -> Stag
 
   Stage {
     waiting,
-    spare: List.filled_by(tally.needs.size, at => stage.spare[at] + tally.gives[at] - tally.needs[at]),
+    spare: List.filled_by(
+      tally.needs.size,
+      at => stage.spare[at] + tally.gives[at] - tally.needs[at],
+    ),
     unmet: List.filled_by(tally.needs.size, at => stage.unmet[at] - tally.needs[at]),
     reserved,
   }

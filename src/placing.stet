@@ -2,6 +2,7 @@
 import json { Json }
 import ./bits { Bits, Position }
 import ./copies
+import ./extras
 import ./layout { Layout, PlugAt, SlotAt }
 import ./leftovers
 import ./numbering
@@ -45,7 +46,7 @@ pub fn place(build: [Piece], steps: Int = search.max_steps) -> Placement {
     assembly_has_plan(build, numbered, connections)
   }
 
-  var seats = search.seat_plugs(numbered, steps).seats
+  var seats = extras.recheck(build, numbered, search.seat_plugs(numbered, steps), steps).seats
   leftovers.seat(numbered, edit seats)
   describe(build, numbered, seats)
 }

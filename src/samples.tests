@@ -131,7 +131,8 @@ pub fn random_accessories(edit rng: Rng) -> Catalog {
 fn random_fans(edit rng: Rng) -> Catalog {
   var catalog = Catalog()
   for id in 0..2 + rng.below(4) {
-    connectors = [chain_connectors[..1], chain_connectors[1..2], chain_connectors[..2]][min(2, rng.below(4))]
+    connectors =
+      [chain_connectors[..1], chain_connectors[1..2], chain_connectors[..2]][min(2, rng.below(4))]
     catalog[id] = Frozen.of(Part {
       name: "Fan",
       kind: "fan",

@@ -42,7 +42,9 @@ pub fn seat_plugs(layout: Layout, steps: Int = max_steps) -> Found {
   claim if succeeds { result.seats.size == layout.plugs.size }
   claim if succeeds and plans.has_plan(layout) { result.is_full() }
 
-  found = seat_in_turn(layout, steps, :ban_a_few) else seat_tangled(layout, steps)
+  var search = Search(layout, steps, :ban_a_few)
+  var found = search.add_in_turn(seating_order(layout))
+  if search.has_too_many_loops() { found = seat_tangled(layout, steps) }
   if found.is_known_short or found.is_full() { return found }
   Found { seats: find_full_seating(layout, steps) else return found }
 }
@@ -52,44 +54,66 @@ fn seat_tangled(layout: Layout, steps: Int) -> Found {
   outcome = whole.try_all()
   if outcome is :seated { return Found { seats: whole.seats } }
 
-  var counted = seat_in_turn(layout, steps, :count) else panic("counting has no limit on loops")
+  var counted = seat_in_turn(layout, steps, :count)
   if outcome is :impossible { counted.is_known_short = true }
   if counted.given_up.is_empty() and (counted.is_known_short or counted.is_full()) {
     return counted
   }
 
   // Counting can mislead where slots disable others or take several connectors.
-  banned = seat_in_turn(layout, steps, :ban_all) else panic("it has no limit on loops")
+  banned = seat_in_turn(layout, steps, :ban_all)
   if banned.given_up.is_empty() { return banned }
   if banned.is_known_short { counted.is_known_short = true }
   counted
 }
 
-// It's none if it was only to ban a few loops, and there are more.
-fn seat_in_turn(layout: Layout, steps: Int, on_loops: OnLoops) -> Found? {
-  var search = Search(layout, steps, on_loops), given_up = List<Size>(), is_known_short = false
+// Whether a short search shows that the plugs can't all be seated.
+pub fn is_plainly_short(layout: Layout, steps: Int) -> Bool {
+  claim if result { not plans.has_plan(layout) }
+
+  var whole = Search(layout, steps / short_tries, :count)
+  whole.try_all() is :impossible
+}
+
+// The plugs that have seats may move, but aren't left out.
+pub fn seat_rest(layout: Layout, seats: [Size?], steps: Int) -> Found {
+  var search = Search(layout, steps, :count)
+  for plug, seat in seats {
+    search.put(plug, seat else continue)
+    search.wanted.push(plug)
+  }
+
+  search.add_in_turn(seating_order(layout).filter(plug => seats[plug] is none))
+}
+
+fn seat_in_turn(layout: Layout, steps: Int, on_loops: OnLoops) -> Found {
+  var search = Search(layout, steps, on_loops)
+  search.add_in_turn(seating_order(layout))
+}
+
+fn Search.add_in_turn(edit self, order: [Size]) -> Found {
+  var given_up = List<Size>(), is_known_short = false
+  steps = @steps_left
 
   // Once a plug is left out, so are its piece's others with that connector.
   var left_out = Set<(Int, Int)>()
-  order = seating_order(layout)
-  for at, number in order {
-    invariant search.wanted.all(one => order[..at].has(one))
-    invariant if is_known_short { not plans.has_plan(layout) }
+  for number in order {
+    invariant if is_known_short { not plans.has_plan(@layout) }
 
-    plug = layout.plugs[number]
+    plug = @layout.plugs[number]
     need: (Int, Int) = (plug.piece, plug.connector)
     if left_out.has(need) { continue }
 
     // If a hard plug has used up the steps, each later one still gets a share.
-    search.steps_left = max(search.steps_left, steps / layout.plugs.size)
-    outcome = search.try_adding(number)
-    if search.has_too_many_loops() { return none }
+    @steps_left = max(@steps_left, steps / @layout.plugs.size)
+    outcome = @try_adding(number)
+    if @has_too_many_loops() { break }
     if outcome is not :seated { left_out.add(need) }
     if outcome is :impossible { is_known_short = true }
     if outcome is :out_of_steps { given_up.push(number) }
   }
 
-  Found { seats: search.seats, given_up, is_known_short }
+  Found { seats: @seats, given_up, is_known_short }
 }
 
 // Where slots are short, a splitter has to get one before the parts that could plug into it, or it

@@ -225,7 +225,7 @@ test "counting seats the same plugs of chained fans as banning loops does, until
   var rng = random.new(14), rescued = 0, short = 0
   for _ in 0..1500 {
     numbered = layout.of(samples.random_fan_build(edit rng, most_fans: 16))
-    banned = seat_in_turn(numbered, 100_000, :ban_all) else panic("it has no limit on loops")
+    banned = seat_in_turn(numbered, 100_000, :ban_all)
     counted = seat_tangled(numbered, 1_000_000)
     if not counted.is_full() { short += 1 }
     first_to_differ = seating_order(numbered).first_where(plug => {
@@ -239,6 +239,12 @@ test "counting seats the same plugs of chained fans as banning loops does, until
   expect rescued >= 10 and short >= 300
 }
 
+fn is_tangled(numbered: Layout) -> Bool {
+  var search = Search(numbered, max_steps, :ban_a_few)
+  _ = search.add_in_turn(seating_order(numbered))
+  search.has_too_many_loops()
+}
+
 // That's a few milliseconds, so thousands of parts can be tried in such a build.
 test "every plug of up to 20 chained fans is decided in few steps" {
   set_time_limit(120s)
@@ -246,10 +252,27 @@ test "every plug of up to 20 chained fans is decided in few steps" {
   for _ in 0..3000 {
     numbered = layout.of(samples.random_fan_build(edit rng, most_fans: 20))
     expect seat_plugs(numbered, steps: 2_000_000).given_up == []
-    if seat_in_turn(numbered, max_steps, :ban_a_few) is none { tangled += 1 }
+    if is_tangled(numbered) { tangled += 1 }
   }
 
   expect tangled >= 100
+}
+
+test "a build that banning each loop can judge is never too complex" {
+  set_time_limit(120s)
+  var rng = random.new(16), tangled = 0
+  for round in 0..400 {
+    shape = Shape { parts: 8, pieces: 20, connectors: [2, 3, 5][round % 3], slots: 6, plugs: 4 }
+    build =
+      pieces.of(samples.random_catalog(edit rng, shape), samples.random_build(edit rng, shape))
+    numbered = layout.of(build)
+    banned = seat_in_turn(numbered, 100_000, :ban_all)
+    if not banned.is_known_short and not banned.is_full() { continue }
+    expect placing.place(build, steps: 100_000).unplaced.is_empty() == banned.is_full()
+    if is_tangled(numbered) { tangled += 1 }
+  }
+
+  expect tangled >= 20
 }
 
 // ## Adding a part that has no slots
