@@ -50,22 +50,28 @@ pub fn seat_plugs(layout: Layout, steps: Int = max_steps) -> Found {
 }
 
 fn seat_tangled(layout: Layout, steps: Int) -> Found {
-  var whole = Search(layout, steps, :count)
+  // Where counting works at all it takes few steps, so it doesn't get many.
+  counting_steps = steps / 5
+  var whole = Search(layout, counting_steps, :count)
   outcome = whole.try_all()
   if outcome is :seated { return Found { seats: whole.seats } }
 
-  var counted = seat_in_turn(layout, steps, :count)
+  var counted = seat_in_turn(layout, counting_steps, :count)
   if outcome is :impossible { counted.is_known_short = true }
   if counted.given_up.is_empty() and (counted.is_known_short or counted.is_full()) {
     return counted
   }
 
-  // Counting can mislead where slots disable others or take several connectors.
+  // Counting can mislead where slots disable others or take several connectors. The better answer
+  // is the one that seats the first plug on which they differ.
   banned = seat_in_turn(layout, steps, :ban_all)
-  if banned.given_up.is_empty() { return banned }
-  if banned.is_known_short { counted.is_known_short = true }
-  counted
+  order = seating_order(layout)
+  is_known_short = counted.is_known_short or banned.is_known_short
+  best = if counted.are_seated(order) > banned.are_seated(order) { counted } else { banned }
+  Found { ..best, is_known_short }
 }
+
+fn Found.are_seated(self, plugs: [Size]) -> List<Bool> { plugs.map(it => @seats[it] is not none) }
 
 // Whether a short search shows that the plugs can't all be seated.
 pub fn is_plainly_short(layout: Layout, steps: Int) -> Bool {

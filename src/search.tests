@@ -220,6 +220,10 @@ test "accessories that have been put together on a board are always found to fit
   expect large >= 50
 }
 
+fn first_to_differ(numbered: Layout, one: Found, other: Found) -> Size? {
+  seating_order(numbered).first_where(it => (one.seats[it] is none) != (other.seats[it] is none))
+}
+
 test "counting seats the same plugs of chained fans as banning loops does, until that gives up" {
   set_time_limit(120s)
   var rng = random.new(14), rescued = 0, short = 0
@@ -228,11 +232,7 @@ test "counting seats the same plugs of chained fans as banning loops does, until
     banned = seat_in_turn(numbered, 100_000, :ban_all)
     counted = seat_tangled(numbered, 1_000_000)
     if not counted.is_full() { short += 1 }
-    first_to_differ = seating_order(numbered).first_where(plug => {
-      (counted.seats[plug] is none) != (banned.seats[plug] is none)
-    }) else continue
-
-    expect banned.given_up.has(first_to_differ)
+    expect banned.given_up.has(first_to_differ(numbered, counted, banned) else continue)
     rescued += 1
   }
 
@@ -258,7 +258,7 @@ test "every plug of up to 20 chained fans is decided in few steps" {
   expect tangled >= 100
 }
 
-test "a build that banning each loop can judge is never too complex" {
+test "no build gets a worse answer than banning each loop would give it" {
   set_time_limit(120s)
   var rng = random.new(16), tangled = 0
   for round in 0..400 {
@@ -269,6 +269,8 @@ test "a build that banning each loop can judge is never too complex" {
     banned = seat_in_turn(numbered, 100_000, :ban_all)
     if not banned.is_known_short and not banned.is_full() { continue }
     expect placing.place(build, steps: 100_000).unplaced.is_empty() == banned.is_full()
+    found = seat_plugs(numbered, steps: 100_000)
+    expect first_to_differ(numbered, found, banned).map(plug => found.seats[plug] is none) != true
     if is_tangled(numbered) { tangled += 1 }
   }
 
