@@ -48,6 +48,13 @@ pub fn Bits.without(self, other: Bits) -> Bits {
   Bits { mask: @mask & ~other.mask }
 }
 
+pub fn Bits.except(self, position: Position) -> Bits {
+  claim every at: Position { result.has(at) == (@has(at) and at != position) }
+  claim if @has(position) { 0 <= result.size() < @size() }
+
+  @without(only(position))
+}
+
 pub fn Bits.among(self, other: Bits) -> Bits {
   claim every at: Position { result.has(at) == (@has(at) and other.has(at)) }
 

@@ -6,7 +6,10 @@
 // to be tried.
 import ./bits { Bits, Position }
 import ./layout { Layout }
+import ./plans { Plan, Seat }
 import ./search
+
+part proofs/ordering
 
 // A piece never plugs into a later copy of its part. That only matters where the two have different
 // plugs to seat, and heeding it takes longer.
@@ -19,39 +22,41 @@ pub fn find(
   copies: Copies,
   edit steps_left: Int,
 ) -> List<Position>? {
+  proved require plugs.all_distinct(number => number)
+
+  claim if succeeds and result is none and copies is :ignored { not plans.has_plan(layout) }
+
   search.spend(edit steps_left, layout.accepting.sum(slots => slots.size + layout.piece_count))
   counted = plugs_of_hosts(layout, plugs)
-  var ordering = Ordering {
-    tallies: tallies_of(layout, counted),
-    shut_out: List.filled(layout.accepting.size, bits.empty()),
+  var ordering = Ordering(layout, counted)
+  start = ordering.start()
+  if copies is :heeded {
+    ordering.bar_later_copies()
+    if ordering.is_stuck_on_one_connector(start, edit steps_left) { return none }
   }
 
-  if copies is :heeded { ordering.bar_later_copies(layout) }
-  start = Stage {
-    waiting: bits.below(layout.piece_count),
-    spare: List.filled(layout.accepting.size, 0),
-    unmet: count_connectors(layout, counted),
+  prove every plan: Plan {
+    if plans.is_plan(layout, plan) { can_finish(layout, counted, start.waiting) }
+  } by {
+    plan_can_finish(layout, counted, plan, start.waiting)
   }
 
-  if ordering.is_stuck_on_one_connector(start, edit steps_left) { return none }
   order = try ordering.finish(start, edit steps_left)
   order.filter(piece => ordering.tallies[piece].needs.any(count => count > 0))
 }
 
 // A piece that none of the plugs can go into may as well come last, so its own aren't counted.
 fn plugs_of_hosts(layout: Layout, plugs: [Size]) -> List<Size> {
+  proved require plugs.all_distinct(number => number)
+
+  claim result.all_distinct(number => number)
+
   var hosts = bits.empty()
   for number in plugs {
     hosts.add_all(layout.offering[layout.plugs[number].connector])
   }
 
   plugs.filter(number => hosts.has(layout.plugs[number].piece))
-}
-
-fn count_connectors(layout: Layout, plugs: [Size]) -> List<Int> {
-  var counts = List.filled(layout.accepting.size, 0)
-  for number in plugs { counts[layout.plugs[number].connector] += 1 }
-  counts
 }
 
 // All that matters about a piece, so two with the same tally can trade places.
@@ -63,15 +68,42 @@ type Tally {
 }
 
 fn tallies_of(layout: Layout, plugs: [Size]) -> List<Tally> {
+  claim are_tallies(layout, plugs, result)
+
   zeros = List.filled(layout.accepting.size, 0)
   var tallies = List.filled(layout.piece_count, Tally { needs: zeros, gives: zeros })
-  for number in plugs {
+  for at, number in plugs {
+    invariant have_sizes(layout, tallies)
+    invariant every piece, tally in tallies {
+      every connector in 0..layout.accepting.size {
+        tally.needs[connector] == need(layout, plugs[..at], piece, connector)
+          and tally.gives[connector] == 0
+      }
+    }
+
     plug = layout.plugs[number]
     tallies[plug.piece].needs[plug.connector] += 1
   }
 
   for connector, slots in layout.accepting {
-    for number in slots { tallies[layout.slots[number].piece].gives[connector] += 1 }
+    for at, number in slots {
+      invariant have_sizes(layout, tallies)
+      invariant every piece, tally in tallies {
+        every other in 0..layout.accepting.size {
+          tally.needs[other] == need(layout, plugs, piece, other)
+            and tally.gives[other]
+              == if other < connector {
+                gift(layout, piece, other)
+              } else if other == connector {
+                slots[..at].count(slot => is_slot_of(layout, slot, piece))
+              } else {
+                0
+              }
+        }
+      }
+
+      tallies[layout.slots[number].piece].gives[connector] += 1
+    }
   }
 
   tallies
@@ -108,16 +140,37 @@ fn Stage.has_plenty(self, connector: Size) -> Bool {
 }
 
 type Ordering {
+  layout: read Layout,
+  plugs: [Size],
   tallies: List<Tally>,
   shut_out: List<Bits>,  // for each connector, the pieces that need it and can't use all its slots
   dead_ends: Set<Stage> = Set(),
 }
 
+fn Ordering.new(layout: Layout, plugs: [Size]) -> Ordering {
+  shut_out = List.filled(layout.accepting.size, bits.empty())
+  Ordering { layout, plugs, tallies: tallies_of(layout, plugs), shut_out }
+}
+
+fn Ordering.start(self) -> Stage {
+  claim @is_at(result) and result.waiting == bits.below(@layout.piece_count)
+
+  var unmet = List.filled(@layout.accepting.size, 0)
+  for at, number in @plugs {
+    invariant unmet.size == @layout.accepting.size
+    invariant every connector, count in unmet { count == total(@layout, @plugs[..at], connector) }
+
+    unmet[@layout.plugs[number].connector] += 1
+  }
+
+  Stage { waiting: bits.below(@layout.piece_count), spare: List.filled(unmet.size, 0), unmet }
+}
+
 // Neighbors with the same plugs to seat need no bar, since the earlier is always put in first.
-fn Ordering.bar_later_copies(edit self, layout: Layout) {
-  for piece, barred in layout.barred_hosts {
+fn Ordering.bar_later_copies(edit self) {
+  for piece, barred in @layout.barred_hosts {
     var is_alike = true
-    for host in piece + 1..layout.piece_count {
+    for host in piece + 1..@tallies.size {
       is_alike = is_alike and @tallies[host].needs == @tallies[piece].needs
       if is_alike or not barred.has(host) { continue }
       @tallies[piece].barred_hosts.add(host)
@@ -133,7 +186,7 @@ fn Ordering.bar_later_copies(edit self, layout: Layout) {
 fn Ordering.is_stuck_on_one_connector(self, start: Stage, edit steps_left: Int) -> Bool {
   for connector, barred in @shut_out {
     if barred.is_empty() { continue }
-    var eased = Ordering { tallies: @tallies, shut_out: List.filled(@shut_out.size, bits.empty()) }
+    var eased = Ordering { ..self, shut_out: List.filled(@shut_out.size, bits.empty()) }
     eased.shut_out[connector] = barred
     if eased.finish(start, edit steps_left) is none { return true }
   }
@@ -144,11 +197,27 @@ fn Ordering.is_stuck_on_one_connector(self, start: Stage, edit steps_left: Int) 
 // Returns an order for the waiting pieces.
 // allow(may-not-terminate): each level has one piece fewer waiting.
 fn Ordering.finish(edit self, stage: Stage, edit steps_left: Int) -> List<Position>? {
+  claim if succeeds and result is none and (old self).is_plain() and (old self).is_at(stage) {
+    @is_plain() and not can_finish(@layout, @plugs, stage.waiting)
+  }
+
   if stage.waiting.is_empty() { return [] }
   search.spend(edit steps_left, @tallies.size * (stage.spare.size + stage.reserved.size + 1))
   if @dead_ends.has(stage) { return none }
-  for piece in @choices(stage) {
-    for left in ways_to_plug_in(piece, @tallies[piece], stage.reserved, edit steps_left) {
+  spec is_plain = @is_plain() and @is_at(stage)
+  choices = @choices(stage)
+  for at, piece in choices {
+    invariant if is_plain {
+      @is_plain() and every tried in choices[..at] {
+        not can_finish(@layout, @plugs, stage.waiting.except(tried))
+      }
+    }
+
+    for way, left in ways_to_plug_in(piece, @tallies[piece], stage.reserved, edit steps_left) {
+      invariant if is_plain {
+        @is_plain() and (way == 0 or not can_finish(@layout, @plugs, stage.waiting.except(piece)))
+      }
+
       var order = @finish(@after(stage, piece, left), edit steps_left) else continue
       order.insert(0, piece)
       return order
@@ -161,13 +230,30 @@ fn Ordering.finish(edit self, stage: Stage, edit steps_left: Int) -> List<Positi
 
 // The pieces that are worth trying next. Of those that are alike, that's only the first.
 fn Ordering.choices(self, stage: Stage) -> List<Position> {
+  claim every piece in result { piece < @tallies.size and stage.waiting.has(piece) }
+  claim if @is_plain() and @is_at(stage) { lose_no_order(@layout, @plugs, stage.waiting, result) }
+
   var choices = List<Position>()
   for piece, tally in @tallies {
+    invariant every it in choices { it < @tallies.size and stage.waiting.has(it) }
+    invariant if @is_plain() and @is_at(stage) {
+      every other: Position {
+        if other < piece and can_go_next(@layout, @plugs, stage.waiting, other) {
+          any it in choices { are_alike(@layout, @plugs, it, other) }
+        }
+      }
+    }
+
     if not stage.waiting.has(piece) or not stage.has_room_for(piece, tally) { continue }
-    if @is_harmless(stage, tally) { return [piece] }
+    if @is_harmless(stage, tally) {
+      proof harmless_can_go_first(@layout, @plugs, stage.waiting, piece)
+      return [piece]
+    }
+
     if not choices.any(other => @tallies[other] == tally) { choices.push(piece) }
   }
 
+  proof one_of_each_will_do(@layout, @plugs, stage.waiting, choices)
   choices
 }
 
@@ -194,6 +280,8 @@ fn ways_to_plug_in(
   reserved: List<Reserved>,
   edit steps_left: Int,
 ) -> List<List<Reserved>> {
+  claim if succeeds and reserved.is_empty() { result.size == 1 and result[0].is_empty() }
+
   var ways: List<List<Reserved>> = [reserved]
   if reserved.is_empty() { return ways }
   for connector, count in tally.needs {
@@ -218,8 +306,17 @@ fn ways_to_plug_in(
 
 // `left` is the reserved slots that the piece didn't take.
 fn Ordering.after(self, stage: Stage, piece: Position, left: [Reserved]) -> Stage {
+  claim result.waiting == stage.waiting.except(piece)
+  claim if @is_plain() and @is_at(stage) and stage.waiting.has(piece) and left.is_empty() {
+    @is_at(result)
+  }
+
   tally = @tallies[piece]
-  waiting = stage.waiting.without(bits.only(piece))
+  waiting = stage.waiting.except(piece)
+  if piece < @layout.piece_count and stage.waiting.has(piece) {
+    proof counts_grow(@layout, @plugs, stage.waiting, piece)
+  }
+
   var reserved = left.filter_map(it => reserve(it.connector, it.barred_guests.among(waiting)))
   for connector, count in tally.gives {
     barred = tally.barred_guests.among(@shut_out[connector]).among(waiting)

@@ -50,6 +50,9 @@ pub fn seat_plugs(layout: Layout, steps: Int = max_steps) -> Found {
 }
 
 fn seat_tangled(layout: Layout, steps: Int) -> Found {
+  claim result.seats.size == layout.plugs.size
+  claim if result.is_known_short { not plans.has_plan(layout) }
+
   // Where counting works at all it takes few steps, so it doesn't get many.
   counting_steps = steps / 5
   var whole = Search(layout, counting_steps, :count)
@@ -83,8 +86,15 @@ pub fn is_plainly_short(layout: Layout, steps: Int) -> Bool {
 
 // The plugs that have seats may move, but aren't left out.
 pub fn seat_rest(layout: Layout, seats: [Size?], steps: Int) -> Found {
+  claim result.seats.size == layout.plugs.size
+
   var search = Search(layout, steps, :count)
   for plug, seat in seats {
+    invariant search.is_consistent() and search.seats.size == layout.plugs.size
+    invariant search.wanted.all_distinct(one => one)
+    invariant every one in search.wanted { one < plug and seats[one] is not none }
+    invariant every later in plug..search.seats.size { search.seats[later] is none }
+
     search.put(plug, seat else continue)
     search.wanted.push(plug)
   }
@@ -93,17 +103,27 @@ pub fn seat_rest(layout: Layout, seats: [Size?], steps: Int) -> Found {
 }
 
 fn seat_in_turn(layout: Layout, steps: Int, on_loops: OnLoops) -> Found {
+  claim result.seats.size == layout.plugs.size
+  claim if result.is_known_short { not plans.has_plan(layout) }
+
   var search = Search(layout, steps, on_loops)
   search.add_in_turn(seating_order(layout))
 }
 
 fn Search.add_in_turn(edit self, order: [Size]) -> Found {
+  proved require @is_consistent(), @wanted.all_distinct(one => one)
+  proved require order.all_distinct(one => one), order.all(one => not @wanted.has(one))
+
+  claim result.seats.size == (old @seats).size
+  claim if result.is_known_short { not plans.has_plan(@layout) }
+
   var given_up = List<Size>(), is_known_short = false
   steps = @steps_left
 
   // Once a plug is left out, so are its piece's others with that connector.
   var left_out = Set<(Int, Int)>()
-  for number in order {
+  for at, number in order {
+    invariant @wanted.all(one => (old @wanted).has(one) or order[..at].has(one))
     invariant if is_known_short { not plans.has_plan(@layout) }
 
     plug = @layout.plugs[number]
@@ -274,11 +294,21 @@ fn Search.try_adding(edit self, plug: Size) -> Outcome {
 }
 
 fn Search.try_all(edit self) -> Outcome {
+  proved require @is_consistent()
+
+  claim if result is :seated { @seats.size == (old @seats).size }
+  claim if result is :impossible { not plans.has_plan(@layout) }
+
   @wanted = List.filled_by(@layout.plugs.size, number => Size(number))
   @seat_wanted() catch TooComplex(_) { :out_of_steps }
 }
 
 fn Search.seat_wanted(edit self) -> Outcome {
+  proved require @is_consistent(), @wanted.all_distinct(one => one)
+
+  claim if succeeds { @is_consistent() and @seats.size == (old @seats).size }
+  claim if succeeds and result is :impossible { not plans.has_plan(@layout) }
+
   bans = Bans(@layout)
   if @on_loops is :count {
     @spend(@seats.size + @layout.piece_count)
