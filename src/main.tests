@@ -64,6 +64,42 @@ test "a new token ends the last one" {
   })
 }
 
+fn restart_with(new_admin_token: Str) {
+  Keys.put("ADMIN_TOKEN", new_admin_token.bytes)
+  start([])
+}
+
+const old_token: Str = "a token that an earlier version made"
+
+fn with_old_token_for_account_1(scene: fn()) {
+  old_rows: [Sql] = [
+    "update account set token_hash = sha256('a token that an earlier version made') where id = 1",
+  ]
+  test_db.run(main, database.Migrations.steps, inserts: old_rows, scene)
+}
+
+test "nobody can make a token for account 1" {
+  with_server(() => {
+    for caller in [admin(), add_user("al", "admin")] {
+      expect caller.post("/accounts/1/token", "").status() == 409
+    }
+  })
+}
+
+test "after ADMIN_TOKEN is changed, only the new one reaches account 1" {
+  with_old_token_for_account_1(() => {
+    (ann, build) = (add_user("ann"), save_build(admin(), []))
+    restart_with("the admin's second token")
+    for shut_out in [with_token("thief", old_token), admin()] {
+      expect shut_out.post("/accounts", `{"name":"me","role":"admin"}`).status() == 401
+    }
+
+    owner = with_token("owner", "the admin's second token")
+    expect owner.put(build, build_json([], "Still mine")).int_at("customer_id") == 1
+    expect ann.get("/builds").status() == 200
+  })
+}
+
 // ## The catalog
 
 test "only editors change the catalog" {
