@@ -100,6 +100,43 @@ test "after ADMIN_TOKEN is changed, only the new one reaches account 1" {
   })
 }
 
+// A new build shows whose it is.
+fn account_of(token: Str) -> Int? {
+  reply = with_token("someone", token).post("/builds", build_json([]))
+  if reply.status() == 401 { none } else { reply.int_at("customer_id") }
+}
+
+test "whatever admins do, just the present ADMIN_TOKEN acts as account 1, and others keep theirs" {
+  seed = each(0..3)
+  with_old_token_for_account_1(() => {
+    var rng = random.new(seed), account_count = 1
+    var seen: List<Text> = [admin_token, old_token]
+    var current = Map.of_pairs([(1, copy admin_token)])  // each account's one token
+    for round in 0..15 {
+      caller = with_token("admin", rng.choice(current.values()) else panic("there's an admin"))
+      match rng.below(4) {
+        0 => account_count = caller.post("/accounts", `{"name":"al","role":"admin"}`).int_at("id")
+        1 => {
+          token = "the admin's token number {round}"
+          restart_with(token)
+          current[1] = token
+          seen.push(token)
+        }
+        else => {
+          id = 1 + rng.below(account_count)
+          reply = caller.post("/accounts/{id}/token", "")
+          if reply.status() == 201 { seen.push(reply.text_at("token")) }
+          if id != 1 { current[id] = reply.text_at("token") }
+        }
+      }
+
+      for token in seen {
+        expect account_of(token) == current.entry_list().first_where(it => it.value == token)?.key
+      }
+    }
+  })
+}
+
 // ## The catalog
 
 test "only editors change the catalog" {
