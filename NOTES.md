@@ -16,6 +16,7 @@
 9. A checklist never changes whether my parts fit, where they're placed, or which shortfalls they have.
 10. If I make a listed swap, my verdict has exactly as many conflicts as its `remaining` said.
 11. Every swap that would leave me no conflict is still offered when partial ones are asked for.
+12. Nobody acts as account 1 without the present `ADMIN_TOKEN`.
 
 ## Other rules
 - A build is saved whether or not it fits. Its verdict is worked out when it's asked for, so it changes if an editor changes one of its parts, its checklist, or any part of a kind that it lacks.
@@ -25,7 +26,7 @@
 - A wanted part needn't leave room for the rest of what's lacking. An unwanted one that leaves no room isn't tried, so it's never `undecided`.
 - A part that's in any build can't be deleted (409). A build can't name a part that isn't in the catalog (422).
 - So an editor can learn that some build has a part or a checklist, though not whose. Builds are numbered in sequence, so an id shows how many have been saved.
-- An account can't be removed or given another role. To shut one out, give it a new token and hand that to nobody. Account 1 answers to `ADMIN_TOKEN` as well as to any token that it's given, and replacing one doesn't end the other.
+- An account can't be removed or given another role. To shut one out, give it a new token and hand that to nobody.
 - Disabling works both ways, whichever slot lists the other, and only within one copy of a part.
 - Parts can't plug into themselves, or into each other in a loop, so splitters can't make power from nothing. So describe a case's lead to the board as a part of its own, which plugs into both.
 - When not every plug can be seated, a plug comes first if its own part has a slot for the same connector, as a splitter does. Next come the other plugs of parts that have slots, and then the rest. Ties go to the lower part id, and then to the plug that's listed first. In such a build, a plug is also left out if finding it a slot takes too long a search. So the shortfalls are real, but may not be the fewest possible.

@@ -25,6 +25,16 @@ Here a drive of each kind fits the board, but the two don't fit together:
     api /builds/1/additions     # either board would make room
     api /builds/1/replacements  # swap Meadow for Prairie
 
+### If `ADMIN_TOKEN` leaks
+
+Account 1 is the first admin, and answers only to the present `ADMIN_TOKEN`.
+
+1. Restart **every** copy with a new `ADMIN_TOKEN`. The old one then gets 401, and account 1 keeps its builds.
+2. Other accounts keep their tokens, and whoever had the old one could have added admins, or made a token for any account. No route lists accounts, so look in the database: `select id, name, role from account`.
+3. End every other admin's token at once, with `update account set token_hash = null where role = 'admin'`. One at a time isn't enough, since an admin who's left can make new tokens for the rest. Then look again for accounts that were just added.
+4. Call `POST /accounts/:id/token` for every other account, whatever its role. Hand the new token to its owner, or to nobody if you don't know the account.
+5. Check the catalog and the checklists, which an admin can change.
+
 ## Describing a part
 
 Only `name` and `kind` are required. Editors make up the kinds, connectors and other labels, from `a-z`, `0-9`, `.`, `_` and `-`.
@@ -73,7 +83,7 @@ Send `Authorization: Bearer TOKEN`. An account's role is `customer`, `editor`, `
 | Route | Who | What |
 |-|-|-|
 | `POST /accounts` | admin | Adds an account from `{"name", "role"}` |
-| `POST /accounts/:id/token` | admin | Gives it a new token, and ends its last |
+| `POST /accounts/:id/token` | admin | Gives it a new token, and ends its last. Account 1 can't have one (409) |
 | `GET /parts?kind=`, `GET /parts/:id` | any account | Shows the catalog |
 | `POST /parts`, `PUT` or `DELETE /parts/:id` | editor | Changes the catalog |
 | `GET /checklists`, `GET /checklists/:id` | any account | Shows the checklists |
