@@ -7,7 +7,8 @@ import tasks
 import server/access_test { Customer }
 import server/db { Schema }
 import server/scenarios {
-  Reply, TestClient, anonymous, as_user, becomes_true, day, kill, start, wait,
+  PeerResponse, Reply, TestClient, anonymous, as_user, becomes_true, day, kill, set_peer, start,
+  wait,
 }
 import server/test_db
 import server/two_worlds
@@ -1064,6 +1065,23 @@ test "a processor with no socket leaves the fans and lights alone" {
     expect admin().get("{build}/verdict").json_at("fits") == "true"
     _ = add_to(admin(), build, 3)
     expect unplaced(admin().get("{build}/verdict")) == ["3#1.k1 missing"]
+  })
+}
+
+// ## Readiness
+
+test "the server isn't ready while its database is away, and is once it's back" {
+  outage = each(PeerResponse.down, PeerResponse.stall)
+  with_server(() => {
+    build = save_build(admin(), [])
+    expect anonymous().get("/healthz").status() == 200
+    set_peer("sql", outage)
+    wait(10s)
+    expect anonymous().get("/healthz").status() == 503
+    set_peer("sql", :ok)
+    wait(10s)
+    expect anonymous().get("/healthz").status() == 200
+    expect admin().get("{build}/verdict").status() == 200
   })
 }
 
