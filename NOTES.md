@@ -17,6 +17,7 @@
 10. If I make a listed swap, my verdict has exactly as many conflicts as its `remaining` said.
 11. Every swap that would leave me no conflict is still offered when partial ones are asked for.
 12. Nobody acts as account 1 without the present `ADMIN_TOKEN`.
+13. A server that can't reach its database doesn't go on saying that it's ready.
 
 ## Other rules
 - A build is saved whether or not it fits. Its verdict is worked out when it's asked for, so it changes if an editor changes one of its parts, its checklist, or any part of a kind that it lacks.

@@ -95,7 +95,7 @@ Send `Authorization: Bearer TOKEN`. An account's role is `customer`, `editor`, `
 | `GET /builds/:id/verdict` | owner, support | Says whether it `fits`, with its `shortfalls`, `connections` and `disabled` slots |
 | `GET /builds/:id/additions?kind=` | owner, support | Lists each `part` that can be added, and how many shortfalls it `resolves` |
 | `GET /builds/:id/replacements?partial=` | support | Lists each swap, as `remove` and `add`, after which a build that has a conflict has none, or with `partial=true` has fewer |
-| `GET /healthz` | anyone | Says whether the server is ready |
+| `GET /healthz` | anyone | Says whether the server is ready. It's 503, within about 4 s, while the database refuses connections or doesn't answer |
 
 - A verdict calls one copy of a part a *piece*, as in `{"part_id": 3, "number": 1}`. A shortfall's `type` is `resource` or `clearance`, with what's `needed` and `available`, or else `slot`, with a `reason`: the slot is `missing`, `taken` or `disabled`, or using it would be `circular`.
 - A list has `items`, and a `next` to pass as `?after=` if there's more. A page of additions or replacements covers up to 200 of the catalog's parts, so it can be empty and still have a `next`.

@@ -1,5 +1,6 @@
 // The tables. `stet test` checks every statement in the program against them.
-import server/db
+import tasks
+import server/db { Db }
 import server/db_rules
 import server/idempotency_sql
 
@@ -75,4 +76,16 @@ pub Migrations is db.Schema {
         """,
     ),
   ]
+}
+
+// The pool may only be busy, or have connections left over from an outage, each of which takes 2 s
+// to be found dead. So if it's slow to answer, a new connection decides.
+pub fn is_reachable(opened: db.Database) -> Bool {
+  if answers_within(1s) { return true }
+  with db.Pool = db.new_pool(), Db = opened { answers_within(2s) }
+}
+
+fn answers_within(limit: Duration) -> Bool {
+  _ = tasks.limit_waits(limit, () => db.one<Int>("select 1")) catch _ { return false }
+  true
 }

@@ -16,13 +16,15 @@ import ./checklists
 import ./checks
 import ./database
 
-fn add_routes(edit router: http.Router<Text>) {
+fn add_routes(edit router: http.Router<Text>, opened: db.Database) {
+  from opened
+
   accounts.add_routes(edit router)
   catalog.add_routes(edit router)
   checklists.add_routes(edit router)
   builds.add_routes(edit router)
   checks.add_routes(edit router)
-  router.health("/healthz", () => true)
+  router.health("/healthz", () => database.is_reachable(opened))
 }
 
 // HOSTS lists the names that the server answers to, and DATABASE_URL names the database.
@@ -56,7 +58,7 @@ fn main() {
         http_config,
         request => access.sign_in(request, admin_token),
         http.json_errors,
-        add_routes,
+        router => add_routes(edit router, opened),
       )
     }
   })

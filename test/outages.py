@@ -57,7 +57,7 @@ class Proxy:
 
 def health():
     try:
-        return urllib.request.urlopen(os.environ["URL"] + "/healthz", timeout=5).status
+        return urllib.request.urlopen(os.environ["URL"] + "/healthz", timeout=7).status
     except urllib.error.HTTPError as refusal:
         return refusal.status
 
@@ -70,7 +70,7 @@ def outages():
             list(callers.map(lambda _: call("GET", verdict), range(100)))
         assert health() == 200
         begin()
-        time.sleep(5)
+        time.sleep(3)
         assert health() == 503
         end()
         time.sleep(10)
