@@ -8,6 +8,9 @@ import ./layout { Layout, PlugAt }
 import ./pieces { Piece }
 import ./search { Found, TooComplex }
 
+// Each such search can take a second, and a request that ran out of time would get no verdict.
+const max_searches = 4
+
 // `numbered` is the build's layout, and `first` is what the search found for it.
 pub fn recheck(build: [Piece], numbered: Layout, take first: Found, steps: Int) -> Found {
   claim if succeeds and first.seats.size == numbered.plugs.size {
@@ -17,26 +20,32 @@ pub fn recheck(build: [Piece], numbered: Layout, take first: Found, steps: Int) 
   claim if succeeds and first.is_full() { result.is_full() }
 
   if first.is_full() or first.given_up.is_empty() { return first }
-  var found = first
+  var found = first, searches = 0
   for extra in slotless_pieces(build) {
     if found.given_up.all(plug => yields_to(build, numbered, numbered.plugs[plug], extra)) {
       continue
     }
 
-    seats = seat_without(build, numbered, extra, steps) else continue
+    rest = layout.of(build[..extra] + build[extra + 1..])
+    if search.is_plainly_short(rest, steps) { continue }
+    if searches == max_searches { break }
+    searches += 1
+    seats = seat_without(numbered, rest, extra, steps) else continue
     found = search.seat_rest(numbered, seats, steps)
   }
 
   found
 }
 
-// It has the last copy of each such part. The highest id comes first, as that's the one to go
-// without.
+// It has the last copy of each such part that has a plug. The highest id comes first, as that's the
+// one to go without.
 fn slotless_pieces(build: [Piece]) -> List<Position> {
   var found = List<Position>()
   for at, piece in reverse build {
     is_last_copy = not build[at + 1..].any(later => later.id.part_id == piece.id.part_id)
-    if is_last_copy and piece.part.slots.is_empty() { found.push(at) }
+    if is_last_copy and piece.part.slots.is_empty() and not piece.part.plugs.is_empty() {
+      found.push(at)
+    }
   }
 
   found
@@ -51,11 +60,9 @@ fn yields_to(build: [Piece], numbered: Layout, plug: PlugAt, extra: Position) ->
 
 // If the rest of the build is found to fit, this has its seats, and none for the piece's own plugs.
 // The piece has no slots, so theirs are numbered alike with it and without.
-fn seat_without(build: [Piece], numbered: Layout, extra: Position, steps: Int) -> List<Size?>? {
+fn seat_without(numbered: Layout, rest: Layout, extra: Position, steps: Int) -> List<Size?>? {
   claim if result is some(seats) { seats.size == numbered.plugs.size }
 
-  rest = layout.of(build[..extra] + build[extra + 1..])
-  if search.is_plainly_short(rest, steps) { return none }
   found = search.seat_plugs(rest, steps) catch TooComplex(_) { return none }
   if not found.is_full() { return none }
   own = numbered.plugs.size - rest.plugs.size

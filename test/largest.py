@@ -138,6 +138,16 @@ def hard_builds():
     assert page == {"items": [], "undecided": [sata]}
 
 
+def hard_without_any_part():
+    """One stick too many shows that it falls short, but without any one of them it's too complex."""
+    ids = [add_part("card", slots=M2_OR_TWO_SATA)] * 24
+    ids += [add_part("drives", plugs=plugs(*them)) for them in [("m2", 12), ("sata", 13), ("sata", 12)]]
+    ids += [add_part("riser", slots=slots("d3", 35))]
+    ids += [add_part("stick", plugs=plugs("d3", 1)) for _ in range(36)]
+    verdict = call("GET", save_build(ids) + "/verdict")
+    assert [shortfall["connector"] for shortfall in verdict["shortfalls"]] == ["sata", "d3"]
+
+
 def hard_swaps(query=""):
     """The build is easy to judge, but one candidate makes a hard one in each of 64 ways."""
     ids = [add_part("any", slots=M2_OR_TWO_SATA) for _ in range(24)]
@@ -194,4 +204,13 @@ def run(*scenes):
 
 
 if __name__ == "__main__":
-    run(hard_builds, hard_swaps, crossed_hubs, largest_builds, most_conflicts, many_boards, most_builds)
+    run(
+        hard_builds,
+        hard_without_any_part,
+        hard_swaps,
+        crossed_hubs,
+        largest_builds,
+        most_conflicts,
+        many_boards,
+        most_builds,
+    )
