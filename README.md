@@ -100,6 +100,8 @@ Send `Authorization: Bearer TOKEN`. An account's role is `customer`, `editor`, `
 - A verdict calls one copy of a part a *piece*, as in `{"part_id": 3, "number": 1}`. A shortfall's `type` is `resource` or `clearance`, with what's `needed` and `available`, or else `slot`, with a `reason`: the slot is `missing`, `taken` or `disabled`, or using it would be `circular`.
 - A list has `items`, and a `next` to pass as `?after=` if there's more. A page of additions or replacements covers up to 200 of the catalog's parts, so it can be empty and still have a `next`.
 - Placing parts is a hard problem in general. If it takes too long a search to tell whether all of a build's plugs can be seated, as with 18 cards that each have slots that disable others, or with fewer that also plug into each other in many ways, its checks answer 422 `too_complex` and don't guess. A part that couldn't be tried for that reason, or within 20 s, is listed under `undecided`.
+- Chained fans, lights, splitters and hubs are placed by counting their slots. A build with 20 of them takes under 3 ms, so its advice on 2,000 parts takes a few seconds at worst, and usually under one. With 60, about 1 build in 100 takes longer than that, and 1 in 3,000 takes a third of a second.
+- Counting overlooks slots that disable others or accept several connectors. Where those decide a chain's order, as when headers take both `pwm` and `dc` fans, up to about 1 build in 100 needs the long search. That takes from half a second to a few seconds, and can leave out a plug that could have had a slot. Advice repeats it for each part that's tried, so such a build's lists still take many minutes.
 - A write with an `Idempotency-Key` header is safe to repeat, apart from making a token.
 
 ## How sure it is
@@ -135,11 +137,14 @@ The proofs cover working out an answer from the data that was read. Reading that
 
 **Only tested:**
 - That there's an answer at all. The proofs say nothing of a request that ends in `too_complex` or fails the inspection, or of a part that runs out of time. Tests place thousands of random builds, and some of up to 64 parts that are known to fit.
-- Which plugs are left out when not all can be seated. That's compared with a model that tries every seating, on builds of up to 12 plugs.
+- Which plugs are left out when not all can be seated. That's compared with a model that tries every seating, on builds of up to 12 plugs. On chains of up to 16 fans, counting is compared with the long search.
+- That adding a part with no slots to a build that fits costs no other plug its slot, unless they compete. That's tried on drawn fans and hubs, and on tangles where the search has to give up. NOTES.md's open question has the exception.
 - Reading the query, and loading the right build, checklist and parts, including the gains of every part of each lacking kind.
 - Choosing which parts to try (no swaps, if there's no conflict), and getting each offer and undecided part into the reply: its names, its page and the JSON. As a build and the catalog change, the routes are compared with the proved functions, and for checklists and partial swaps with a slow model (src/model.tests).
 - Who may see and change what, on every route, and that no reply to another customer or an editor depends on a build's name, parts or checklist. NOTES.md has two things that they can learn.
 - Saving, races and retries.
+- That only the present `ADMIN_TOKEN` acts as account 1, and that `/healthz` follows the database through outages (also test/outages.py, against the built program).
+- That whole lists of advice for chained fans take under ten seconds, with 2,000 parts in the catalog (test/fans.py).
 - The largest requests, against the built program (test/largest.py). With 2,000 parts of a lacking kind, a ten-part build's page of additions takes under 0.2 s if they're ordinary, and about 2 s if all their lists are full (slow/checklists.py, which is run by hand). Trying one part as a partial swap for each of 64, in a build with 3,072 conflicts, takes about 0.4 s.
 
-NOTES.md has the open questions and the smaller rules.
+NOTES.md has an open question and the smaller rules.

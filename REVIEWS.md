@@ -1,4 +1,5 @@
 # Reviews
+Both bugs and points 3 and 10 have since been fixed. The owner has left the other points as they are.
 
 ## 2027-01-06, at 2143f4a
 **No bug found.** All of this was tried on the built server, with Postgres:
