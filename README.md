@@ -100,7 +100,7 @@ Send `Authorization: Bearer TOKEN`. An account's role is `customer`, `editor`, `
 - A verdict calls one copy of a part a *piece*, as in `{"part_id": 3, "number": 1}`. A shortfall's `type` is `resource` or `clearance`, with what's `needed` and `available`, or else `slot`, with a `reason`: the slot is `missing`, `taken` or `disabled`, or using it would be `circular`.
 - A list has `items`, and a `next` to pass as `?after=` if there's more. A page of additions or replacements covers up to 200 of the catalog's parts, so it can be empty and still have a `next`.
 - Placing parts is a hard problem in general. If it takes too long a search to tell whether all of a build's plugs can be seated, as with 18 cards that each have slots that disable others, or with fewer that also plug into each other in many ways, its checks answer 422 `too_complex` and don't guess. A part that couldn't be tried for that reason, or within 20 s, is listed under `undecided`.
-- Chained fans, lights, splitters and hubs are placed by counting their slots. A build with 20 of them takes under 3 ms, so its advice on 2,000 parts takes a few seconds at worst, and usually under one. With 60, about 1 build in 100 takes longer than that, and 1 in 3,000 takes a third of a second.
+- Chained fans, lights, splitters and hubs are placed by counting their slots. Each of 300,000 drawn builds with up to 20 of them took under 3 ms, so advice on 2,000 parts takes a few seconds at worst, and usually under one. With up to 63, about 1 build in 100 takes longer than that, and 1 in 3,000 takes a third of a second.
 - Counting overlooks slots that disable others or accept several connectors. Where those decide a chain's order, as when headers take both `pwm` and `dc` fans, up to about 1 build in 100 needs the long search. That takes from half a second to a few seconds, and can leave out a plug that could have had a slot. Advice repeats it for each part that's tried, so such a build's lists still take many minutes.
 - A write with an `Idempotency-Key` header is safe to repeat, apart from making a token.
 
