@@ -73,7 +73,6 @@ fn tallies_of(layout: Layout, plugs: [Size]) -> List<Tally> {
   zeros = List.filled(layout.accepting.size, 0)
   var tallies = List.filled(layout.piece_count, Tally { needs: zeros, gives: zeros })
   for at, number in plugs {
-    invariant have_sizes(layout, tallies)
     invariant every piece, tally in tallies {
       every connector in 0..layout.accepting.size {
         tally.needs[connector] == need(layout, plugs[..at], piece, connector)
@@ -87,7 +86,6 @@ fn tallies_of(layout: Layout, plugs: [Size]) -> List<Tally> {
 
   for connector, slots in layout.accepting {
     for at, number in slots {
-      invariant have_sizes(layout, tallies)
       invariant every piece, tally in tallies {
         every other in 0..layout.accepting.size {
           tally.needs[other] == need(layout, plugs, piece, other)
@@ -157,7 +155,6 @@ fn Ordering.start(self) -> Stage {
 
   var unmet = List.filled(@layout.accepting.size, 0)
   for at, number in @plugs {
-    invariant unmet.size == @layout.accepting.size
     invariant every connector, count in unmet { count == total(@layout, @plugs[..at], connector) }
 
     unmet[@layout.plugs[number].connector] += 1

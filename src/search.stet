@@ -90,8 +90,6 @@ pub fn seat_rest(layout: Layout, seats: [Size?], steps: Int) -> Found {
 
   var search = Search(layout, steps, :count)
   for plug, seat in seats {
-    invariant search.is_consistent() and search.seats.size == layout.plugs.size
-    invariant search.wanted.all_distinct(one => one)
     invariant every one in search.wanted { one < plug and seats[one] is not none }
     invariant every later in plug..search.seats.size { search.seats[later] is none }
 
@@ -124,7 +122,6 @@ fn Search.add_in_turn(edit self, order: [Size]) -> Found {
   var left_out = Set<(Int, Int)>()
   for at, number in order {
     invariant @wanted.all(one => (old @wanted).has(one) or order[..at].has(one))
-    invariant if is_known_short { not plans.has_plan(@layout) }
 
     plug = @layout.plugs[number]
     need: (Int, Int) = (plug.piece, plug.connector)

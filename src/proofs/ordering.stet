@@ -100,7 +100,6 @@ proof fn plan_can_finish(layout: Layout, plugs: [Size], plan: [Seat], waiting: B
         and can_finish(layout, plugs, waiting.except(piece))
     }
   } by {
-    counts_grow(layout, plugs, waiting, piece)
     prove every connector in 0..layout.accepting.size {
       demand(layout, plugs, waiting.except(piece), connector) <= supply(layout, waiting, connector)
     } by {
@@ -109,8 +108,6 @@ proof fn plan_can_finish(layout: Layout, plugs: [Size], plan: [Seat], waiting: B
 
     plan_can_finish(layout, plugs, plan, waiting.except(piece))
   }
-
-  prove not plans.is_loop(layout, plan, waiting)
 }
 
 // The pieces that are in afterwards only plug into those that were in before.
