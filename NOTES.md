@@ -1,8 +1,5 @@
 # Notes
 
-## Open questions about the spec
-- **Where rule 14 can't be made sure of, should a build lose its verdict?** The ticket asks for the rule, and that no verdict is lost, and the two can clash if the search gives up on a plug. That takes several parts without slots, any one of which could be the one that was added. Either there are more than four, each needing a long search to tell, or the build fits without either of two and the search gives up on a plug of each. The verdict is then given, and may show a plug that could have had a slot. The other choice is `too_complex`.
-
 ## What must always hold
 1. No slot or cable serves two parts.
 2. A disabled slot serves no part.
@@ -18,6 +15,8 @@
 12. Nobody acts as account 1 without the present `ADMIN_TOKEN`.
 13. A server that can't reach its database doesn't go on saying that it's ready.
 14. If my build fits, and I add a part that has no slots, then a plug that doesn't compete with it for a slot is never shown as a shortfall.
+    - A plug *competes* with a part if they have a connector in common. It also does if the part's slot leaves no way to seat it along with the plugs that come before it, as by disabling a slot or making another plug move.
+    - There's one exception. It needs a build so hard that the search gives up on a plug, with several slotless parts that could each be the one that I added. Either more than four of them each need a long search to tell, or the build fits without either of two and the search gives up on a plug of each. My build then keeps its verdict, which may show a plug that could have had a slot.
 
 ## Other rules
 - A build is saved whether or not it fits. Its verdict is worked out when it's asked for, so it changes if an editor changes one of its parts, its checklist, or any part of a kind that it lacks.
@@ -30,15 +29,14 @@
 - An account can't be removed or given another role. To shut one out, give it a new token and hand that to nobody.
 - Disabling works both ways, whichever slot lists the other, and only within one copy of a part.
 - Parts can't plug into themselves, or into each other in a loop, so splitters can't make power from nothing. So describe a case's lead to the board as a part of its own, which plugs into both.
-- When not every plug can be seated, a plug comes first if its own part has a slot for the same connector, as a splitter does. Next come the other plugs of parts that have slots, and then the rest. Ties go to the lower part id, and then to the plug that's listed first. In such a build, a plug is also left out if finding it a slot takes too long a search. So the shortfalls are real, but may not be the fewest possible.
-- If the search gave up on a plug, and the build fits without one part that has no slots, then that part's plugs come last, whatever its id. That's skipped if each plug that was given up on comes after one of that part's with the same connector.
-- For rule 14, a plug competes with a part if they have a connector in common, or if the part's slot leaves no way to seat it along with the plugs that come before it, as by disabling a slot or making another plug move.
-- A copy of a part plugs into an earlier copy. It only plugs into a later one if the build falls short, the plug would otherwise be left out, and the slot is free and makes no loop. Nothing is moved to make room for that.
+- When not every plug can be seated, these decide which goes without. The shortfalls are real, but may not be the fewest possible.
+  - A plug comes first if its own part has a slot for the same connector, as a splitter does. Next come the other plugs of parts that have slots, and then the rest. Ties go to the lower part id, and then to the plug that's listed first.
+  - The search gives up on a plug if finding it a slot takes too long. If the build then fits without one part that has no slots, that part's plugs come last, whatever its id. That's skipped if each plug that was given up on comes after one of that part's with the same connector.
+  - A copy of a part plugs into an earlier copy. It only plugs into a later one if the plug would otherwise be left out, and the slot is free and makes no loop. Nothing is moved to make room for that.
 - A part's slots and amounts count even if it has no place itself, so one fault is reported once.
 - A resource that nothing provides has 0 available. A clearance that nothing `allows` has no limit. A part doesn't limit or narrow its own clearance, and what's available can be negative.
 - Everything that provides a resource adds to one pool, as two power supplies do.
-- A replacement swaps one copy for a different part of the same `kind`. It has to leave no conflict, or with `partial=true` fewer conflicts, none of them new or larger. A build with no conflict gets none.
-- A swap can renumber the copies of a part. So a conflict that it moves to another copy of the same part isn't new, unless more copies have it than before.
+- A replacement swaps one copy for a different part of the same `kind`, and a build with no conflict gets none. A swap can renumber the copies of a part, so a conflict that it moves to another copy isn't new, unless more copies have it than before.
 - The search has a fixed budget. `too_complex` can happen to a build that would fit, as it does to about 1 in 100 of up to 30 parts, if nearly every part can plug into every other and has slots that disable others. Such a build gets no advice either, and isn't told what it lacks, or of a shortfall of power or space.
 - `/healthz` opens one more connection to the database, beyond `SQL_POOL`, if the pool doesn't answer within a second. So a copy that's only busy stays ready.
 - A caller's rate isn't limited. So one account can keep the spare cores busy with hard builds, and store any number of idempotency keys for a day each.

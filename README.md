@@ -138,7 +138,7 @@ The proofs cover working out an answer from the data that was read. Reading that
 **Only tested:**
 - That there's an answer at all. The proofs say nothing of a request that ends in `too_complex` or fails the inspection, or of a part that runs out of time. Tests place thousands of random builds, and some of up to 64 parts that are known to fit.
 - Which plugs are left out when not all can be seated. That's compared with a model that tries every seating, on builds of up to 12 plugs. On chains of up to 16 fans, counting is compared with the long search.
-- That adding a part with no slots to a build that fits costs no other plug its slot, unless they compete. That's tried on drawn fans and hubs, and on tangles where the search has to give up. NOTES.md's open question has the exception.
+- That adding a part with no slots to a build that fits costs no other plug its slot, unless they compete. That's tried on drawn fans and hubs, and on tangles where the search has to give up. Rule 14 in NOTES.md has the exception.
 - Reading the query, and loading the right build, checklist and parts, including the gains of every part of each lacking kind.
 - Choosing which parts to try (no swaps, if there's no conflict), and getting each offer and undecided part into the reply: its names, its page and the JSON. As a build and the catalog change, the routes are compared with the proved functions, and for checklists and partial swaps with a slow model (src/model.tests).
 - Who may see and change what, on every route, and that no reply to another customer or an editor depends on a build's name, parts or checklist. NOTES.md has two things that they can learn.
@@ -147,4 +147,4 @@ The proofs cover working out an answer from the data that was read. Reading that
 - That whole lists of advice for chained fans take under ten seconds, with 2,000 parts in the catalog (test/fans.py).
 - The largest requests, against the built program (test/largest.py). With 2,000 parts of a lacking kind, a ten-part build's page of additions takes under 0.2 s if they're ordinary, and about 2 s if all their lists are full (slow/checklists.py, which is run by hand). Trying one part as a partial swap for each of 64, in a build with 3,072 conflicts, takes about 0.4 s.
 
-NOTES.md has an open question and the smaller rules.
+NOTES.md has the rules that must always hold, and the smaller ones.
