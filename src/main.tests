@@ -211,13 +211,19 @@ test "parts are listed by kind and in pages, and can be replaced or deleted" {
 
 fn add_part(description: Str) -> Int { admin().post("/parts", description).int_at("id") }
 
-fn build_json(part_ids: [Int], name: Str = "Mine") -> Text {
-  json.object().put("name", name).put("parts", part_ids).finish()
+fn build_json(part_ids: [Int], name: Str = "Mine", checklist_id: Int? = none) -> Text {
+  fields = json.object().put("name", name).put("parts", part_ids)
+  if checklist_id is some(id) { fields.put("checklist_id", id).finish() } else { fields.finish() }
 }
 
 // Returns the build's path.
-fn save_build(client: TestClient, part_ids: [Int], name: Str = "Mine") -> Text {
-  "/builds/{client.post("/builds", build_json(part_ids, name)).int_at("id")}"
+fn save_build(
+  client: TestClient,
+  part_ids: [Int],
+  name: Str = "Mine",
+  checklist_id: Int? = none,
+) -> Text {
+  "/builds/{client.post("/builds", build_json(part_ids, name, checklist_id)).int_at("id")}"
 }
 
 fn add_to(client: TestClient, build: Str, part_id: Int) -> Reply {
@@ -513,7 +519,8 @@ fn only_page(items: Str) -> Text { `{"items":` + items + `,"undecided":[]}` }
 
 // ## Checklists
 
-const desktop: Str = `{"name":"Desktop","needs":{"board":1,"cpu":1,"memory":2,"supply":1}}`
+const desktop_needs: Str = `{"board":1,"cpu":1,"memory":2,"supply":1}`
+const desktop: Text = `{"name":"Desktop","needs":` + desktop_needs + `}`
 
 fn checklist_json(needs: Str) -> Text { `{"name":"List","needs":` + needs + `}` }
 
@@ -581,25 +588,16 @@ test "checklists are listed in pages, and can be replaced or deleted" {
   })
 }
 
-fn listed_build_json(checklist_id: Int, part_ids: [Int], name: Str = "Mine") -> Text {
-  json.object().put("name", name).put("parts", part_ids).put("checklist_id", checklist_id).finish()
-}
-
-// Saves a build that has a checklist, and returns its path.
-fn shop_for(client: TestClient, checklist_id: Int, part_ids: [Int]) -> Text {
-  "/builds/{client.post("/builds", listed_build_json(checklist_id, part_ids)).int_at("id")}"
-}
-
 test "a build keeps its checklist until it's saved with another, or with none" {
   with_server(() => {
     (ann, part_id) = (add_user("ann"), add_part(fan))
     (first, second) = (add_checklist(desktop), add_checklist(desktop))
-    build = shop_for(ann, first, [])
+    build = save_build(ann, [], checklist_id: first)
     expect add_to(ann, build, part_id).int_at("checklist_id") == first
     expect ann.delete("{build}/parts/{part_id}").int_at("checklist_id") == first
     expect ann.get("/builds").int_at("items.0.checklist_id") == first
     for without in [`{"name":"A","parts":[]}`, `{"name":"A","parts":[],"checklist_id":null}`] {
-      expect ann.put(build, listed_build_json(second, [])).int_at("checklist_id") == second
+      expect ann.put(build, build_json([], checklist_id: second)).int_at("checklist_id") == second
       expect ann.put(build, without).json_at("checklist_id") == "null"
       expect ann.post("/builds", without).json_at("checklist_id") == "null"
     }
@@ -609,9 +607,10 @@ test "a build keeps its checklist until it's saved with another, or with none" {
 test "a build's checklist has to exist, and can't be deleted while a build uses it" {
   with_server(() => {
     (ann, checklist_id) = (add_user("ann"), add_checklist(desktop))
-    (one, other) = (shop_for(ann, checklist_id, []), shop_for(ann, checklist_id, []))
+    one = save_build(ann, [], checklist_id: checklist_id)
+    other = save_build(ann, [], checklist_id: checklist_id)
     saved = ann.get("/builds").body
-    unknown = listed_build_json(999, [add_part(fan)], "Lost")
+    unknown = build_json([add_part(fan)], "Lost", checklist_id: 999)
     for refused in [ann.post("/builds", unknown), ann.put(one, unknown)] {
       expect refused.status() == 422 and refused.text_at("code") == "unknown_checklist"
     }
@@ -631,7 +630,7 @@ test "when a checklist is deleted as a build takes it up, just one of the two su
     (ann, checklist_id) = (add_user("ann"), add_checklist(desktop))
     build = save_build(ann, [])
     statuses = simulate(only: [], () => tasks.map_index(2, at => if at == 0 {
-      ann.put(build, listed_build_json(checklist_id, [])).status()
+      ann.put(build, build_json([], checklist_id: checklist_id)).status()
     } else {
       admin().delete("/checklists/{checklist_id}").status()
     }))
@@ -642,18 +641,57 @@ test "when a checklist is deleted as a build takes it up, just one of the two su
   })
 }
 
+// The migrations that came before "create_checklist". The server runs the rest as it starts.
+const steps_before_checklists = 7
+
 test "a build that was saved before there were checklists has none" {
   old_rows: [Sql] = ["insert into build (customer_id, name) values (1, 'Old')"]
-  test_db.run(main, database.Migrations.steps[..7], inserts: old_rows, () => {
+  test_db.run(main, database.Migrations.steps[..steps_before_checklists], inserts: old_rows, () => {
     expect admin().get("/builds/1").json_at("checklist_id") == "null"
     expect admin().get("/builds/1/verdict").body
       == `{"fits":true,"shortfalls":[],"connections":[],"disabled":[]}`
   })
 }
 
+// ## Shops
+
+// A catalog whose parts go by their names, and the checklist that its builds have, if any.
+data Shop { part_ids: Map<Text, Int>, checklist_id: Int? }
+
+// It enters the parts in order. The scene is also given a customer, and one of the support staff.
+fn with_shop(descriptions: [Str], needs: Str? = none, scene: fn(Shop, TestClient, TestClient)) {
+  with_server(() => {
+    var shop = Shop { part_ids: Map(), checklist_id: none }
+    for description in descriptions { shop.part_ids[name_of(description)] = add_part(description) }
+    if needs is some(counts) { shop.checklist_id = add_checklist(checklist_json(counts)) }
+    expect shop.part_ids.size == descriptions.size
+    scene(shop, add_user("ann"), add_user("sue", "support"))
+  })
+}
+
+fn Shop.id(self, name: Str) -> Int { @part_ids.get(name) else panic("it's a part's name") }
+
+fn Shop.ids(self, names: [Str]) -> List<Int> { names.map(name => @id(name)) }
+
+// Returns the build's path.
+fn Shop.save(self, owner: TestClient, names: [Str]) -> Text {
+  save_build(owner, @ids(names), checklist_id: @checklist_id)
+}
+
+// Each name is repeated by its count.
+fn copies(counts: [(Str, Int)]) -> List<Str> {
+  counts.flat_map(((name, count)) => List.filled(count, name))
+}
+
+fn name_of(description: Str) -> Text { json.parse(description).at("name").text() }
+
+fn described(descriptions: [Str], name: Str) -> Str {
+  descriptions.first_where(it => name_of(it) == name) else panic("it's a part's name")
+}
+
 // ## Shopping from a checklist
 
-const shop: List<Str> = [
+const desktop_parts: List<Str> = [
   `{"name":"Spark","kind":"cpu","plugs":[{"name":"pins","connector":"k1"}],"consumes":{"watts":100}}`,
   `{"name":"Ember","kind":"cpu","plugs":[{"name":"pins","connector":"k2"}],"consumes":{"watts":100}}`,
   `
@@ -673,40 +711,23 @@ const shop: List<Str> = [
   `{"name":"Dot","kind":"sticker"}`,
 ]
 
-fn id_of(name: Str, among: [Str] = shop) -> Int {
-  1 + (among.find_where(description => description.contains(name)) else panic("it's a part's name"))
-}
-
-// The scene is given a customer.
-fn with_shop(scene: fn(TestClient)) {
-  with_server(() => {
-    for description in shop { _ = add_part(description) }
-    _ = add_checklist(desktop)
-    scene(add_user("ann"))
-  })
-}
-
-fn save_desktop(client: TestClient, names: [Str]) -> Text {
-  shop_for(client, 1, names.map(name => id_of(name)))
-}
-
 test "a build is complete when it fits and has all that its checklist now needs" {
-  with_shop(ann => {
-    empty = ann.get("{save_desktop(ann, [])}/verdict")
+  with_shop(desktop_parts, desktop_needs, (shop, ann, _) => {
+    empty = ann.get("{shop.save(ann, [])}/verdict")
     expect empty.json_at("fits") == "true" and empty.json_at("complete") == "false"
     expect empty.json_at("lacks") == `{"cpu":1,"board":1,"memory":2,"supply":1}`
 
-    build = save_desktop(ann, ["Spark", "Meadow", "Moss", "River"])
+    build = shop.save(ann, ["Spark", "Meadow", "Moss", "River"])
     expect ann.get("{build}/verdict").contains(`"fits":true,"complete":false,"lacks":{"memory":1}`)
-    _ = add_to(ann, build, id_of("Moss"))
+    _ = add_to(ann, build, shop.id("Moss"))
     expect ann.get("{build}/verdict").contains(`"fits":true,"complete":true,"lacks":{}`)
     _ = admin().put("/checklists/1", desktop.replace(`"cpu":1`, `"cpu":1,"lamp":1`))
     expect ann.get("{build}/verdict").contains(`"fits":true,"complete":false,"lacks":{"lamp":1}`)
 
     // Extra copies and other kinds are allowed, so long as they fit.
-    for name in ["Glow", "Brook", "Dot"] { _ = add_to(ann, build, id_of(name)) }
+    for name in ["Glow", "Brook", "Dot"] { _ = add_to(ann, build, shop.id(name)) }
     expect ann.get("{build}/verdict").contains(`"fits":true,"complete":true,"lacks":{}`)
-    _ = add_to(ann, build, id_of("Moss"))
+    _ = add_to(ann, build, shop.id("Moss"))
     expect ann.get("{build}/verdict").contains(`"fits":false,"complete":false,"lacks":{}`)
   })
 }
@@ -717,23 +738,24 @@ fn awaited(verdict: Reply) -> Text {
   "[{List.filled_by(count, at => verdict.json_at("shortfalls.{at}.awaits")).join(",")}]"
 }
 
-fn weaken_river() {
-  _ = admin().put("/parts/{id_of("River")}", shop[id_of("River") - 1].replace("300", "99"))
+fn weaken_river(shop: Shop) {
+  weaker = described(desktop_parts, "River").replace("300", "99")
+  _ = admin().put("/parts/{shop.id("River")}", weaker)
 }
 
 test "a processor awaits a board and a supply, while the catalog has ones that would do" {
-  with_shop(ann => {
-    build = save_desktop(ann, ["Spark"])
+  with_shop(desktop_parts, desktop_needs, (shop, ann, _) => {
+    build = shop.save(ann, ["Spark"])
     verdict = ann.get("{build}/verdict")
     expect verdict.json_at("fits") == "false" and awaited(verdict) == `[["board"],["supply"]]`
     expect verdict.json_at("lacks") == `{"board":1,"memory":2,"supply":1}`
     expect verdict.json_at("shortfalls.1")
       == `{"type":"resource","awaits":["supply"],"name":"watts","needed":100,"available":0}`
 
-    weaken_river()
+    weaken_river(shop)
     expect awaited(ann.get("{build}/verdict")) == `[["board"],[]]`
 
-    _ = ann.put(build, build_json([id_of("Spark")]))
+    _ = ann.put(build, build_json([shop.id("Spark")]))
     plain = ann.get("{build}/verdict")
     expect plain.int_at("shortfalls.size") == 2
     for field in ["lacks", "complete", "awaits"] { expect not plain.contains(field) }
@@ -741,13 +763,13 @@ test "a processor awaits a board and a supply, while the catalog has ones that w
 }
 
 test "plugs are conflicts when no one board takes them all" {
-  with_shop(ann => {
-    mismatched = save_desktop(ann, ["Spark", "Fern"])
+  with_shop(desktop_parts, desktop_needs, (shop, ann, _) => {
+    mismatched = shop.save(ann, ["Spark", "Fern"])
     expect awaited(ann.get("{mismatched}/verdict")) == `[[],[],["supply"]]`
 
-    build = save_desktop(ann, ["Moss", "Moss"])
+    build = shop.save(ann, ["Moss", "Moss"])
     expect awaited(ann.get("{build}/verdict")) == `[["board"],["board"]]`
-    _ = add_to(ann, build, id_of("Moss"))
+    _ = add_to(ann, build, shop.id("Moss"))
     expect awaited(ann.get("{build}/verdict")) == `[[],[],[]]`
   })
 }
@@ -764,54 +786,54 @@ fn offered(page: Reply) -> Text {
   items.join(" ")
 }
 
-fn offered_with(client: TestClient, names: [Str], query: Str = "") -> Text {
-  offered(client.get("{save_desktop(client, names)}/additions{query}"))
+fn offered_with(shop: Shop, client: TestClient, names: [Str], query: Str = "") -> Text {
+  offered(client.get("{shop.save(client, names)}/additions{query}"))
 }
 
 test "any part can come first, and unwanted ones leave room for the wanted" {
-  with_shop(ann => {
+  with_shop(desktop_parts, desktop_needs, (shop, ann, _) => {
     wanted = "Spark* Ember* Meadow* Prairie* Moss* Fern* Brook* River*"
-    expect offered_with(ann, []) == "{wanted} Glow Blaze Dot"
-    build = shop_for(ann, 1, List.filled(58, id_of("Dot")))
+    expect offered_with(shop, ann, []) == "{wanted} Glow Blaze Dot"
+    build = shop.save(ann, copies([("Dot", 58)]))
     expect offered(ann.get("{build}/additions")) == "{wanted} Glow Blaze Dot"
-    _ = add_to(ann, build, id_of("Dot"))
+    _ = add_to(ann, build, shop.id("Dot"))
     expect offered(ann.get("{build}/additions")) == wanted
   })
 }
 
 test "a part is offered if it brings no new or larger conflict, whatever page it's on" {
-  with_shop(ann => {
-    expect offered_with(ann, ["Spark"]) == "Meadow*1 Moss* River*1 Glow Dot"
-    expect offered_with(ann, ["Spark"], "?kind=memory") == "Moss*"
-    expect offered_with(ann, ["Spark"], "?after={id_of("River")}") == "Glow Dot"
-    expect offered_with(ann, ["Spark", "Fern"]) == "Meadow*1 Prairie*1 River*1 Glow Dot"
-    expect offered_with(ann, ["Moss", "Moss"]) == "Spark* Meadow*2 Brook* River* Glow Blaze Dot"
+  with_shop(desktop_parts, desktop_needs, (shop, ann, _) => {
+    expect offered_with(shop, ann, ["Spark"]) == "Meadow*1 Moss* River*1 Glow Dot"
+    expect offered_with(shop, ann, ["Spark"], "?kind=memory") == "Moss*"
+    expect offered_with(shop, ann, ["Spark"], "?after={shop.id("River")}") == "Glow Dot"
+    expect offered_with(shop, ann, ["Spark", "Fern"]) == "Meadow*1 Prairie*1 River*1 Glow Dot"
+    expect offered_with(shop, ann, ["Moss", "Moss"])
+      == "Spark* Meadow*2 Brook* River* Glow Blaze Dot"
 
-    weaken_river()
-    expect offered_with(ann, ["Spark"]) == "Meadow*1 Moss* Brook* River* Dot"
+    weaken_river(shop)
+    expect offered_with(shop, ann, ["Spark"]) == "Meadow*1 Moss* Brook* River* Dot"
   })
 }
 
 test "a build that drops its checklist is offered only what brings no new or larger shortfall" {
-  with_shop(ann => {
-    build = save_desktop(ann, ["Spark"])
-    _ = ann.put(build, build_json([id_of("Spark")]))
+  with_shop(desktop_parts, desktop_needs, (shop, ann, _) => {
+    build = shop.save(ann, ["Spark"])
+    _ = ann.put(build, build_json([shop.id("Spark")]))
     page = ann.get("{build}/additions")
     expect offered(page) == "Meadow1 Prairie Brook River1 Dot" and not page.contains("wanted")
   })
 }
 
 test "a swap is offered if it leaves no conflict, and only to a build that has one" {
-  with_shop(ann => {
-    sue = add_user("sue", "support")
-    found = sue.get("{save_desktop(ann, ["Spark", "Fern"])}/replacements")
+  with_shop(desktop_parts, desktop_needs, (shop, ann, sue) => {
+    found = sue.get("{shop.save(ann, ["Spark", "Fern"])}/replacements")
     expect found.int_at("items.size") == 2
     expect found.json_at("items.0")
       == `{"remove":{"id":1,"name":"Spark"},"add":{"id":2,"name":"Ember"}}`
     expect found.json_at("items.1")
       == `{"remove":{"id":6,"name":"Fern"},"add":{"id":5,"name":"Moss"}}`
-    expect sue.get("{save_desktop(ann, ["Spark"])}/replacements").body == only_page("[]")
-    three = save_desktop(ann, ["Moss", "Moss", "Moss"])
+    expect sue.get("{shop.save(ann, ["Spark"])}/replacements").body == only_page("[]")
+    three = shop.save(ann, ["Moss", "Moss", "Moss"])
     expect sue.get("{three}/replacements").body == only_page("[]")
   })
 }
@@ -828,7 +850,7 @@ test "as a build, its checklist and the catalog change, the routes agree with th
       (drawn, needs) = samples.random_shop(edit rng)
       plain = Model { catalog: Map.of(drawn.entry_list(), it => (it.key + 1, it.value)), needs }
       part_ids = samples.random_build(edit rng, samples.shop_shape).map(index => index + 1)
-      _ = ann.put(build, listed_build_json(checklist_id, part_ids))
+      _ = ann.put(build, build_json(part_ids, checklist_id: checklist_id))
       _ = ann.put(without, build_json(part_ids.reversed()))
       for id, part in plain.catalog { _ = admin().put("/parts/{id}", json.encode(part)) }
       _ = admin().put("/checklists/{checklist_id}", checklist_json(json.encode(needs)))
@@ -860,7 +882,7 @@ test "as a build, its checklist and the catalog change, the routes agree with th
 
 // ## Mending a build one swap at a time
 
-const workshop: List<Str> = [
+const swap_parts: List<Str> = [
   `{"name":"Nook","kind":"case","allows":{"card-length":300}}`,
   `{"name":"Hall","kind":"case","allows":{"card-length":400}}`,
   `{"name":"Brook","kind":"supply","provides":{"watts":200}}`,
@@ -883,16 +905,6 @@ const workshop: List<Str> = [
 
 const faulty: List<Str> = ["Nook", "Brook", "Meadow", "Spark", "Comet", "Fern", "Fern"]
 
-fn workshop_ids(names: [Str]) -> List<Int> { names.map(name => id_of(name, workshop)) }
-
-// The scene is given a customer, and one of the support staff.
-fn with_workshop(scene: fn(TestClient, TestClient)) {
-  with_server(() => {
-    for description in workshop { _ = add_part(description) }
-    scene(add_user("ann"), add_user("sue", "support"))
-  })
-}
-
 // Each is written as "Added for Removed (remaining)".
 fn partial_swaps(staff: TestClient, build: Str, query: Str = "") -> List<Text> {
   page = staff.get("{build}/replacements?partial=true{query}")
@@ -904,8 +916,8 @@ fn partial_swaps(staff: TestClient, build: Str, query: Str = "") -> List<Text> {
 }
 
 test "a build with four conflicts is mended one swap at a time" {
-  with_workshop((ann, sue) => {
-    build = save_build(ann, workshop_ids(faulty))
+  with_shop(swap_parts, (shop, ann, sue) => {
+    build = shop.save(ann, faulty)
     expect ann.get("{build}/verdict").int_at("shortfalls.size") == 4
     expect sue.get("{build}/replacements").body == only_page("[]")
     expect partial_swaps(sue, build) == [
@@ -916,7 +928,7 @@ test "a build with four conflicts is mended one swap at a time" {
       "Moss for Fern (3)",
     ]
 
-    make_swap(ann, build, "Meadow", "Prairie")
+    make_swap(shop, ann, build, "Meadow", "Prairie")
     expect ann.get("{build}/verdict").int_at("shortfalls.size") == 2
     expect partial_swaps(sue, build)
       == ["Hall for Nook (1)", "River for Brook (1)", "Wren for Comet (0)"]
@@ -925,32 +937,32 @@ test "a build with four conflicts is mended one swap at a time" {
         == only_page(`[{"remove":{"id":9,"name":"Comet"},"add":{"id":10,"name":"Wren"}}]`)
     }
 
-    make_swap(ann, build, "Comet", "Wren")
+    make_swap(shop, ann, build, "Comet", "Wren")
     expect ann.get("{build}/verdict").json_at("fits") == "true"
     expect sue.get("{build}/replacements?partial=true").body == only_page("[]")
   })
 }
 
-fn make_swap(owner: TestClient, build: Str, removed: Str, added: Str) {
-  _ = owner.delete("{build}/parts/{id_of(removed, workshop)}")
-  _ = add_to(owner, build, id_of(added, workshop))
+fn make_swap(shop: Shop, owner: TestClient, build: Str, removed: Str, added: Str) {
+  _ = owner.delete("{build}/parts/{shop.id(removed)}")
+  _ = add_to(owner, build, shop.id(added))
 }
 
 test "a shortfall that awaits a part isn't counted as remaining" {
-  with_workshop((ann, sue) => {
-    checklist_id = add_checklist(checklist_json(`{"board":1,"card":1,"case":1,"cpu":1,"supply":1}`))
-    part_ids = workshop_ids(["Nook", "Brook", "Spark", "Comet"])
-    expect partial_swaps(sue, shop_for(ann, checklist_id, part_ids))
+  needs = `{"board":1,"card":1,"case":1,"cpu":1,"supply":1}`
+  with_shop(swap_parts, needs, (shop, ann, sue) => {
+    names: List<Str> = ["Nook", "Brook", "Spark", "Comet"]
+    expect partial_swaps(sue, shop.save(ann, names))
       == ["Hall for Nook (1)", "River for Brook (1)", "Wren for Comet (0)"]
-    expect partial_swaps(sue, save_build(ann, part_ids))
+    expect partial_swaps(sue, save_build(ann, shop.ids(names)))
       == ["Hall for Nook (2)", "River for Brook (2)", "Wren for Comet (1)"]
   })
 }
 
 test "partial swaps come in pages" {
-  with_workshop((ann, sue) => {
-    for _ in 0..189 { _ = add_part(workshop[id_of("Hall", workshop) - 1]) }
-    build = save_build(ann, workshop_ids(faulty))
+  with_shop(swap_parts, (shop, ann, sue) => {
+    for _ in 0..189 { _ = add_part(described(swap_parts, "Hall")) }
+    build = shop.save(ann, faulty)
     first = sue.get("{build}/replacements?partial=true")
     expect first.int_at("items.size") == 5 + 188 and first.int_at("next") == 200
     expect partial_swaps(sue, build, "&after=200") == ["Hall for Nook (3)"]
@@ -958,8 +970,8 @@ test "partial swaps come in pages" {
 }
 
 test "partial is true or false, and only support staff may ask" {
-  with_workshop((ann, sue) => {
-    build = save_build(ann, workshop_ids(faulty))
+  with_shop(swap_parts, (shop, ann, sue) => {
+    build = shop.save(ann, faulty)
     odd: List<Str> = ["maybe", "", "1", "0", "on", "off", "yes", "TRUE", "true&partial=false"]
     expect odd.filter(it => sue.get("{build}/replacements?partial={it}").status() != 400) == []
     for other in [ann, add_user("eve", "editor")] {
@@ -970,7 +982,7 @@ test "partial is true or false, and only support staff may ask" {
 
 // ## Chained fans
 
-const fan_shop: List<Str> = [
+const fan_parts: List<Str> = [
   `
     {"name":"Breeze","kind":"fan","plugs":[{"name":"pwm","connector":"pwm"}],
      "slots":[{"name":"pwm","accepts":["pwm"]}]}
@@ -1002,16 +1014,8 @@ const fan_shop: List<Str> = [
   `{"name":"Spark","kind":"cpu","plugs":[{"name":"k1","connector":"k1"}]}`,
 ]
 
-// Enters the parts in this order, and returns their ids.
-fn enter(names: [Str]) -> Map<Text, Int> {
-  var ids = Map<Text, Int>()
-  for name in names { ids[name] = add_part(fan_shop[id_of(name, fan_shop) - 1]) }
-  ids
-}
-
-fn copies(ids: Map<Text, Int>, counts: [(Str, Int)]) -> List<Int> {
-  counts.flat_map(((name, count)) => List.filled(count, ids.get(name) else panic("it's entered")))
-}
+// Only these are entered, in this order.
+fn fan_catalog(names: [Str]) -> List<Str> { names.map(name => described(fan_parts, name)) }
 
 const the_ten: List<(Str, Int)> = [("Board", 1), ("Breeze", 3), ("Half", 3), ("Halo", 3)]
 
@@ -1031,40 +1035,39 @@ test "a card with no power cable leaves the fans alone, in whatever order they w
   names.insert(each(0..2), "Half")
   names.insert(each(0..3), "Board")
   names.insert(each(0..4), "Breeze")
-  with_server(() => {
-    ids = enter(names + ["Comet", "River"])
-    checklist_id = add_checklist(checklist_json(`{"board":1,"card":1,"supply":1}`))
-    build = shop_for(admin(), checklist_id, copies(ids, the_ten))
-    expect admin().get("{build}/verdict").json_at("fits") == "true"
-    expect admin().get("{build}/additions?kind=card").body
+  needs = `{"board":1,"card":1,"supply":1}`
+  with_shop(fan_catalog(names + ["Comet", "River"]), needs, (shop, ann, sue) => {
+    build = shop.save(ann, copies(the_ten))
+    expect ann.get("{build}/verdict").json_at("fits") == "true"
+    expect ann.get("{build}/additions?kind=card").body
       == only_page(`[{"part":{"id":5,"name":"Comet"},"resolves":0,"wanted":true}]`)
 
-    _ = add_to(admin(), build, 5)
-    verdict = admin().get("{build}/verdict")
+    _ = add_to(ann, build, shop.id("Comet"))
+    verdict = ann.get("{build}/verdict")
     expect unplaced(verdict) == ["5#1.8pin missing"] and awaited(verdict) == `[["supply"]]`
-    expect admin().get("{build}/replacements").body == only_page("[]")
+    expect sue.get("{build}/replacements").body == only_page("[]")
 
-    _ = add_to(admin(), build, 6)
-    expect admin().get("{build}/verdict").json_at("complete") == "true"
+    _ = add_to(ann, build, shop.id("River"))
+    expect ann.get("{build}/verdict").json_at("complete") == "true"
   })
 }
 
 test "a card too many leaves the fans alone" {
-  with_server(() => {
-    ids = enter(["Breeze", "Board", "Half", "Halo", "Comet", "River"])
-    build = save_build(admin(), copies(ids, the_ten + [("Comet", 2), ("River", 1)]))
-    expect unplaced(admin().get("{build}/verdict")) == ["5#2.x16 taken", "5#2.8pin taken"]
+  entered = fan_catalog(["Breeze", "Board", "Half", "Halo", "Comet", "River"])
+  with_shop(entered, (shop, ann, _) => {
+    build = shop.save(ann, copies(the_ten + [("Comet", 2), ("River", 1)]))
+    expect unplaced(ann.get("{build}/verdict")) == ["5#2.x16 taken", "5#2.8pin taken"]
   })
 }
 
 test "a processor with no socket leaves the fans and lights alone" {
-  with_server(() => {
-    ids = enter(["Half", "Board", "Spark", "Strip", "Breeze", "Halo"])
+  entered = fan_catalog(["Half", "Board", "Spark", "Strip", "Breeze", "Halo"])
+  with_shop(entered, (shop, ann, _) => {
     counts: List<(Str, Int)> = [("Board", 1), ("Strip", 1), ("Half", 3), ("Breeze", 4), ("Halo", 6)]
-    build = save_build(admin(), copies(ids, counts))
-    expect admin().get("{build}/verdict").json_at("fits") == "true"
-    _ = add_to(admin(), build, 3)
-    expect unplaced(admin().get("{build}/verdict")) == ["3#1.k1 missing"]
+    build = shop.save(ann, copies(counts))
+    expect ann.get("{build}/verdict").json_at("fits") == "true"
+    _ = add_to(ann, build, shop.id("Spark"))
+    expect unplaced(ann.get("{build}/verdict")) == ["3#1.k1 missing"]
   })
 }
 
@@ -1153,7 +1156,7 @@ fn set_up_customer(name: Str) -> Customer {
   for _ in 0..2 {
     // Anyone may use any part or kind, but the test takes one that only they have used as theirs.
     build = save_build(customer, access_test.names.map(each => board_for(each)), name)
-    _ = customer.put(build, listed_build_json(checklist_id, [part_id, board_for(name)], name))
+    _ = customer.put(build, build_json([part_id, board_for(name)], name, checklist_id))
     _ = add_to(customer, build, part_id)
     _ = customer.delete("{build}/parts/{part_id}")
     _ = customer.get("{build}/additions?kind=fan")
@@ -1204,12 +1207,12 @@ test "no reply to another customer or an editor depends on what's in a build" {
 
     // An editor is meant to learn that a part or a checklist is in use, as it can't be deleted
     // then.
-    _ = shop_for(bo, checklist_id, [cooler, card])
+    _ = save_build(bo, [cooler, card], checklist_id: checklist_id)
     _ = worlds.secretly_either(
       owner: ann,
       outsiders: [bo, eve, anonymous()],
       () => ann.post("/builds", build_json([cooler], "Quiet")),
-      () => ann.post("/builds", listed_build_json(checklist_id, List.filled(64, card), "Loud")),
+      () => ann.post("/builds", build_json(List.filled(64, card), "Loud", checklist_id)),
     )
   })
 }
