@@ -30,6 +30,12 @@ test "a new token ends the last one" {
   })
 }
 
+test "there's no token for an account that doesn't exist" {
+  with_server(() => {
+    expect admin().post("/accounts/99/token", "").status() == 404
+  })
+}
+
 fn restart_with(new_admin_token: Str) {
   Keys.put("ADMIN_TOKEN", new_admin_token.bytes)
   start([])

@@ -32,6 +32,17 @@ test "a build only has parts that are in the catalog" {
   })
 }
 
+test "a full build is refused another part before that part is looked up" {
+  (size, status) = each((63, 422), (64, 409))
+  with_server(() => {
+    ann = add_user("ann")
+    build = save_build(ann, List.filled(size, add_part(fan)))
+    saved = ann.get(build).body
+    expect add_to(ann, build, 99).status() == status
+    expect ann.get(build).body == saved
+  })
+}
+
 test "support staff see every build, but only its owner changes it" {
   with_server(() => {
     (ann, sue, eve) = (add_user("ann"), add_user("sue", "support"), add_user("eve", "editor"))

@@ -34,6 +34,7 @@ const fan_parts: List<Str> = [
     {"name":"Strip","kind":"light","plugs":[{"name":"rgb","connector":"rgb"}],
      "slots":[{"name":"rgb","accepts":["rgb"]}]}
     `,
+  `{"name":"Plain","kind":"fan","plugs":[{"name":"pwm","connector":"pwm"}]}`,
   `{"name":"Spark","kind":"cpu","plugs":[{"name":"k1","connector":"k1"}]}`,
 ]
 
@@ -70,6 +71,15 @@ test "a card too many leaves the fans alone" {
   with_shop(entered, (shop, ann, _) => {
     build = shop.save(ann, copies(the_ten + [("Comet", 2), ("River", 1)]))
     expect unplaced(ann.get("{build}/verdict")) == ["5#2.x16 taken", "5#2.8pin taken"]
+  })
+}
+
+test "a fan that passes nothing on is the one to go without, wherever it was entered" {
+  var names: List<Str> = ["Board", "Breeze", "Half", "Halo"]
+  names.insert(each(0..5), "Plain")
+  with_shop(fan_catalog(names), (shop, ann, _) => {
+    build = shop.save(ann, copies(the_ten + [("Plain", 1)]))
+    expect unplaced(ann.get("{build}/verdict")) == ["{shop.id("Plain")}#1.pwm taken"]
   })
 }
 

@@ -5,7 +5,7 @@ import server/scenarios { Reply, TestClient }
 import /src/goals
 import /src/main {
   add_checklist, add_part, add_to, add_user, admin, awaited, build_json, checklist_json, desktop,
-  desktop_needs, fan, only_page, save_build, with_server,
+  desktop_needs, fan, only_page, save_build, unplaced, with_server,
 }
 import /src/model { Model }
 import /src/samples
@@ -88,6 +88,25 @@ test "plugs are conflicts when no one board takes them all" {
     expect awaited(ann.get("{build}/verdict")) == `[["board"],["board"]]`
     _ = add_to(ann, build, shop.id("Moss"))
     expect awaited(ann.get("{build}/verdict")) == `[[],[],[]]`
+  })
+}
+
+test "two drives await a board that can't take them both, and get no advice" {
+  parts: List<Str> = [
+    `
+      {"name":"Meadow","kind":"board","slots":[{"name":"m2","accepts":["m2"],"disables":["sata"]},
+        {"name":"sata","accepts":["sata"]}]}
+      `,
+    `{"name":"Wisp","kind":"drive","plugs":[{"name":"edge","connector":"m2"}]}`,
+    `{"name":"Barrel","kind":"drive","plugs":[{"name":"data","connector":"sata"}]}`,
+  ]
+  with_shop(parts, `{"board":1}`, (shop, ann, sue) => {
+    build = shop.save(ann, ["Wisp", "Barrel"])
+    verdict = ann.get("{build}/verdict")
+    expect unplaced(verdict) == ["2#1.edge missing", "3#1.data missing"]
+    expect awaited(verdict) == `[["board"],["board"]]`
+    expect ann.get("{build}/additions").body == only_page("[]")
+    expect sue.get("{build}/replacements").body == only_page("[]")
   })
 }
 

@@ -1,6 +1,6 @@
 // Mending a build one swap at a time.
 import server/scenarios { TestClient }
-import /src/main { add_part, add_to, add_user, only_page, partial_swaps, save_build }
+import /src/main { add_part, add_to, add_user, only_page, partial_swaps, save_build, unplaced }
 import ./shops { Shop, described, with_shop }
 
 with main
@@ -90,5 +90,35 @@ test "partial is true or false, and only support staff may ask" {
     for other in [ann, add_user("eve", "editor")] {
       expect other.get("{build}/replacements?partial=true").status() == 403
     }
+  })
+}
+
+test "twin parts can get different advice, since the lower id wins a contested slot" {
+  card = `
+    {"name":"Wren","kind":"card","measures":{"card-length":250},
+     "plugs":[{"name":"power","connector":"8pin"}]}
+    `
+  (comet, lark) =
+    (card.replace("Wren", "Comet").replace("250", "340"), card.replace("Wren", "Lark"))
+  parts: List<Str> = [
+    `{"name":"Nook","kind":"case","allows":{"card-length":300}}`,
+    `{"name":"River","kind":"supply","slots":[{"name":"cable","accepts":["8pin"]}]}`,
+    comet,
+    card,
+    `{"name":"Pump","kind":"pump","plugs":[{"name":"power","connector":"8pin"}]}`,
+    lark,
+  ]
+  with_shop(parts, (shop, ann, sue) => {
+    build = shop.save(ann, ["Nook", "River", "Comet", "Pump"])
+    verdict = ann.get("{build}/verdict")
+    expect verdict.int_at("shortfalls.size") == 2
+    expect verdict.json_at("shortfalls.0")
+      == `{"type":"slot","piece":{"part_id":5,"number":1},"plug":"power","connector":"8pin","reason":"taken"}`
+    expect verdict.json_at("shortfalls.1")
+      == `{"type":"clearance","piece":{"part_id":3,"number":1},"name":"card-length","needed":340,"available":300}`
+    expect partial_swaps(sue, build) == ["Wren for Comet (1)"]
+
+    make_swap(shop, ann, build, "Comet", "Lark")
+    expect unplaced(ann.get("{build}/verdict")) == ["6#1.power taken"]
   })
 }
