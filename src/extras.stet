@@ -4,12 +4,10 @@
 // without some slotless piece, a customer may have seen that verdict before they added it. So the
 // search for that build is run again, exactly as it was then, and the piece's plugs go in last.
 import ./bits { Position }
+import ./budget
 import ./layout { Layout, PlugAt }
 import ./pieces { Piece }
 import ./search { Found, TooComplex }
-
-// Each such search can take a second, and a request that ran out of time would get no verdict.
-const max_searches = 4
 
 // `numbered` is the build's layout, and `first` is what the search found for it.
 pub fn recheck(build: [Piece], numbered: Layout, take first: Found, steps: Int) -> Found {
@@ -28,7 +26,7 @@ pub fn recheck(build: [Piece], numbered: Layout, take first: Found, steps: Int) 
 
     rest = layout.of(build[..extra] + build[extra + 1..])
     if search.is_plainly_short(rest, steps) { continue }
-    if searches == max_searches { break }
+    if searches == budget.max_slotless_searches { break }
     searches += 1
     seats = seat_without(numbered, rest, extra, steps) else continue
     found = search.seat_rest(numbered, seats, steps)

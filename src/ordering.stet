@@ -5,9 +5,9 @@
 // connectors. So if there's no order, the plugs can't all be seated, but one that's found still has
 // to be tried.
 import ./bits { Bits, Position }
+import ./budget
 import ./layout { Layout }
 import ./plans { Plan, Seat }
-import ./search
 
 part proofs/ordering
 
@@ -26,7 +26,7 @@ pub fn find(
 
   claim if succeeds and result is none and copies is :ignored { not plans.has_plan(layout) }
 
-  search.spend(edit steps_left, layout.accepting.sum(slots => slots.size + layout.piece_count))
+  budget.spend(edit steps_left, layout.accepting.sum(slots => slots.size + layout.piece_count))
   counted = plugs_of_hosts(layout, plugs)
   var ordering = Ordering(layout, counted)
   start = ordering.start()
@@ -199,7 +199,7 @@ fn Ordering.finish(edit self, stage: Stage, edit steps_left: Int) -> List<Positi
   }
 
   if stage.waiting.is_empty() { return [] }
-  search.spend(edit steps_left, @tallies.size * (stage.spare.size + stage.reserved.size + 1))
+  budget.spend(edit steps_left, @tallies.size * (stage.spare.size + stage.reserved.size + 1))
   if @dead_ends.has(stage) { return none }
   spec is_plain = @is_plain() and @is_at(stage)
   choices = @choices(stage)
@@ -286,7 +286,7 @@ fn ways_to_plug_in(
       var next = Set<List<Reserved>>()
       for way in ways {
         open = Set.of(way.filter(it => it.is_open_to(piece, connector)))
-        search.spend(edit steps_left, way.size * (open.size + 1))
+        budget.spend(edit steps_left, way.size * (open.size + 1))
         if open.is_empty() { next.add(way) }
         for taken in open {
           at = way.find(taken) else panic("it came from that list")

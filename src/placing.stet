@@ -1,6 +1,7 @@
 // Places a build's pieces, and says what went where in the words of their descriptions.
 import json { Json }
 import ./bits { Bits, Position }
+import ./budget
 import ./copies
 import ./extras
 import ./layout { Layout, PlugAt, SlotAt }
@@ -27,7 +28,7 @@ pub data Placement {
   disabled: List<DisabledSlot> = [],
 }
 
-pub fn place(build: [Piece], steps: Int = search.max_steps) -> Placement {
+pub fn place(build: [Piece], steps: Int = budget.max_steps) -> Placement {
   proved require rules.has_numbered_copies(build)
 
   claim if succeeds and rules.can_be_assembled(build) { result.unplaced.is_empty() }

@@ -14,37 +14,32 @@
 import graph { Graph }
 import random
 import ./bits { Bits, Position }
+import ./budget { OutOfSteps }
 import ./layout { Layout }
 import ./ordering
 import ./plans { Plan, Seat }
 
 part proofs/search
 
-// That can take exponential time, so a search stops after this many steps. It counts steps and not
-// seconds, so that a build gets the same answer on any machine.
-pub const max_steps = 50_000_000
-
+// It couldn't be told whether a build's plugs can all be seated.
 pub data TooComplex {}
-
-// A build that makes more loops than this is tangled. Banning so few is about as quick as counting.
-const max_loops = 100
 
 pub data Found {
   seats: List<Size?>,            // each plug's slot, or none for one that's left out
   given_up: List<Size> = [],     // those that were left out because the steps ran out
   is_known_short: Bool = false,  // It's been shown that they can't all be seated.
+  is_tangled: Bool = false,      // The search stopped early, having met too many loops.
 }
 
 pub fn Found.is_full(self) -> Bool { @seats.all(seat => seat is not none) }
 
 // It only fails if it can't tell whether the plugs can all be seated.
-pub fn seat_plugs(layout: Layout, steps: Int = max_steps) -> Found {
+pub fn seat_plugs(layout: Layout, steps: Int = budget.max_steps) -> Found {
   claim if succeeds { result.seats.size == layout.plugs.size }
   claim if succeeds and plans.has_plan(layout) { result.is_full() }
 
-  var search = Search(layout, steps, :ban_a_few)
-  var found = search.add_in_turn(seating_order(layout))
-  if search.has_too_many_loops() { found = seat_tangled(layout, steps) }
+  var found = seat_in_turn(layout, steps, :ban_a_few)
+  if found.is_tangled { found = seat_tangled(layout, steps) }
   if found.is_known_short or found.is_full() { return found }
   Found { seats: find_full_seating(layout, steps) else return found }
 }
@@ -53,14 +48,12 @@ fn seat_tangled(layout: Layout, steps: Int) -> Found {
   claim result.seats.size == layout.plugs.size
   claim if result.is_known_short { not plans.has_plan(layout) }
 
-  // Where counting works at all it takes few steps, so it doesn't get many.
-  counting_steps = steps / 5
-  var whole = Search(layout, counting_steps, :count)
-  outcome = whole.try_all()
-  if outcome is :seated { return Found { seats: whole.seats } }
+  counting_steps = budget.for_counting(steps)
+  whole = seat_together(layout, all_plugs(layout), counting_steps, :count)
+  if whole is :seated(seats) { return Found { seats } }
 
   var counted = seat_in_turn(layout, counting_steps, :count)
-  if outcome is :impossible { counted.is_known_short = true }
+  if whole is :impossible { counted.is_known_short = true }
   if counted.given_up.is_empty() and (counted.is_known_short or counted.is_full()) {
     return counted
   }
@@ -80,8 +73,7 @@ fn Found.are_seated(self, plugs: [Size]) -> List<Bool> { plugs.map(it => @seats[
 pub fn is_plainly_short(layout: Layout, steps: Int) -> Bool {
   claim if result { not plans.has_plan(layout) }
 
-  var whole = Search(layout, steps / short_tries, :count)
-  whole.try_all() is :impossible
+  seat_together(layout, all_plugs(layout), budget.for_quick_look(steps), :count) is :impossible
 }
 
 // The plugs that have seats may move, but aren't left out.
@@ -127,13 +119,16 @@ fn Search.add_in_turn(edit self, order: [Size]) -> Found {
     need: (Int, Int) = (plug.piece, plug.connector)
     if left_out.has(need) { continue }
 
-    // If a hard plug has used up the steps, each later one still gets a share.
-    @steps_left = max(@steps_left, steps / @layout.plugs.size)
-    outcome = @try_adding(number)
-    if @has_too_many_loops() { break }
-    if outcome is not :seated { left_out.add(need) }
-    if outcome is :impossible { is_known_short = true }
-    if outcome is :out_of_steps { given_up.push(number) }
+    @steps_left = max(@steps_left, budget.least_for_plug(steps, @layout.plugs.size))
+    match @try_adding(number) {
+      :seated => continue
+      :too_many_loops => return Found { seats: @seats, is_tangled: true }
+      :impossible => is_known_short = true
+      :out_of_steps => given_up.push(number)
+      :needs_later_copy => {}
+    }
+
+    left_out.add(need)
   }
 
   Found { seats: @seats, given_up, is_known_short }
@@ -147,7 +142,7 @@ fn seating_order(layout: Layout) -> List<Size> {
 
   var hosts = bits.empty()
   for slot in layout.slots { hosts.add(slot.piece) }
-  List.filled_by(layout.plugs.size, number => Size(number)).sorted_by(number => {
+  all_plugs(layout).sorted_by(number => {
     plug = layout.plugs[number]
     (not layout.offering[plug.connector].has(plug.piece), not hosts.has(plug.piece))
   })
@@ -164,34 +159,57 @@ fn find_full_seating(layout: Layout, steps: Int) -> List<Size?>? {
   // One bad choice early on can take any number of steps to undo, so many short tries in different
   // orders find far more than one long try. The seed is fixed, so a build always gets the same
   // ones.
-  numbers = List.filled_by(layout.plugs.size, number => Size(number))
   var rng = random.new(0)
-  for _ in 0..short_tries {
-    var order = copy numbers
+  for _ in 0..budget.shuffled_tries {
+    var order = all_plugs(layout)
     rng.shuffle(edit order)
-    return seat_all(layout, order, steps / short_tries) catch TooComplex(_) { continue }
+    match seat_together(layout, order, budget.for_shuffled_try(steps), :ban_all) {
+      :seated(seats) => return seats
+      :impossible => return none
+      :undecided => {}
+    }
   }
 
-  seat_all(layout, numbers, steps)
+  match seat_together(layout, all_plugs(layout), steps, :ban_all) {
+    :seated(seats) => seats
+    :impossible => none
+    :undecided => fail TooComplex {}
+  }
 }
 
-const short_tries = 100
+fn all_plugs(layout: Layout) -> List<Size> {
+  List.filled_by(layout.plugs.size, number => Size(number))
+}
 
-fn seat_all(layout: Layout, order: [Size], steps: Int) -> List<Size?>? {
+// What came of trying to seat all of a build's plugs together.
+type Whole = seated(List<Size?>) | impossible | undecided
+
+// It leaves no plug out. `order` has them all, and only affects which seats are tried first.
+fn seat_together(layout: Layout, order: [Size], steps: Int, on_loops: OnLoops) -> Whole {
   proved require order.all_distinct(number => number)
   proved require every number in 0..layout.plugs.size { order.has(number) }
 
-  claim if succeeds and result is none { not plans.has_plan(layout) }
-  claim if succeeds and result is some(seats) {
+  claim if result is :impossible { not plans.has_plan(layout) }
+  claim if result is :seated(seats) {
     seats.size == layout.plugs.size and seats.all(seat => seat is not none)
   }
 
-  var search = Search(layout, steps, :ban_all)
+  var search = Search(layout, steps, on_loops)
   search.wanted = order
-  if search.settle(Bans(layout)) { search.seats } else { none }
+  match search.try_wanted() {
+    :seated => :seated(search.seats)
+    :impossible => :impossible
+    :needs_later_copy | :out_of_steps | :too_many_loops => :undecided
+  }
 }
 
-type OnLoops = ban_a_few | ban_all | count
+// What a search does about pieces that plug into each other in a loop.
+type OnLoops =
+  | ban_a_few  // It bans each loop that it meets, and stops if there are too many.
+  | ban_all    // It bans each loop that it meets.
+  | count      // It first looks for an order of the pieces that makes none.
+
+data TooManyLoops {}
 
 type Search {
   layout: read Layout,
@@ -212,8 +230,6 @@ fn Search.new(layout: Layout, steps: Int, on_loops: OnLoops) -> Search {
     steps_left: steps,
   }
 }
-
-fn Search.has_too_many_loops(self) -> Bool { @on_loops is :ban_a_few and @loops_met > max_loops }
 
 // What one branch of the search has ruled out.
 type Bans {
@@ -264,12 +280,16 @@ fn Bans.with_order(self, order: [Position]) -> Bans {
   bans
 }
 
+// What came of trying to seat the wanted plugs.
 type Outcome =
   | seated
   | impossible
-  // That's impossible too, but only what's proved may show that a build is short.
+  // Counting found no order unless a piece may plug into a later copy of its part, which the search
+  // never lets it. Nothing is proved of that count, so this isn't taken to show that the build is
+  // short, as `impossible` is.
   | needs_later_copy
   | out_of_steps
+  | too_many_loops
 
 // Unless the plug is seated, the seats stay as they were.
 fn Search.try_adding(edit self, plug: Size) -> Outcome {
@@ -281,7 +301,7 @@ fn Search.try_adding(edit self, plug: Size) -> Outcome {
 
   (seats, holders) = (copy @seats, copy @holders)
   @wanted.push(plug)
-  outcome = @seat_wanted() catch TooComplex(_) { Outcome.out_of_steps }
+  outcome = @try_wanted()
   if outcome is :seated { return :seated }
 
   _ = @wanted.pop()
@@ -290,20 +310,32 @@ fn Search.try_adding(edit self, plug: Size) -> Outcome {
   outcome
 }
 
-fn Search.try_all(edit self) -> Outcome {
-  proved require @is_consistent()
+fn Search.try_wanted(edit self) -> Outcome {
+  proved require @is_consistent(), @wanted.all_distinct(one => one)
 
-  claim if result is :seated { @seats.size == (old @seats).size }
+  claim if result is :seated { @is_consistent() and @seats.size == (old @seats).size }
+  claim if result is :seated {
+    every one in @wanted { is_seated(@seats, one) }
+  }
+
   claim if result is :impossible { not plans.has_plan(@layout) }
 
-  @wanted = List.filled_by(@layout.plugs.size, number => Size(number))
-  @seat_wanted() catch TooComplex(_) { :out_of_steps }
+  @seat_wanted() catch stop {
+    match stop {
+      OutOfSteps(_) => Outcome.out_of_steps
+      TooManyLoops(_) => Outcome.too_many_loops
+    }
+  }
 }
 
 fn Search.seat_wanted(edit self) -> Outcome {
   proved require @is_consistent(), @wanted.all_distinct(one => one)
 
   claim if succeeds { @is_consistent() and @seats.size == (old @seats).size }
+  claim if succeeds and result is :seated {
+    every one in @wanted { is_seated(@seats, one) }
+  }
+
   claim if succeeds and result is :impossible { not plans.has_plan(@layout) }
 
   bans = Bans(@layout)
@@ -378,7 +410,7 @@ fn Search.ways_out_of_loop(edit self, bans: Bans) -> List<Bans>? {
   looped = @in_wanted_order(try @find_loop())
   if looped.is_empty() { panic("a loop has a piece in it") }
   @loops_met += 1
-  if @has_too_many_loops() { fail TooComplex {} }
+  if @on_loops is :ban_a_few and @loops_met > budget.max_loops { fail TooManyLoops {} }
   if not @can_all_be_fed(bans) { return [] }
   var members = bits.empty()
   for at, piece in looped {
@@ -564,9 +596,4 @@ fn Search.put(edit self, plug: Size, slot: Size) {
   @holders[@group_of(slot)] = plug
 }
 
-fn Search.spend(edit self, steps: Int) { spend(edit @steps_left, steps) }
-
-pub fn spend(edit steps_left: Int, steps: Int) {
-  if steps > steps_left { fail TooComplex {} }
-  steps_left -= steps
-}
+fn Search.spend(edit self, steps: Int) { budget.spend(edit @steps_left, steps) }

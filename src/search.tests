@@ -73,7 +73,7 @@ fn expect_same_as_model(build: [Piece]) {
   _ = links_of(build, placement)
 
   // These builds are too small to be tangled, but counting has to get them right too.
-  counted = seat_tangled(layout.of(build), max_steps)
+  counted = seat_tangled(layout.of(build), budget.max_steps)
   expect counted.seats.map(seat => seat is not none) == needs.map(it => seated.has(it))
 }
 
@@ -240,9 +240,7 @@ test "counting seats the same plugs of chained fans as banning loops does, until
 }
 
 fn is_tangled(numbered: Layout) -> Bool {
-  var search = Search(numbered, max_steps, :ban_a_few)
-  _ = search.add_in_turn(seating_order(numbered))
-  search.has_too_many_loops()
+  seat_in_turn(numbered, budget.max_steps, :ban_a_few).is_tangled
 }
 
 // That's a few milliseconds, so thousands of parts can be tried in such a build.
