@@ -1,17 +1,15 @@
 // Places a build's pieces, and says what went where in the words of their descriptions.
 import json { Json }
+import ./attempts
 import ./bits { Bits, Position }
 import ./budget
 import ./copies
-import ./extras
 import ./layout { Layout, PlugAt, SlotAt }
-import ./leftovers
 import ./numbering
 import ./parts { Label }
 import ./pieces { Piece, PieceId }
 import ./plans { Seat }
 import ./rules
-import ./search
 import ./seating
 import ./shortfalls { Obstacle, Unplaced }
 
@@ -47,9 +45,7 @@ pub fn place(build: [Piece], steps: Int = budget.max_steps) -> Placement {
     assembly_has_plan(build, numbered, connections)
   }
 
-  var seats = extras.recheck(build, numbered, search.seat_plugs(numbered, steps), steps).seats
-  leftovers.seat(numbered, edit seats)
-  describe(build, numbered, seats)
+  describe(build, numbered, attempts.seat_build(build, numbered, steps))
 }
 
 fn describe(build: [Piece], numbered: Layout, seats: [Size?]) -> Placement {

@@ -91,6 +91,6 @@ test "many different splitters are judged, whether or not anything feeds them" {
 }
 
 test "a search that runs out of steps gives no answer" {
-  numbered = layout.of(pieces.of(catalog_of([board, needing("m2"), needing("sata")]), [0, 1, 1, 2]))
-  expect search.seat_plugs(numbered, steps: 20) fails search.TooComplex {}
+  build = pieces.of(catalog_of([board, needing("m2"), needing("sata")]), [0, 1, 1, 2])
+  expect place(build, steps: 20) fails attempts.TooComplex {}
 }

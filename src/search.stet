@@ -1,18 +1,11 @@
-// Finds slots for a build's plugs.
+// One search for slots for a build's plugs. src/attempts.stet says which searches a build gets.
 //
-// The plugs are taken in order, and each is seated if there's any way at all to seat it along with
-// those that already are, which may have to move.
-//
-// That would be bipartite matching, which augmenting paths solve, but for two kinds of clash: a
-// slot may disable another, and pieces mustn't plug into each other in a loop, as two splitters
-// could to make power from nothing. So the search matches plugs to slots regardless, and looks for
-// a clash in the result. If there's one, it tries each way of banning that clash, and matches
-// again. Every proper seating obeys one of those bans, so none is missed.
-//
-// Chained fans can loop in far too many ways to ban them one at a time. So once a build has made
-// many loops, the search starts again, and first finds an order for the pieces by counting.
+// Seating plugs would be bipartite matching, which augmenting paths solve, but for two kinds of
+// clash: a slot may disable another, and pieces mustn't plug into each other in a loop, as two
+// splitters could to make power from nothing. So the search matches plugs to slots regardless, and
+// looks for a clash in the result. If there's one, it tries each way of banning that clash, and
+// matches again. Every proper seating obeys one of those bans, so none is missed.
 import graph { Graph }
-import random
 import ./bits { Bits, Position }
 import ./budget { OutOfSteps }
 import ./layout { Layout }
@@ -21,8 +14,13 @@ import ./plans { Plan, Seat }
 
 part proofs/search
 
-// It couldn't be told whether a build's plugs can all be seated.
-pub data TooComplex {}
+// ## The searches
+
+// What a search does about pieces that plug into each other in a loop.
+pub type OnLoops =
+  | ban_a_few  // It bans each loop that it meets, and stops if there are too many.
+  | ban_all    // It bans each loop that it meets.
+  | count      // It first looks for an order of the pieces that makes none.
 
 pub data Found {
   seats: List<Size?>,            // each plug's slot, or none for one that's left out
@@ -33,50 +31,18 @@ pub data Found {
 
 pub fn Found.is_full(self) -> Bool { @seats.all(seat => seat is not none) }
 
-// It only fails if it can't tell whether the plugs can all be seated.
-pub fn seat_plugs(layout: Layout, steps: Int = budget.max_steps) -> Found {
-  claim if succeeds { result.seats.size == layout.plugs.size }
-  claim if succeeds and plans.has_plan(layout) { result.is_full() }
-
-  var found = seat_in_turn(layout, steps, :ban_a_few)
-  if found.is_tangled { found = seat_tangled(layout, steps) }
-  if found.is_known_short or found.is_full() { return found }
-  Found { seats: find_full_seating(layout, steps) else return found }
-}
-
-fn seat_tangled(layout: Layout, steps: Int) -> Found {
+// Each plug in turn is seated if there's any way at all to seat it along with those that already
+// are, which may have to move.
+pub fn seat_in_turn(layout: Layout, steps: Int, on_loops: OnLoops) -> Found {
   claim result.seats.size == layout.plugs.size
   claim if result.is_known_short { not plans.has_plan(layout) }
 
-  counting_steps = budget.for_counting(steps)
-  whole = seat_together(layout, all_plugs(layout), counting_steps, :count)
-  if whole is :seated(seats) { return Found { seats } }
-
-  var counted = seat_in_turn(layout, counting_steps, :count)
-  if whole is :impossible { counted.is_known_short = true }
-  if counted.given_up.is_empty() and (counted.is_known_short or counted.is_full()) {
-    return counted
-  }
-
-  // Counting can mislead where slots disable others or take several connectors. The better answer
-  // is the one that seats the first plug on which they differ.
-  banned = seat_in_turn(layout, steps, :ban_all)
-  order = seating_order(layout)
-  is_known_short = counted.is_known_short or banned.is_known_short
-  best = if counted.are_seated(order) > banned.are_seated(order) { counted } else { banned }
-  Found { ..best, is_known_short }
+  var search = Search(layout, steps, on_loops)
+  search.add_in_turn(seating_order(layout))
 }
 
-fn Found.are_seated(self, plugs: [Size]) -> List<Bool> { plugs.map(it => @seats[it] is not none) }
-
-// Whether a short search shows that the plugs can't all be seated.
-pub fn is_plainly_short(layout: Layout, steps: Int) -> Bool {
-  claim if result { not plans.has_plan(layout) }
-
-  seat_together(layout, all_plugs(layout), budget.for_quick_look(steps), :count) is :impossible
-}
-
-// The plugs that have seats may move, but aren't left out.
+// The same, by counting, and starting from these seats. The plugs that have one may move, but
+// aren't left out.
 pub fn seat_rest(layout: Layout, seats: [Size?], steps: Int) -> Found {
   claim result.seats.size == layout.plugs.size
 
@@ -92,13 +58,69 @@ pub fn seat_rest(layout: Layout, seats: [Size?], steps: Int) -> Found {
   search.add_in_turn(seating_order(layout).filter(plug => seats[plug] is none))
 }
 
-fn seat_in_turn(layout: Layout, steps: Int, on_loops: OnLoops) -> Found {
-  claim result.seats.size == layout.plugs.size
-  claim if result.is_known_short { not plans.has_plan(layout) }
+// What came of trying to seat all of a build's plugs together.
+pub type Whole = seated(List<Size?>) | impossible | undecided
+
+// It leaves no plug out. `order` has them all, and only affects which seats are tried first.
+pub fn seat_together(layout: Layout, order: [Size], steps: Int, on_loops: OnLoops) -> Whole {
+  proved require order.all_distinct(number => number)
+  proved require every number in 0..layout.plugs.size { order.has(number) }
+
+  claim if result is :impossible { not plans.has_plan(layout) }
+  claim if result is :seated(seats) {
+    seats.size == layout.plugs.size and seats.all(seat => seat is not none)
+  }
 
   var search = Search(layout, steps, on_loops)
-  search.add_in_turn(seating_order(layout))
+  search.wanted = order
+  match search.try_wanted() {
+    :seated => :seated(search.seats)
+    :impossible => :impossible
+    :needs_later_copy | :out_of_steps | :too_many_loops => :undecided
+  }
 }
+
+// Where slots are short, a splitter has to get one before the parts that could plug into it, or it
+// would be the one that's left out. So first come the plugs whose pieces offer the same connector,
+// and then those whose pieces have any slot.
+pub fn seating_order(layout: Layout) -> List<Size> {
+  claim result.all_distinct(number => number)
+
+  var hosts = bits.empty()
+  for slot in layout.slots { hosts.add(slot.piece) }
+  all_plugs(layout).sorted_by(number => {
+    plug = layout.plugs[number]
+    (not layout.offering[plug.connector].has(plug.piece), not hosts.has(plug.piece))
+  })
+}
+
+pub fn all_plugs(layout: Layout) -> List<Size> {
+  List.filled_by(layout.plugs.size, number => Size(number))
+}
+
+// ## Trying a set of plugs
+
+type Search {
+  layout: read Layout,
+  on_loops: OnLoops,
+  wanted: List<Size> = [],  // the plugs that have to be seated
+  seats: List<Size?>,       // each plug's slot
+  holders: List<Size?>,     // for each group of slots, the plug that it serves
+  steps_left: Int,
+  loops_met: Int = 0,
+}
+
+fn Search.new(layout: Layout, steps: Int, on_loops: OnLoops) -> Search {
+  Search {
+    layout,
+    on_loops,
+    seats: List.filled(layout.plugs.size, none),
+    holders: List.filled(layout.slots.size, none),
+    steps_left: steps,
+  }
+}
+
+fn Search.spend(edit self, steps: Int) { budget.spend(edit @steps_left, steps) }
 
 fn Search.add_in_turn(edit self, order: [Size]) -> Found {
   proved require @is_consistent(), @wanted.all_distinct(one => one)
@@ -132,152 +154,6 @@ fn Search.add_in_turn(edit self, order: [Size]) -> Found {
   }
 
   Found { seats: @seats, given_up, is_known_short }
-}
-
-// Where slots are short, a splitter has to get one before the parts that could plug into it, or it
-// would be the one that's left out. So first come the plugs whose pieces offer the same connector,
-// and then those whose pieces have any slot.
-fn seating_order(layout: Layout) -> List<Size> {
-  claim result.all_distinct(number => number)
-
-  var hosts = bits.empty()
-  for slot in layout.slots { hosts.add(slot.piece) }
-  all_plugs(layout).sorted_by(number => {
-    plug = layout.plugs[number]
-    (not layout.offering[plug.connector].has(plug.piece), not hosts.has(plug.piece))
-  })
-}
-
-// It's none if that can't be done. A whole build can be far easier to decide than some of its plugs
-// are, as when it has chains of fans and nothing to feed them.
-fn find_full_seating(layout: Layout, steps: Int) -> List<Size?>? {
-  claim if succeeds and result is none { not plans.has_plan(layout) }
-  claim if succeeds and result is some(seats) {
-    seats.size == layout.plugs.size and seats.all(seat => seat is not none)
-  }
-
-  // One bad choice early on can take any number of steps to undo, so many short tries in different
-  // orders find far more than one long try. The seed is fixed, so a build always gets the same
-  // ones.
-  var rng = random.new(0)
-  for _ in 0..budget.shuffled_tries {
-    var order = all_plugs(layout)
-    rng.shuffle(edit order)
-    match seat_together(layout, order, budget.for_shuffled_try(steps), :ban_all) {
-      :seated(seats) => return seats
-      :impossible => return none
-      :undecided => {}
-    }
-  }
-
-  match seat_together(layout, all_plugs(layout), steps, :ban_all) {
-    :seated(seats) => seats
-    :impossible => none
-    :undecided => fail TooComplex {}
-  }
-}
-
-fn all_plugs(layout: Layout) -> List<Size> {
-  List.filled_by(layout.plugs.size, number => Size(number))
-}
-
-// What came of trying to seat all of a build's plugs together.
-type Whole = seated(List<Size?>) | impossible | undecided
-
-// It leaves no plug out. `order` has them all, and only affects which seats are tried first.
-fn seat_together(layout: Layout, order: [Size], steps: Int, on_loops: OnLoops) -> Whole {
-  proved require order.all_distinct(number => number)
-  proved require every number in 0..layout.plugs.size { order.has(number) }
-
-  claim if result is :impossible { not plans.has_plan(layout) }
-  claim if result is :seated(seats) {
-    seats.size == layout.plugs.size and seats.all(seat => seat is not none)
-  }
-
-  var search = Search(layout, steps, on_loops)
-  search.wanted = order
-  match search.try_wanted() {
-    :seated => :seated(search.seats)
-    :impossible => :impossible
-    :needs_later_copy | :out_of_steps | :too_many_loops => :undecided
-  }
-}
-
-// What a search does about pieces that plug into each other in a loop.
-type OnLoops =
-  | ban_a_few  // It bans each loop that it meets, and stops if there are too many.
-  | ban_all    // It bans each loop that it meets.
-  | count      // It first looks for an order of the pieces that makes none.
-
-data TooManyLoops {}
-
-type Search {
-  layout: read Layout,
-  on_loops: OnLoops,
-  wanted: List<Size> = [],  // the plugs that have to be seated
-  seats: List<Size?>,       // each plug's slot
-  holders: List<Size?>,     // for each group of slots, the plug that it serves
-  steps_left: Int,
-  loops_met: Int = 0,
-}
-
-fn Search.new(layout: Layout, steps: Int, on_loops: OnLoops) -> Search {
-  Search {
-    layout,
-    on_loops,
-    seats: List.filled(layout.plugs.size, none),
-    holders: List.filled(layout.slots.size, none),
-    steps_left: steps,
-  }
-}
-
-// What one branch of the search has ruled out.
-type Bans {
-  slots: List<Bits>,  // for each piece, its slots that can't be used
-  hosts: List<Bits>,  // for each piece, those that it can't plug into
-}
-
-fn Bans.new(layout: Layout) -> Bans {
-  Bans { slots: List.filled(layout.piece_count, bits.empty()), hosts: layout.barred_hosts }
-}
-
-fn Bans.with_slots(self, piece: Size, slots: Bits) -> Bans {
-  claim result.hosts == @hosts
-  claim every at: Int {
-    every index: Position {
-      plans.is_among(result.slots, at, index)
-        == (plans.is_among(@slots, at, index) or (at == piece and slots.has(index)))
-    }
-  }
-
-  var bans = self
-  bans.slots[piece].add_all(slots)
-  bans
-}
-
-fn Bans.with_hosts(self, piece: Size, hosts: Bits) -> Bans {
-  claim result.slots == @slots
-  claim every at: Int {
-    every host: Position {
-      plans.is_among(result.hosts, at, host)
-        == (plans.is_among(@hosts, at, host) or (at == piece and hosts.has(host)))
-    }
-  }
-
-  var bans = self
-  bans.hosts[piece].add_all(hosts)
-  bans
-}
-
-// None of these pieces can plug into one that comes later.
-fn Bans.with_order(self, order: [Position]) -> Bans {
-  var bans = self, later = bits.empty()
-  for piece in reverse order {
-    bans.hosts[piece].add_all(later)
-    later.add(piece)
-  }
-
-  bans
 }
 
 // What came of trying to seat the wanted plugs.
@@ -352,6 +228,57 @@ fn Search.seat_wanted(edit self) -> Outcome {
   if @settle(bans) { :seated } else { :impossible }
 }
 
+// ## Banning clashes
+
+// What one branch of the search has ruled out.
+type Bans {
+  slots: List<Bits>,  // for each piece, its slots that can't be used
+  hosts: List<Bits>,  // for each piece, those that it can't plug into
+}
+
+fn Bans.new(layout: Layout) -> Bans {
+  Bans { slots: List.filled(layout.piece_count, bits.empty()), hosts: layout.barred_hosts }
+}
+
+fn Bans.with_slots(self, piece: Size, slots: Bits) -> Bans {
+  claim result.hosts == @hosts
+  claim every at: Int {
+    every index: Position {
+      plans.is_among(result.slots, at, index)
+        == (plans.is_among(@slots, at, index) or (at == piece and slots.has(index)))
+    }
+  }
+
+  var bans = self
+  bans.slots[piece].add_all(slots)
+  bans
+}
+
+fn Bans.with_hosts(self, piece: Size, hosts: Bits) -> Bans {
+  claim result.slots == @slots
+  claim every at: Int {
+    every host: Position {
+      plans.is_among(result.hosts, at, host)
+        == (plans.is_among(@hosts, at, host) or (at == piece and hosts.has(host)))
+    }
+  }
+
+  var bans = self
+  bans.hosts[piece].add_all(hosts)
+  bans
+}
+
+// None of these pieces can plug into one that comes later.
+fn Bans.with_order(self, order: [Position]) -> Bans {
+  var bans = self, later = bits.empty()
+  for piece in reverse order {
+    bans.hosts[piece].add_all(later)
+    later.add(piece)
+  }
+
+  bans
+}
+
 // Seats all of the wanted plugs with no clash, or returns false if `bans` leave no way to.
 // allow(may-not-terminate): each level bans another slot or host, and a build has only so many.
 fn Search.settle(edit self, bans: Bans) -> Bool {
@@ -402,6 +329,8 @@ fn Search.ways_out_of_rivalry(self, bans: Bans) -> List<Bans>? {
 
   [unused, alone]
 }
+
+data TooManyLoops {}
 
 // If some pieces form a loop, then one of them has to plug into none of the others.
 fn Search.ways_out_of_loop(edit self, bans: Bans) -> List<Bans>? {
@@ -483,6 +412,8 @@ fn Search.find_loop(self) -> List<Size>? {
   _ = plugged_into.reverse_toposort() catch cycle { return cycle.nodes.map(piece => Size(piece)) }
   none
 }
+
+// ## Matching
 
 // Gives each wanted plug its own group of slots, within the bans. Those that already have one start
 // there.
@@ -595,5 +526,3 @@ fn Search.put(edit self, plug: Size, slot: Size) {
   @seats[plug] = slot
   @holders[@group_of(slot)] = plug
 }
-
-fn Search.spend(edit self, steps: Int) { budget.spend(edit @steps_left, steps) }

@@ -1,11 +1,11 @@
 // Judges a whole build.
 import json { Json }
 import ./amounts
+import ./attempts { TooComplex }
 import ./inspection
 import ./pieces { Catalog, PartIds, Piece }
 import ./placing { Connection, DisabledSlot }
 import ./rules
-import ./search { TooComplex }
 import ./shortfalls { Shortfall }
 
 pub data Verdict is Json {

@@ -7,7 +7,7 @@ import ./bits { Bits, Position }
 import ./layout { Layout }
 import ./seating
 
-pub fn seat(layout: Layout, edit seats: List<Size?>) {
+pub fn fill(layout: Layout, edit seats: List<Size?>) {
   proved require seats.size == layout.plugs.size
 
   claim seats.size == layout.plugs.size

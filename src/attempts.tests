@@ -1,4 +1,6 @@
-// Compares the search with a model that tries every slot for every plug.
+// Places random builds. Small ones are compared with a model that tries every slot for every plug.
+// Larger ones are known to fit or to fall short, or are used to compare one search with another.
+// The last tests add a part that has no slots, and check what's said about a placement.
 import random { Rng }
 import ./inspection
 import ./parts { Label, Part, Plug, Slot }
@@ -6,6 +8,8 @@ import ./pieces { Catalog, Piece, PieceId, max_pieces }
 import ./placing { DisabledSlot, Placement }
 import ./samples { Shape }
 import ./shortfalls { Obstacle, Unplaced }
+
+// ## Builds that are small enough for the model
 
 data Need { piece: PieceId, plug: Plug }
 data Link { piece: PieceId, host: PieceId, slot: Slot }
@@ -221,7 +225,8 @@ test "accessories that have been put together on a board are always found to fit
 }
 
 fn first_to_differ(numbered: Layout, one: Found, other: Found) -> Size? {
-  seating_order(numbered).first_where(it => (one.seats[it] is none) != (other.seats[it] is none))
+  search.seating_order(numbered)
+    .first_where(it => (one.seats[it] is none) != (other.seats[it] is none))
 }
 
 test "counting seats the same plugs of chained fans as banning loops does, until that gives up" {
@@ -229,7 +234,7 @@ test "counting seats the same plugs of chained fans as banning loops does, until
   var rng = random.new(14), rescued = 0, short = 0
   for _ in 0..1500 {
     numbered = layout.of(samples.random_fan_build(edit rng, most_fans: 16))
-    banned = seat_in_turn(numbered, 100_000, :ban_all)
+    banned = search.seat_in_turn(numbered, 100_000, :ban_all)
     counted = seat_tangled(numbered, 1_000_000)
     if not counted.is_full() { short += 1 }
     expect banned.given_up.has(first_to_differ(numbered, counted, banned) else continue)
@@ -240,7 +245,7 @@ test "counting seats the same plugs of chained fans as banning loops does, until
 }
 
 fn is_tangled(numbered: Layout) -> Bool {
-  seat_in_turn(numbered, budget.max_steps, :ban_a_few).is_tangled
+  search.seat_in_turn(numbered, budget.max_steps, :ban_a_few).is_tangled
 }
 
 // That's a few milliseconds, so thousands of parts can be tried in such a build.
@@ -264,7 +269,7 @@ test "no build gets a worse answer than banning each loop would give it" {
     build =
       pieces.of(samples.random_catalog(edit rng, shape), samples.random_build(edit rng, shape))
     numbered = layout.of(build)
-    banned = seat_in_turn(numbered, 100_000, :ban_all)
+    banned = search.seat_in_turn(numbered, 100_000, :ban_all)
     if not banned.is_known_short and not banned.is_full() { continue }
     expect placing.place(build, steps: 100_000).unplaced.is_empty() == banned.is_full()
     found = seat_plugs(numbered, steps: 100_000)
