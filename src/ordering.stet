@@ -4,6 +4,10 @@
 // This only counts slots. It overlooks that one may disable another, or be counted for two
 // connectors. So if there's no order, the plugs can't all be seated, but one that's found still has
 // to be tried.
+//
+// The proof of a verdict rests on all of this file, since finding no order shows that a build is
+// short. It lets a piece plug into any copy of its part. src/later_copies.stet has a stricter
+// count, on which no proof rests.
 import ./bits { Bits, Position }
 import ./budget
 import ./layout { Layout }
@@ -11,38 +15,42 @@ import ./plans { Plan, Seat }
 
 part proofs/ordering
 
-// A piece never plugs into a later copy of its part. That only matters where the two have different
-// plugs to seat, and heeding it takes longer.
-pub type Copies = ignored | heeded
-
 // Returns the pieces whose order matters, or none if no order leaves a slot for each of the plugs.
-pub fn find(
-  layout: Layout,
-  plugs: [Size],
-  copies: Copies,
-  edit steps_left: Int,
-) -> List<Position>? {
+pub fn find(layout: Layout, plugs: [Size], edit steps_left: Int) -> List<Position>? {
   proved require plugs.all_distinct(number => number)
 
-  claim if succeeds and result is none and copies is :ignored { not plans.has_plan(layout) }
+  claim if succeeds and result is none { not plans.has_plan(layout) }
+
+  count = Count(layout, plugs, edit steps_left)
+  start = count.start()
+  prove every plan: Plan {
+    if plans.is_plan(layout, plan) { can_finish(layout, count.plugs, start.waiting) }
+  } by {
+    plan_can_finish(layout, count.plugs, plan, start.waiting)
+  }
+
+  var dead_ends = Set<Bits>()
+  count.with_plugs(try count.finish(start, edit dead_ends, edit steps_left))
+}
+
+// ## Counting
+
+// The plugs that are counted, and a tally for each piece.
+pub type Count { layout: read Layout, plugs: List<Size>, pub readonly tallies: List<Tally> }
+
+// All that matters about a piece, so two with the same tally can trade places.
+pub data Tally {
+  needs: List<Int>,  // for each connector, its plugs
+  gives: List<Int>,  // for each connector, its slots
+}
+
+pub fn Count.new(layout: Layout, plugs: [Size], edit steps_left: Int) -> Count {
+  proved require plugs.all_distinct(number => number)
 
   budget.spend(edit steps_left, layout.accepting.sum(slots => slots.size + layout.piece_count))
   counted = plugs_of_hosts(layout, plugs)
-  var ordering = Ordering(layout, counted)
-  start = ordering.start()
-  if copies is :heeded {
-    ordering.bar_later_copies()
-    if ordering.is_stuck_on_one_connector(start, edit steps_left) { return none }
-  }
-
-  prove every plan: Plan {
-    if plans.is_plan(layout, plan) { can_finish(layout, counted, start.waiting) }
-  } by {
-    plan_can_finish(layout, counted, plan, start.waiting)
-  }
-
-  order = try ordering.finish(start, edit steps_left)
-  order.filter(piece => ordering.tallies[piece].needs.any(count => count > 0))
+  tallies = tallies_of(layout, counted)
+  Count { layout, plugs: counted, tallies }
 }
 
 // A piece that none of the plugs can go into may as well come last, so its own aren't counted.
@@ -57,14 +65,6 @@ fn plugs_of_hosts(layout: Layout, plugs: [Size]) -> List<Size> {
   }
 
   plugs.filter(number => hosts.has(layout.plugs[number].piece))
-}
-
-// All that matters about a piece, so two with the same tally can trade places.
-type Tally {
-  needs: List<Int>,                    // for each connector, its plugs
-  gives: List<Int>,                    // for each connector, its slots
-  barred_guests: Bits = bits.empty(),  // the pieces that can't plug into it
-  barred_hosts: Bits = bits.empty(),   // those that it can't plug into
 }
 
 fn tallies_of(layout: Layout, plugs: [Size]) -> List<Tally> {
@@ -107,50 +107,19 @@ fn tallies_of(layout: Layout, plugs: [Size]) -> List<Tally> {
   tallies
 }
 
-// A free slot that some of the waiting pieces can't use.
-type Reserved { connector: Size, barred_guests: Bits }
-
-fn Reserved.is_open_to(self, piece: Position, connector: Size) -> Bool {
-  @connector == connector and not @barred_guests.has(piece)
+// Those of the pieces that have a plug that's counted.
+pub fn Count.with_plugs(self, pieces: [Position]) -> List<Position> {
+  pieces.filter(piece => @tallies[piece].needs.any(count => count > 0))
 }
 
 // A build that's partly put together.
-type Stage {
-  waiting: Bits,                  // the pieces that aren't in yet
-  spare: List<Int>,               // for each connector, the free slots on those that are
-  unmet: List<Int>,               // for each connector, the plugs on those that aren't
-  reserved: List<Reserved> = [],  // These are among the spare ones.
+pub data Stage {
+  waiting: Bits,     // the pieces that aren't in yet
+  spare: List<Int>,  // for each connector, the free slots on those that are
+  unmet: List<Int>,  // for each connector, the plugs on those that aren't
 }
 
-fn Stage.has_room_for(self, piece: Position, tally: Tally) -> Bool {
-  for connector, count in tally.needs {
-    if count == 0 { continue }
-    barred = @reserved.count(it => it.connector == connector and it.barred_guests.has(piece))
-    if count > @spare[connector] - barred { return false }
-  }
-
-  true
-}
-
-// There's already a slot for every waiting plug with this connector, whichever ones they take.
-fn Stage.has_plenty(self, connector: Size) -> Bool {
-  @spare[connector] - @reserved.count(it => it.connector == connector) >= @unmet[connector]
-}
-
-type Ordering {
-  layout: read Layout,
-  plugs: [Size],
-  tallies: List<Tally>,
-  shut_out: List<Bits>,  // for each connector, the pieces that need it and can't use all its slots
-  dead_ends: Set<Stage> = Set(),
-}
-
-fn Ordering.new(layout: Layout, plugs: [Size]) -> Ordering {
-  shut_out = List.filled(layout.accepting.size, bits.empty())
-  Ordering { layout, plugs, tallies: tallies_of(layout, plugs), shut_out }
-}
-
-fn Ordering.start(self) -> Stage {
+pub fn Count.start(self) -> Stage {
   claim @is_at(result) and result.waiting == bits.below(@layout.piece_count)
 
   var unmet = List.filled(@layout.accepting.size, 0)
@@ -163,86 +132,79 @@ fn Ordering.start(self) -> Stage {
   Stage { waiting: bits.below(@layout.piece_count), spare: List.filled(unmet.size, 0), unmet }
 }
 
-// Neighbors with the same plugs to seat need no bar, since the earlier is always put in first.
-fn Ordering.bar_later_copies(edit self) {
-  for piece, barred in @layout.barred_hosts {
-    var is_alike = true
-    for host in piece + 1..@tallies.size {
-      is_alike = is_alike and @tallies[host].needs == @tallies[piece].needs
-      if is_alike or not barred.has(host) { continue }
-      @tallies[piece].barred_hosts.add(host)
-      @tallies[host].barred_guests.add(piece)
-      for connector, count in @tallies[piece].needs {
-        if count > 0 and @tallies[host].gives[connector] > 0 { @shut_out[connector].add(piece) }
-      }
-    }
+// The stage that comes of putting the piece in.
+pub fn Count.after(self, stage: Stage, piece: Position) -> Stage {
+  claim result.waiting == stage.waiting.except(piece)
+  claim if @is_right() and @is_at(stage) and stage.waiting.has(piece) { @is_at(result) }
+
+  tally = @tallies[piece]
+  if piece < @layout.piece_count and stage.waiting.has(piece) {
+    proof counts_grow(@layout, @plugs, stage.waiting, piece)
+  }
+
+  Stage {
+    waiting: stage.waiting.except(piece),
+    spare: List.filled_by(
+      tally.needs.size,
+      at => stage.spare[at] + tally.gives[at] - tally.needs[at],
+    ),
+    unmet: List.filled_by(tally.needs.size, at => stage.unmet[at] - tally.needs[at]),
   }
 }
 
-// If the bars on one connector leave no order, that's far quicker to find with the others lifted.
-fn Ordering.is_stuck_on_one_connector(self, start: Stage, edit steps_left: Int) -> Bool {
-  for connector, barred in @shut_out {
-    if barred.is_empty() { continue }
-    var eased = Ordering { ..self, shut_out: List.filled(@shut_out.size, bits.empty()) }
-    eased.shut_out[connector] = barred
-    if eased.finish(start, edit steps_left) is none { return true }
-  }
+// ## Looking for an order
 
-  false
-}
-
-// Returns an order for the waiting pieces.
+// Returns an order for the waiting pieces. `dead_ends` has the sets of them that have none.
 // allow(may-not-terminate): each level has one piece fewer waiting.
-fn Ordering.finish(edit self, stage: Stage, edit steps_left: Int) -> List<Position>? {
-  claim if succeeds and result is none and (old self).is_plain() and (old self).is_at(stage) {
-    @is_plain() and not can_finish(@layout, @plugs, stage.waiting)
+fn Count.finish(
+  self,
+  stage: Stage,
+  edit dead_ends: Set<Bits>,
+  edit steps_left: Int,
+) -> List<Position>? {
+  proved require @is_right(), @is_at(stage), @are_dead_ends(dead_ends)
+
+  claim if succeeds and result is none {
+    @are_dead_ends(dead_ends) and not can_finish(@layout, @plugs, stage.waiting)
   }
 
   if stage.waiting.is_empty() { return [] }
-  budget.spend(edit steps_left, @tallies.size * (stage.spare.size + stage.reserved.size + 1))
-  if @dead_ends.has(stage) { return none }
-  spec is_plain = @is_plain() and @is_at(stage)
+  budget.spend(edit steps_left, @tallies.size * (stage.spare.size + 1))
+  if dead_ends.has(stage.waiting) { return none }
   choices = @choices(stage)
   for at, piece in choices {
-    invariant if is_plain {
-      @is_plain() and every tried in choices[..at] {
-        not can_finish(@layout, @plugs, stage.waiting.except(tried))
-      }
+    invariant @are_dead_ends(dead_ends)
+    invariant every tried in choices[..at] {
+      not can_finish(@layout, @plugs, stage.waiting.except(tried))
     }
 
-    for way, left in ways_to_plug_in(piece, @tallies[piece], stage.reserved, edit steps_left) {
-      invariant if is_plain {
-        @is_plain() and (way == 0 or not can_finish(@layout, @plugs, stage.waiting.except(piece)))
-      }
-
-      var order = @finish(@after(stage, piece, left), edit steps_left) else continue
-      order.insert(0, piece)
-      return order
-    }
+    var order = @finish(@after(stage, piece), edit dead_ends, edit steps_left) else continue
+    order.insert(0, piece)
+    return order
   }
 
-  @dead_ends.add(stage)
+  dead_ends.add(stage.waiting)
   none
 }
 
 // The pieces that are worth trying next. Of those that are alike, that's only the first.
-fn Ordering.choices(self, stage: Stage) -> List<Position> {
+fn Count.choices(self, stage: Stage) -> List<Position> {
+  proved require @is_right(), @is_at(stage)
+
   claim every piece in result { piece < @tallies.size and stage.waiting.has(piece) }
-  claim if @is_plain() and @is_at(stage) { lose_no_order(@layout, @plugs, stage.waiting, result) }
+  claim lose_no_order(@layout, @plugs, stage.waiting, result)
 
   var choices = List<Position>()
   for piece, tally in @tallies {
     invariant every it in choices { it < @tallies.size and stage.waiting.has(it) }
-    invariant if @is_plain() and @is_at(stage) {
-      every other: Position {
-        if other < piece and can_go_next(@layout, @plugs, stage.waiting, other) {
-          any it in choices { are_alike(@layout, @plugs, it, other) }
-        }
+    invariant every other: Position {
+      if other < piece and can_go_next(@layout, @plugs, stage.waiting, other) {
+        any it in choices { are_alike(@layout, @plugs, it, other) }
       }
     }
 
-    if not stage.waiting.has(piece) or not stage.has_room_for(piece, tally) { continue }
-    if @is_harmless(stage, tally) {
+    if not stage.waiting.has(piece) or not stage.has_room_for(tally) { continue }
+    if stage.loses_nothing_by(tally) {
       proof harmless_can_go_first(@layout, @plugs, stage.waiting, piece)
       return [piece]
     }
@@ -254,83 +216,20 @@ fn Ordering.choices(self, stage: Stage) -> List<Position> {
   choices
 }
 
-// Putting it in now can't keep another piece out, since each slot that it takes is either made up
-// for or won't be missed.
-fn Ordering.is_harmless(self, stage: Stage, tally: Tally) -> Bool {
+fn Stage.has_room_for(self, tally: Tally) -> Bool {
   for connector, count in tally.needs {
-    if count == 0 or stage.has_plenty(connector) { continue }
-
-    // While slots differ in who can use them, a piece may be needed later to trade one for another.
-    if count > tally.gives[connector] or @shut_out[connector].overlaps(stage.waiting) {
-      return false
-    }
+    if count > 0 and count > @spare[connector] { return false }
   }
 
   true
 }
 
-// Each way is the reserved slots that it leaves. A plug takes one of those if it can, since any
-// other is at least as useful to the pieces that follow.
-fn ways_to_plug_in(
-  piece: Position,
-  tally: Tally,
-  reserved: List<Reserved>,
-  edit steps_left: Int,
-) -> List<List<Reserved>> {
-  claim if succeeds and reserved.is_empty() { result.size == 1 and result[0].is_empty() }
-
-  var ways: List<List<Reserved>> = [reserved]
-  if reserved.is_empty() { return ways }
+// Putting the piece in now can't keep another out, since each slot that it takes is either made up
+// for or won't be missed.
+fn Stage.loses_nothing_by(self, tally: Tally) -> Bool {
   for connector, count in tally.needs {
-    for _ in 0..count {
-      var next = Set<List<Reserved>>()
-      for way in ways {
-        open = Set.of(way.filter(it => it.is_open_to(piece, connector)))
-        budget.spend(edit steps_left, way.size * (open.size + 1))
-        if open.is_empty() { next.add(way) }
-        for taken in open {
-          at = way.find(taken) else panic("it came from that list")
-          next.add(way[..at] + way[at + 1..])
-        }
-      }
-
-      ways = next.keys()
-    }
+    if count > tally.gives[connector] and @spare[connector] < @unmet[connector] { return false }
   }
 
-  ways
-}
-
-// `left` is the reserved slots that the piece didn't take.
-fn Ordering.after(self, stage: Stage, piece: Position, left: [Reserved]) -> Stage {
-  claim result.waiting == stage.waiting.except(piece)
-  claim if @is_plain() and @is_at(stage) and stage.waiting.has(piece) and left.is_empty() {
-    @is_at(result)
-  }
-
-  tally = @tallies[piece]
-  waiting = stage.waiting.except(piece)
-  if piece < @layout.piece_count and stage.waiting.has(piece) {
-    proof counts_grow(@layout, @plugs, stage.waiting, piece)
-  }
-
-  var reserved = left.filter_map(it => reserve(it.connector, it.barred_guests.among(waiting)))
-  for connector, count in tally.gives {
-    barred = tally.barred_guests.among(@shut_out[connector]).among(waiting)
-    if reserve(connector, barred) is some(slot) { reserved.grow_by(count, slot) }
-  }
-
-  Stage {
-    waiting,
-    spare: List.filled_by(
-      tally.needs.size,
-      at => stage.spare[at] + tally.gives[at] - tally.needs[at],
-    ),
-    unmet: List.filled_by(tally.needs.size, at => stage.unmet[at] - tally.needs[at]),
-    reserved,
-  }
-}
-
-fn reserve(connector: Size, barred_guests: Bits) -> Reserved? {
-  if barred_guests.is_empty() { none } else { Reserved { connector, barred_guests } }
+  true
 }

@@ -8,6 +8,7 @@
 import graph { Graph }
 import ./bits { Bits, Position }
 import ./budget { OutOfSteps }
+import ./later_copies
 import ./layout { Layout }
 import ./ordering
 import ./plans { Plan, Seat }
@@ -160,9 +161,9 @@ fn Search.add_in_turn(edit self, order: [Size]) -> Found {
 type Outcome =
   | seated
   | impossible
-  // Counting found no order unless a piece may plug into a later copy of its part, which the search
-  // never lets it. Nothing is proved of that count, so this isn't taken to show that the build is
-  // short, as `impossible` is.
+  // The only orders plug a piece into a later copy of its part, which the search never does. So the
+  // plug is left out. But src/later_copies.stet isn't proved, so unlike `impossible`, this doesn't
+  // count as showing that the build is short.
   | needs_later_copy
   | out_of_steps
   | too_many_loops
@@ -219,10 +220,11 @@ fn Search.seat_wanted(edit self) -> Outcome {
     @spend(@seats.size + @layout.piece_count)
     if not @match_wanted(bans) { return :impossible }
     if @ways_out_of_rivalry(bans) is none and @find_loop() is none { return :seated }
-    rough = ordering.find(@layout, @wanted, :ignored, edit @steps_left) else return :impossible
-    if @settle(bans.with_order(rough)) { return :seated }
-    exact = ordering.find(@layout, @wanted, :heeded, edit @steps_left) else return :needs_later_copy
-    if @settle(bans.with_order(exact)) { return :seated }
+    plain = ordering.find(@layout, @wanted, edit @steps_left) else return :impossible
+    if @settle(bans.with_order(plain)) { return :seated }
+    strict =
+      later_copies.find_order(@layout, @wanted, edit @steps_left) else return :needs_later_copy
+    if @settle(bans.with_order(strict)) { return :seated }
   }
 
   if @settle(bans) { :seated } else { :impossible }

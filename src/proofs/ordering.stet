@@ -267,16 +267,14 @@ spec fn are_tallies(layout: Layout, plugs: [Size], tallies: [Tally]) -> Bool {
   }
 }
 
-// It ignores copies, and what it knows is true.
-spec fn Ordering.is_plain(self) -> Bool {
-  are_tallies(@layout, @plugs, @tallies)
-    and @shut_out.all(pieces => pieces.is_empty())
-    and every stage in @dead_ends { not can_finish(@layout, @plugs, stage.waiting) }
+spec fn Count.is_right(self) -> Bool { are_tallies(@layout, @plugs, @tallies) }
+
+spec fn Count.are_dead_ends(self, sets: Set<Bits>) -> Bool {
+  every waiting in sets { not can_finish(@layout, @plugs, waiting) }
 }
 
-spec fn Ordering.is_at(self, stage: Stage) -> Bool {
-  stage.reserved.is_empty()
-    and stage.spare.size == @layout.accepting.size
+spec fn Count.is_at(self, stage: Stage) -> Bool {
+  stage.spare.size == @layout.accepting.size
     and stage.unmet.size == @layout.accepting.size
     and every connector in 0..@layout.accepting.size {
       met = demand(@layout, @plugs, stage.waiting, connector)
