@@ -15,9 +15,9 @@ import ./budget
 import ./free_slots
 import ./layout { Layout, PlugAt }
 import ./pieces { Piece }
-import ./plans
+import ./proofs/plans
 import ./search { Found }
-import ./seating
+import ./proofs/seating
 
 // It couldn't be told whether the plugs can all be seated.
 pub data TooComplex {}

@@ -5,7 +5,7 @@
 // longer alike, and a plug could be called `circular` beside a slot that's free and makes no loop.
 import ./bits { Bits, Position }
 import ./layout { Layout }
-import ./seating
+import ./proofs/seating
 
 pub fn fill(layout: Layout, edit seats: List<Size?>) {
   proved require seats.size == layout.plugs.size

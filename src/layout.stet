@@ -1,9 +1,9 @@
 // Numbers a build's plugs and slots, so that the search can work without comparing names.
 import ./bits { Bits, Position }
 import ./parts { Label, Slots }
-import ./numbering
+import ./proofs/numbering
 import ./pieces { Piece }
-import ./seating
+import ./proofs/seating
 
 // In both, `piece` is a position in the build, and `index` is one in that part's description.
 pub data PlugAt { piece: Position, index: Size, connector: Size }

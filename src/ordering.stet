@@ -11,7 +11,7 @@
 import ./bits { Bits, Position }
 import ./budget
 import ./layout { Layout }
-import ./plans { Plan, Seat }
+import ./proofs/plans { Plan, Seat }
 
 part proofs/ordering
 

@@ -3,14 +3,14 @@ import json { Json }
 import ./attempts
 import ./bits { Bits, Position }
 import ./budget
-import ./copies
+import ./proofs/copies
 import ./layout { Layout, PlugAt, SlotAt }
-import ./numbering
+import ./proofs/numbering
 import ./parts { Label }
 import ./pieces { Piece, PieceId }
-import ./plans { Seat }
+import ./proofs/plans { Seat }
 import ./rules
-import ./seating
+import ./proofs/seating
 import ./shortfalls { Obstacle, Unplaced }
 
 part proofs/placing, proofs/describing

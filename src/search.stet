@@ -11,7 +11,7 @@ import ./budget { OutOfSteps }
 import ./later_copies
 import ./layout { Layout }
 import ./ordering
-import ./plans { Plan, Seat }
+import ./proofs/plans { Plan, Seat }
 
 part proofs/search
 

@@ -2,8 +2,8 @@
 //
 // A plan is any proper way to seat all of a layout's plugs, whether or not the search would find
 // it. The search is proved never to rule one out.
-import ./bits { Bits, Position }
-import ./layout { Layout, SlotAt }
+import ../bits { Bits, Position }
+import ../layout { Layout, SlotAt }
 
 // A plug's slot, with its number in the layout.
 pub data Seat { number: Size, slot: SlotAt }

@@ -1,7 +1,7 @@
 // Terms for claims about the seats that have been found for a layout's plugs. None of this runs.
-import ./bits { Bits, Position }
-import ./layout { Layout, SlotAt }
-import ./rules { SlotState }
+import ../bits { Bits, Position }
+import ../layout { Layout, SlotAt }
+import ../rules { SlotState }
 
 pub spec fn is_in_use(layout: Layout, seats: [Size?], piece: Int, index: Int) -> Bool {
   any seat in seats {

@@ -1,8 +1,8 @@
 // What it means for a Layout to stand for a build, as terms for claims. None of this runs.
-import ./bits { Bits, Position }
-import ./layout { Layout, PlugAt, SlotAt }
-import ./parts { Label, Slot }
-import ./pieces { Piece }
+import ../bits { Bits, Position }
+import ../layout { Layout, PlugAt, SlotAt }
+import ../parts { Label, Slot }
+import ../pieces { Piece }
 
 pub spec fn is_plug(build: [Piece], plug: PlugAt) -> Bool {
   plug.piece < build.size and plug.index < build[plug.piece].part.plugs.size

@@ -1,9 +1,9 @@
 // Why the search loses nothing by never plugging a piece into a later copy of its part. Copies are
 // alike, so in any build that's been put together, they can trade places until none is. None of
 // this runs.
-import ./pieces { Piece, PieceId }
-import ./placing { Connection }
-import ./rules
+import ../pieces { Piece, PieceId }
+import ../placing { Connection }
+import ../rules
 
 pub spec fn is_later_copy(one: PieceId, other: PieceId) -> Bool {
   one.part_id == other.part_id and one.number > other.number
