@@ -9,10 +9,22 @@ import ./rules
 import ./shortfalls
 import ./verdicts { Verdict }
 
+part proofs/advice
+
 // What came of trying one part. It's undecided if a build with that part was too complex to judge.
 pub data Findings<T> { items: List<T> = [], is_undecided: Bool = false }
 
 pub data NamedPart is Json { id: Int, name: Name }
+
+fn named(catalog: Catalog, id: Int) -> NamedPart {
+  NamedPart { id, name: described(catalog, id).name }
+}
+
+fn described(catalog: Catalog, id: Int) -> Frozen<Part> {
+  catalog.get(id) else panic("the catalog has the build's parts and the candidate")
+}
+
+// ## Additions
 
 // `resolves` counts the build's shortfalls that would go away. If the build has a checklist,
 // `wanted` says whether it lacks the part's kind.
@@ -68,7 +80,7 @@ pub fn additions(
   if part_ids.size + reserved >= max_pieces { return Findings {} }
   then = progress.assess(catalog, goal, part_ids + [candidate])
     else return Findings { is_undecided: true }
-  if not then.is_no_worse_than(now) { return Findings {} }
+  if not is_worth_adding(then, now) { return Findings {} }
 
   spec before = pieces.of(catalog, part_ids)
   spec after = pieces.of(catalog, part_ids + [candidate])
@@ -85,65 +97,14 @@ pub fn additions(
   Findings { items: [Addition { part: named(catalog, candidate), resolves, wanted }] }
 }
 
-// With nothing lacking, there's nothing to await.
-proof fn all_are_conflicts(build: [Piece], goal: Goal, it: Progress) {
-  require rules.is_right_progress(build, goal, it)
+// The rule for an addition: each conflict was already one, and hasn't grown.
+fn is_worth_adding(then: Progress, now: Progress) -> Bool {
+  claim result == rules.conflicts_no_worse(then.outlooks, now.outlooks)
 
-  claim if it.lacks.is_empty() or goal.needs.is_empty() {
-    it.outlooks.all(outlook => outlook.awaits.is_empty())
-      and it.verdict.fits == not rules.has_conflict(it.outlooks)
-  }
-
-  prove every outlook in it.outlooks {
-    outlook.awaits.is_empty() or it.lacks.has(outlook.awaits[0])
-  }
+  shortfalls.are_no_worse_after_addition(then.conflicts(), now.conflicts())
 }
 
-proof fn no_shortfall_is_worse(later: Progress, earlier: Progress) {
-  require later.outlooks.map(it => it.shortfall) == later.verdict.shortfalls
-  require earlier.outlooks.map(it => it.shortfall) == earlier.verdict.shortfalls
-  require later.outlooks.all(it => it.awaits.is_empty())
-  require rules.conflicts_no_worse(later.outlooks, earlier.outlooks)
-
-  claim rules.are_no_worse(later.verdict.shortfalls, earlier.verdict.shortfalls)
-}
-
-proof fn no_worse_is_harmless(before: [Piece], was: Verdict, after: [Piece], now: Verdict) {
-  require rules.is_right(before, was), rules.is_right(after, now)
-  require after.all_distinct(piece => piece.id)
-  require rules.are_no_worse(now.shortfalls, was.shortfalls)
-
-  claim rules.does_no_harm(before, was, after, now)
-
-  prove rules.unseats_no_plug(before, was.connections, after, now.connections)
-  prove rules.overdraws_no_further(before, after)
-  prove every piece in after {
-    every other in after {
-      if other.id == piece.id { identical(other, piece) }
-    }
-  }
-
-  prove every shortfall in now.shortfalls {
-    if shortfall is :clearance(it) {
-      any known in was.shortfalls {
-        known is :clearance(old_one)
-          and old_one.piece == it.piece
-          and old_one.name == it.name
-          and it.needed - it.available <= old_one.needed - old_one.available
-      }
-    }
-  }
-
-  prove every piece in after {
-    every name, size in piece.part.measures {
-      rules.clears(piece, name, size, after) or any shortfall in now.shortfalls {
-        shortfall is :clearance(it) and it.name == name and rules.is_too_large(piece, it, after)
-      }
-    }
-  }
-
-  prove rules.crowds_no_further(before, after)
-}
+// ## Swaps
 
 // One copy of a part is taken out, and another part of the same kind goes in. If partial swaps were
 // asked for, `remaining` counts the conflicts that the build would then have.
@@ -219,7 +180,7 @@ pub fn replacements(
       continue
     }
 
-    if not then.has_conflict() or (allows_partial and then.improves_on(now)) {
+    if not then.has_conflict() or (allows_partial and is_worth_partial_swap(then, now)) {
       spec after = pieces.of(catalog, swapped(part_ids, removed, candidate))
       proof swap_is_harmless(pieces.of(catalog, part_ids), now, after, then, goal)
       found.items.push(Replacement {
@@ -233,31 +194,13 @@ pub fn replacements(
   found
 }
 
-proof fn swap_is_harmless(
-  before: [Piece],
-  was: Progress,
-  after: [Piece],
-  now: Progress,
-  goal: Goal,
-) {
-  require rules.is_right_progress(after, goal, now)
-  require rules.is_worth_swapping(now.outlooks, was.outlooks, allows_partial: true)
+// The rule for a partial swap. Leaving fewer conflicts isn't enough, since it mustn't trade two for
+// a new or larger one.
+fn is_worth_partial_swap(then: Progress, now: Progress) -> Bool {
+  claim result == rules.swap_helps(then.outlooks, now.outlooks)
 
-  claim rules.swap_does_no_harm(before, was, after, now, goal)
-
-  all_are_conflicts(after, goal, now)
-  prove rules.swap_brings_no_conflict(now.outlooks, was.outlooks)
-  if rules.is_right_progress(before, goal, was)
-      and (now.lacks.is_empty() or goal.needs.is_empty()) {
-    no_resource_is_worse(before, was.verdict, after, now.verdict)
-  }
-}
-
-proof fn no_resource_is_worse(before: [Piece], was: Verdict, after: [Piece], now: Verdict) {
-  require rules.is_right(before, was), rules.is_right(after, now)
-  require every it in now.shortfalls { was.shortfalls.any(known => rules.is_as_bad(known, it)) }
-
-  claim rules.overdraws_no_further(before, after)
+  then.conflict_count() < now.conflict_count()
+    and shortfalls.are_no_worse_after_swap(then.conflicts(), now.conflicts())
 }
 
 fn swapped(part_ids: PartIds, removed: Int, added: Int) -> PartIds {
@@ -266,12 +209,4 @@ fn swapped(part_ids: PartIds, removed: Int, added: Int) -> PartIds {
   var ids = part_ids
   ids[part_ids.find(removed) else panic("only a part of the build is removed")] = added
   ids
-}
-
-fn named(catalog: Catalog, id: Int) -> NamedPart {
-  NamedPart { id, name: described(catalog, id).name }
-}
-
-fn described(catalog: Catalog, id: Int) -> Frozen<Part> {
-  catalog.get(id) else panic("the catalog has the build's parts and the candidate")
 }

@@ -6,8 +6,10 @@ import ./parts { Label }
 import ./rules
 import ./shortfalls { Shortfall }
 
-// A shortfall, and the lacking kinds that could meet it. If there are none, it's a conflict.
+// A shortfall, and the lacking kinds that could meet it.
 pub data Outlook { shortfall: Shortfall, awaits: List<Label> }
+
+pub fn Outlook.is_conflict(self) -> Bool { @awaits.is_empty() }
 
 pub fn outlooks(all: [Shortfall], lacks: Counts, stock: Stock) -> List<Outlook> {
   claim result.map(it => it.shortfall) == all
@@ -88,7 +90,7 @@ fn hope_for(shortfall: Shortfall, all: [Shortfall], lacks: Counts, stock: Stock)
 fn shared_deficit(shortfall: Shortfall, all: [Shortfall]) -> Int {
   claim result == rules.shared_deficit(shortfall, all)
 
-  :slot(it) = shortfall else return shortfall.amount()
+  :slot(it) = shortfall else return shortfall.deficit()
   all.count(other => other is :slot(left) and left.connector == it.connector)
 }
 

@@ -37,36 +37,20 @@ pub fn order_is_ignored(catalog: Catalog, goal: Goal, one: PartIds, other: PartI
   assess(catalog, goal, one) == assess(catalog, goal, other)
 }
 
-// Whether each conflict was already one, and hasn't grown.
-pub fn Progress.is_no_worse_than(self, earlier: Progress) -> Bool {
-  claim result == rules.conflicts_no_worse(@outlooks, earlier.outlooks)
-
-  shortfalls.are_no_worse(@conflicts(), earlier.conflicts())
-}
-
-// Whether the swap that led here helped. Leaving fewer conflicts isn't enough, since it mustn't
-// trade two for a new or larger one.
-pub fn Progress.improves_on(self, earlier: Progress) -> Bool {
-  claim result == rules.swap_helps(@outlooks, earlier.outlooks)
-
-  @conflict_count() < earlier.conflict_count()
-    and shortfalls.are_no_worse_by_part(@conflicts(), earlier.conflicts())
-}
-
-fn Progress.conflicts(self) -> List<Shortfall> {
+pub fn Progress.conflicts(self) -> List<Shortfall> {
   claim every it: Shortfall {
     result.count(other => rules.is_as_bad(other, it)) == rules.conflicts_as_bad(it, @outlooks)
   }
 
-  @outlooks.filter_map(it => if it.awaits.is_empty() { it.shortfall } else { none })
+  @outlooks.filter_map(it => if it.is_conflict() { it.shortfall } else { none })
 }
 
-pub fn Progress.has_conflict(self) -> Bool { @outlooks.any(it => it.awaits.is_empty()) }
+pub fn Progress.has_conflict(self) -> Bool { @outlooks.any(it => it.is_conflict()) }
 
 pub fn Progress.conflict_count(self) -> Int {
   claim result == rules.conflict_count(@outlooks)
 
-  @outlooks.count(it => it.awaits.is_empty())
+  @outlooks.count(it => it.is_conflict())
 }
 
 // A verdict as clients see it. The optional fields are only for a build that has a checklist.

@@ -18,16 +18,17 @@ pub type Obstacle =
 pub data Overdrawn { name: Label, needed: Int, available: Int }
 pub data TooLarge { piece: PieceId, name: Label, needed: Int, available: Int }
 
-// Whether each of `later` was already among `earlier`, and hasn't grown.
-pub fn are_no_worse(later: [Shortfall], earlier: [Shortfall]) -> Bool {
+// Whether each of `later` was already among `earlier`, and hasn't grown. An addition renumbers no
+// piece, so it has to be the same copy that falls short.
+pub fn are_no_worse_after_addition(later: [Shortfall], earlier: [Shortfall]) -> Bool {
   claim result == rules.are_no_worse(later, earlier)
 
   later.all(shortfall => earlier.any(known => shortfall.is_within(known)))
 }
 
-// The same, where the copies of a part may have changed places. So it doesn't matter which copies
+// The same for a swap, which can renumber the copies of a part. So it doesn't matter which copies
 // fall short in some way, but no more of them may.
-pub fn are_no_worse_by_part(later: [Shortfall], earlier: [Shortfall]) -> Bool {
+pub fn are_no_worse_after_swap(later: [Shortfall], earlier: [Shortfall]) -> Bool {
   claim result == every it in later {
     later.count(other => rules.is_as_bad(other, it))
       <= earlier.count(other => rules.is_as_bad(other, it))
@@ -67,7 +68,7 @@ fn count_as_bad(it: Shortfall, groups: ByFault) -> Int {
   claim result == as_bad_in_group(it, groups)
 
   alike = groups.get(it.fault()) else return 0
-  alike.count(other => other.amount() >= it.amount())
+  alike.count(other => other.deficit() >= it.deficit())
 }
 
 spec fn as_bad_in_group(it: Shortfall, groups: ByFault) -> Int {
@@ -96,7 +97,7 @@ fn Shortfall.is_within(self, known: Shortfall) -> Bool {
     == (rules.subject_of(self) == rules.subject_of(known)
       and rules.deficit(self) <= rules.deficit(known))
 
-  @has_subject_of(known) and @amount() <= known.amount()
+  @has_subject_of(known) and @deficit() <= known.deficit()
 }
 
 fn Shortfall.has_subject_of(self, known: Shortfall) -> Bool {
@@ -110,7 +111,7 @@ fn Shortfall.has_subject_of(self, known: Shortfall) -> Bool {
 }
 
 // How far it falls short.
-pub fn Shortfall.amount(self) -> Int {
+pub fn Shortfall.deficit(self) -> Int {
   match self {
     :slot(_) => 1
     :resource(it) => it.needed - it.available
