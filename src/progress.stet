@@ -27,14 +27,14 @@ pub fn assess(catalog: Catalog, goal: Goal, part_ids: PartIds) -> Progress? {
   Progress { verdict, lacks, outlooks }
 }
 
-// Nothing calls this. It's here for its claim.
-pub fn order_is_ignored(catalog: Catalog, goal: Goal, one: PartIds, other: PartIds) -> Bool {
-  proved require is_permutation(one, other)
+// The order in which the parts were added changes neither a verdict nor what's made of it.
+pub proof fn order_is_ignored(catalog: Catalog, goal: Goal, one: PartIds, other: PartIds) {
+  require is_permutation(one, other)
 
-  claim result
+  claim verdicts.try_judge(catalog, one) == verdicts.try_judge(catalog, other)
+  claim assess(catalog, goal, one) == assess(catalog, goal, other)
 
-  proof permutation_sorted(one.sorted(), other.sorted(), (a, b) => a < b)
-  assess(catalog, goal, one) == assess(catalog, goal, other)
+  permutation_sorted(one.sorted(), other.sorted(), (a, b) => a < b)
 }
 
 pub fn Progress.conflicts(self) -> List<Shortfall> {

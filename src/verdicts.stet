@@ -72,13 +72,3 @@ proof fn exact_together(
 
   claim rules.are_exact(build, unplaced + overdrawn + too_large, connections)
 }
-
-// Nothing calls this. It's here for its claim.
-pub fn order_is_ignored(catalog: Catalog, one: PartIds, other: PartIds) -> Bool {
-  proved require is_permutation(one, other)
-
-  claim result
-
-  proof permutation_sorted(one.sorted(), other.sorted(), (a, b) => a < b)
-  try_judge(catalog, one) == try_judge(catalog, other)
-}
