@@ -31,18 +31,18 @@ pub fn add_routes(edit router: http.Router<Text>) {
 
 fn show_verdict(user: MaybeStaff<Text>, request: http.Request, id: Int) -> Report {
   claim if succeeds {
-    last read_case(_, _, read_id) returned case
+    last read_inputs(_, _, read_id) returned inputs
       and read_id == id
-      and verdicts.try_judge(case.catalog, case.part_ids) is some(verdict)
-      and rules.is_right(pieces.of(case.catalog, case.part_ids), verdict)
+      and verdicts.try_judge(inputs.catalog, inputs.part_ids) is some(verdict)
+      and rules.is_right(pieces.of(inputs.catalog, inputs.part_ids), verdict)
       and rules.shows_verdict(result, verdict)
-      and progress.assess(case.catalog, case.goal, case.part_ids) is some(now)
-      and rules.is_right_progress(pieces.of(case.catalog, case.part_ids), case.goal, now)
-      and rules.shows_progress(result, pieces.of(case.catalog, case.part_ids), case.goal, now)
+      and progress.assess(inputs.catalog, inputs.goal, inputs.part_ids) is some(now)
+      and rules.is_right_progress(pieces.of(inputs.catalog, inputs.part_ids), inputs.goal, now)
+      and rules.shows_progress(result, pieces.of(inputs.catalog, inputs.part_ids), inputs.goal, now)
   }
 
-  found = db.snapshot(tx => read_case(edit tx, access.visible_builds(user), id))
-  found.assess(request).report(found.goal)
+  inputs = db.snapshot(tx => read_inputs(edit tx, access.visible_builds(user), id))
+  inputs.assess(request).report(inputs.goal)
 }
 
 data AdditionsQuery is http.Query { after: Int = 0, kind: Label? = none }
@@ -57,15 +57,17 @@ fn list_additions(
     rules.is_right_progress(pieces.of(parts, part_ids), goal, now)
   }
 
-  case = db.snapshot(tx => {
-    var found = read_case(edit tx, access.visible_builds(user), id)
-    found.read_candidates(edit tx, query.after, query.kind.map(kind => List.filled(1, kind)))
-    found
+  inputs = db.snapshot(tx => {
+    var inputs = read_inputs(edit tx, access.visible_builds(user), id)
+    inputs.read_candidates(edit tx, query.after, query.kind.map(kind => List.filled(1, kind)))
+    inputs
   })
 
-  now = case.assess(request)
-  try_candidates(case.candidates, case.stock_time, candidate => {
-    request.compute(() => advice.additions(case.catalog, case.goal, case.part_ids, now, candidate))
+  now = inputs.assess(request)
+  try_candidates(inputs.candidates, inputs.stock_time, candidate => {
+    request.compute(
+      () => advice.additions(inputs.catalog, inputs.goal, inputs.part_ids, now, candidate)
+    )
   })
 }
 
@@ -86,18 +88,20 @@ fn list_replacements(
       and allows_partial == (query.partial == "true")
   }
 
-  case = db.snapshot(tx => {
-    var found = read_case(edit tx, access.builds_for_staff(staff), id)
-    found.read_candidates(edit tx, query.after, found.catalog.map((_, part) => part.kind))
-    found
+  inputs = db.snapshot(tx => {
+    var inputs = read_inputs(edit tx, access.builds_for_staff(staff), id)
+    inputs.read_candidates(edit tx, query.after, inputs.catalog.map((_, part) => part.kind))
+    inputs
   })
 
-  now = case.assess(request)
+  now = inputs.assess(request)
   if not now.has_conflict() { return Suggestions {} }
   allows_partial = query.partial == "true"
-  try_candidates(case.candidates, case.stock_time, candidate => {
+  try_candidates(inputs.candidates, inputs.stock_time, candidate => {
     request.compute(() => {
-      advice.replacements(case.catalog, case.goal, case.part_ids, now, candidate, allows_partial)
+      advice.replacements(
+        inputs.catalog, inputs.goal, inputs.part_ids, now, candidate, allows_partial,
+      )
     })
   })
 }
@@ -105,7 +109,7 @@ fn list_replacements(
 // ## What a check reads
 
 // The catalog has the build's parts and the candidates, which are parts to try in it.
-type Case {
+type Inputs {
   part_ids: PartIds,
   catalog: Catalog,
   goal: Goal = Goal {},
@@ -113,14 +117,14 @@ type Case {
   candidates: List<Int> = [],
 }
 
-fn read_case(edit tx: Tx, visible: sql.Rows<Builds>, id: Int) -> Case {
+fn read_inputs(edit tx: Tx, visible: sql.Rows<Builds>, id: Int) -> Inputs {
   build = builds.find(edit tx, visible, id)
-  var case = Case { part_ids: build.parts, catalog: catalog.load(edit tx, build.parts) }
-  if build.checklist_id is some(checklist_id) { case.read_goal(edit tx, checklist_id) }
-  case
+  var inputs = Inputs { part_ids: build.parts, catalog: catalog.load(edit tx, build.parts) }
+  if build.checklist_id is some(checklist_id) { inputs.read_goal(edit tx, checklist_id) }
+  inputs
 }
 
-fn Case.read_goal(edit self, edit tx: Tx, checklist_id: Int) {
+fn Inputs.read_goal(edit self, edit tx: Tx, checklist_id: Int) {
   checklist = checklists.find(edit tx, checklist_id) else panic("a foreign key keeps the checklist")
   @goal.needs = checklist.needs
   started = Clock.monotonic()
@@ -132,14 +136,14 @@ fn Case.read_goal(edit self, edit tx: Tx, checklist_id: Int) {
 }
 
 // It reads one more than a page's worth, to tell whether there's another page.
-fn Case.read_candidates(edit self, edit tx: Tx, after: Int, kinds: List<Label>?) {
+fn Inputs.read_candidates(edit self, edit tx: Tx, after: Int, kinds: List<Label>?) {
   for part_id, part in catalog.load_after(edit tx, after, page_size + 1, kinds) {
     @catalog[part_id] = part
     @candidates.push(part_id)
   }
 }
 
-fn Case.assess(self, request: http.Request) -> Progress {
+fn Inputs.assess(self, request: http.Request) -> Progress {
   claim if succeeds {
     rules.is_right_progress(pieces.of(@catalog, @part_ids), @goal, result)
   }

@@ -1,7 +1,7 @@
 // How an editor describes a part. These types are the API's format, and are saved as they are.
 import json { Json }
 
-// What people call a part or a build.
+// What people call a part, a build, a checklist or an account.
 pub type Name = Text where 1 <= it.char_count() <= 100
 
 // A word that editors make up, for a kind of part, a connector, a slot and so on. Labels are

@@ -1,4 +1,4 @@
-// A small invented catalog, for tests.
+// Makes catalogs and builds for tests, from descriptions or at random.
 import json
 import random { Rng }
 import ./gains { Gains, Stock }
