@@ -3,9 +3,21 @@ import ./model { Model }
 import ./parts { Connectors, Label, Plug, Slot }
 import ./samples { catalog_of, part }
 
-fn addable(catalog: Catalog, part_ids: List<Int>, goal: Goal = Goal {}) -> List<Addition> {
+// What's offered when each of the catalog's parts is tried in the build.
+fn offers<T: Owned>(
+  catalog: Catalog,
+  part_ids: List<Int>,
+  goal: Goal,
+  advise: fn(Progress, Int) -> Findings<T>,
+) -> List<T> {
   now = progress.assess(catalog, goal, part_ids) else panic("it's a simple build")
-  catalog.keys().flat_map(candidate => additions(catalog, goal, part_ids, now, candidate).items)
+  catalog.keys().flat_map(candidate => advise(now, candidate).items)
+}
+
+// ## Additions
+
+fn addable(catalog: Catalog, part_ids: List<Int>, goal: Goal = Goal {}) -> List<Addition> {
+  offers(catalog, part_ids, goal, (now, id) => additions(catalog, goal, part_ids, now, id))
 }
 
 fn addable_ids(catalog: Catalog, part_ids: List<Int>) -> List<Int> {
@@ -94,46 +106,6 @@ test "a build that fits can take exactly the parts that leave it fitting" {
   expect listed > 100
 }
 
-fn fixes(catalog: Catalog, part_ids: List<Int>, goal: Goal = Goal {}) -> List<(Int, Int)> {
-  now = progress.assess(catalog, goal, part_ids) else panic("it's a simple build")
-  found = catalog.keys().flat_map(id => replacements(catalog, goal, part_ids, now, id).items)
-  found.map(it => (it.remove.id, it.add.id))
-}
-
-test "a replacement is of the same kind, and doesn't trade one shortfall for another" {
-  catalog = catalog_of([
-    `{"name":"Box","kind":"case","provides":{"watts":300},"allows":{"length":300}}`,
-    `{"name":"Hungry","kind":"card","consumes":{"watts":200}}`,
-    `{"name":"Long","kind":"card","consumes":{"watts":100},"measures":{"length":301}}`,
-    `{"name":"Modest","kind":"card","consumes":{"watts":100}}`,
-    `{"name":"Breeze","kind":"fan"}`,
-    `{"name":"Tower","kind":"case","provides":{"watts":400}}`,
-  ])
-  expect fixes(catalog, [0, 1, 1]) == [(1, 3), (0, 5)]
-  expect fixes(catalog, [0, 1, 1, 1]) == []  // Only one copy is swapped.
-}
-
-test "the replacements are exactly the swaps after which the build fits" {
-  var rng = random.new(3), suggested = 0
-  for _ in 0..1000 {
-    (catalog, part_ids) = (samples.random_catalog(edit rng), samples.random_build(edit rng))
-    var expected = Set<(Int, Int)>()
-    for at, removed in part_ids {
-      for added, description in catalog {
-        if added == removed or description.kind != described(catalog, removed).kind { continue }
-        if verdicts.judge(catalog, [added] + part_ids[..at] + part_ids[at + 1..]).fits {
-          expected.add((removed, added))
-        }
-      }
-    }
-
-    expect fixes(catalog, part_ids).sorted() == expected.keys().sorted()
-    suggested += expected.size
-  }
-
-  expect suggested > 100
-}
-
 // What falls short, and by how much.
 fn deficits(verdict: Verdict) -> Map<Text, Int> {
   Map.of(verdict.shortfalls, shortfall => match shortfall {
@@ -170,6 +142,53 @@ test "an addition resolves the shortfalls that are gone from the next verdict" {
   }
 
   expect several > 100
+}
+
+// ## Swaps
+
+fn swaps(catalog: Catalog, part_ids: List<Int>, goal: Goal, partial: Bool) -> List<Replacement> {
+  offers(catalog, part_ids, goal, (now, id) => {
+    replacements(catalog, goal, part_ids, now, id, partial)
+  })
+}
+
+// Each is what's removed, and what's added.
+fn full_swaps(catalog: Catalog, part_ids: List<Int>, goal: Goal = Goal {}) -> List<(Int, Int)> {
+  swaps(catalog, part_ids, goal, partial: false).map(it => (it.remove.id, it.add.id))
+}
+
+test "a replacement is of the same kind, and doesn't trade one shortfall for another" {
+  catalog = catalog_of([
+    `{"name":"Box","kind":"case","provides":{"watts":300},"allows":{"length":300}}`,
+    `{"name":"Hungry","kind":"card","consumes":{"watts":200}}`,
+    `{"name":"Long","kind":"card","consumes":{"watts":100},"measures":{"length":301}}`,
+    `{"name":"Modest","kind":"card","consumes":{"watts":100}}`,
+    `{"name":"Breeze","kind":"fan"}`,
+    `{"name":"Tower","kind":"case","provides":{"watts":400}}`,
+  ])
+  expect full_swaps(catalog, [0, 1, 1]) == [(1, 3), (0, 5)]
+  expect full_swaps(catalog, [0, 1, 1, 1]) == []  // Only one copy is swapped.
+}
+
+test "the replacements are exactly the swaps after which the build fits" {
+  var rng = random.new(3), suggested = 0
+  for _ in 0..1000 {
+    (catalog, part_ids) = (samples.random_catalog(edit rng), samples.random_build(edit rng))
+    var expected = Set<(Int, Int)>()
+    for at, removed in part_ids {
+      for added, description in catalog {
+        if added == removed or description.kind != described(catalog, removed).kind { continue }
+        if verdicts.judge(catalog, [added] + part_ids[..at] + part_ids[at + 1..]).fits {
+          expected.add((removed, added))
+        }
+      }
+    }
+
+    expect full_swaps(catalog, part_ids).sorted() == expected.keys().sorted()
+    suggested += expected.size
+  }
+
+  expect suggested > 100
 }
 
 // ## With a checklist
@@ -216,7 +235,8 @@ test "with a checklist, the replacements agree with the model" {
     plain = Model { catalog, needs }
     if plain.conflicts(part_ids).is_empty() { continue }  // The route tries no swaps for it.
     expected = plain.replacements(part_ids).map(it => (it.remove.id, it.add.id))
-    expect fixes(catalog, part_ids, Goal { needs, stock: samples.stock_of(catalog) }) == expected
+    expect full_swaps(catalog, part_ids, Goal { needs, stock: samples.stock_of(catalog) })
+      == expected
     suggested += expected.size
   }
 
@@ -226,16 +246,15 @@ test "with a checklist, the replacements agree with the model" {
 // ## Partial swaps
 
 // Each is what's removed, what's added, and how many conflicts remain.
-fn steps(catalog: Catalog, part_ids: List<Int>, goal: Goal = Goal {}) -> List<(Int, Int, Int)> {
-  now = progress.assess(catalog, goal, part_ids) else panic("it's a simple build")
-  found = catalog.keys().flat_map(id => {
-    replacements(catalog, goal, part_ids, now, id, allows_partial: true).items
-  })
-
-  found.map(it => as_step(it))
+fn partial_swaps(
+  catalog: Catalog,
+  part_ids: List<Int>,
+  goal: Goal = Goal {},
+) -> List<(Int, Int, Int)> {
+  swaps(catalog, part_ids, goal, partial: true).map(it => with_remaining(it))
 }
 
-fn as_step(it: Replacement) -> (Int, Int, Int) {
+fn with_remaining(it: Replacement) -> (Int, Int, Int) {
   (it.remove.id, it.add.id, it.remaining else panic("partial swaps were asked for"))
 }
 
@@ -251,7 +270,7 @@ test "a partial swap ends a conflict, and makes none that's new or larger" {
     part(`"measures":{"length":10}`),  // So is this, since it's another part that's too long.
     `{"name":"Crate","kind":"case","provides":{"watts":199},"allows":{"length":19,"width":19}}`,
   ])
-  expect steps(catalog, [0, 1]) == [(1, 2, 1), (1, 3, 1), (1, 4, 0)]
+  expect partial_swaps(catalog, [0, 1]) == [(1, 2, 1), (1, 3, 1), (1, 4, 0)]
 }
 
 test "a partial swap doesn't turn a shortfall that awaits a part into a conflict" {
@@ -263,7 +282,7 @@ test "a partial swap doesn't turn a shortfall that awaits a part into a conflict
     part(`"consumes":{"a":1,"b":1}`),
     part(`"plugs":[{"name":"edge","connector":"d5"}]`),  // No one board takes this and Spark.
   ])
-  expect steps(catalog, [0, 3], goal_of(catalog, `{"board":1}`)) == [(3, 4, 2)]
+  expect partial_swaps(catalog, [0, 3], goal_of(catalog, `{"board":1}`)) == [(3, 4, 2)]
 }
 
 test "a conflict isn't new just because it falls to another copy of the same part" {
@@ -277,10 +296,10 @@ test "a conflict isn't new just because it falls to another copy of the same par
   ])
 
   // The third copy of part 2 has no slot, and after the swap it's the second.
-  expect steps(catalog, [0, 2, 2, 2, 4]) == [(2, 1, 1)]
+  expect partial_swaps(catalog, [0, 2, 2, 2, 4]) == [(2, 1, 1)]
 
   // The second copy of part 3 has no slot, and after the swap it's the third.
-  expect steps(catalog, [0, 2, 3, 3]) == [(2, 1, 1), (2, 3, 1)]
+  expect partial_swaps(catalog, [0, 2, 3, 3]) == [(2, 1, 1), (2, 3, 1)]
 }
 
 test "a conflict is new if one more copy of a part has it" {
@@ -289,7 +308,7 @@ test "a conflict is new if one more copy of a part has it" {
     part(`"measures":{"length":10}`),
     part(`"consumes":{"watts":1,"lanes":1}`),
   ])
-  expect steps(catalog, [0, 1, 2]) == []
+  expect partial_swaps(catalog, [0, 1, 2]) == []
 }
 
 test "with or without a checklist, the partial swaps agree with the model" {
@@ -302,9 +321,10 @@ test "with or without a checklist, the partial swaps agree with the model" {
       samples.random_build(edit rng, samples.Shape { ..samples.shop_shape, pieces: 7 }).sorted()
     (plain, goal) = (Model { catalog, needs }, Goal { needs, stock: samples.stock_of(catalog) })
     if plain.conflicts(part_ids).is_empty() { continue }  // The route tries no swaps for it.
-    found = steps(catalog, part_ids, goal)
-    expect found == plain.partial_replacements(part_ids).map(it => as_step(it))
-    expect found.filter(it => it.2 == 0).map(it => (it.0, it.1)) == fixes(catalog, part_ids, goal)
+    found = partial_swaps(catalog, part_ids, goal)
+    expect found == plain.partial_replacements(part_ids).map(it => with_remaining(it))
+    expect found.filter(it => it.2 == 0).map(it => (it.0, it.1))
+      == full_swaps(catalog, part_ids, goal)
     partial += found.count(it => it.2 > 0)
   }
 

@@ -190,9 +190,8 @@ test "accessories that nothing feeds are always placed, however their chains cro
   set_time_limit(120s)
   var rng = random.new(9), large = 0
   for _ in 0..300 {
-    var catalog = Catalog()
     shape = Shape { parts: 2 + rng.below(10), pieces: max_pieces }
-    for id in 0..shape.parts { catalog[id] = Frozen.of(samples.random_accessory(edit rng)) }
+    catalog = samples.only_accessories(edit rng, shape.parts)
     build = pieces.of(catalog, samples.random_build(edit rng, shape))
 
     placement = placing.place(build, steps: 5_000_000)
@@ -206,14 +205,9 @@ test "accessories that nothing feeds are always placed, however their chains cro
 
 test "accessories that have been put together on a board are always found to fit" {
   set_time_limit(5m)
-  headers =
-    samples.chain_connectors.map(connector => Slot { name: connector, accepts: [connector] })
   var rng = random.new(11), large = 0
   for _ in 0..300 {
-    var catalog = Catalog()
-    for id in 0..3 + rng.below(8) { catalog[id] = Frozen.of(samples.random_accessory(edit rng)) }
-    board = rng.below(catalog.size)
-    catalog[board] = Frozen.of(Part { name: "Board", kind: "board", slots: headers })
+    catalog = samples.random_accessories(edit rng, most_parts: 10, most_headers: 1)
     build = pieces.of(catalog, assembled(edit rng, catalog).first_items(30))
 
     placement = placing.place(build, steps: 5_000_000)

@@ -104,7 +104,7 @@ pub fn stock_of(catalog: Catalog) -> Stock {
 pub const chain_connectors: List<Label> = ["pwm", "rgb", "power"]
 
 // A fan, a light, a splitter or a hub. It only has slots for what it takes in itself.
-pub fn random_accessory(edit rng: Rng) -> Part {
+fn random_accessory(edit rng: Rng) -> Part {
   var plugs = List<Plug>(), slots = List<Slot>()
   for connector in chain_connectors {
     if rng.below(2) == 0 { continue }
@@ -117,11 +117,18 @@ pub fn random_accessory(edit rng: Rng) -> Part {
   Part { name: "Accessory", kind: "accessory", plugs, slots }
 }
 
-// A few accessories, and a board with a few headers for them.
-pub fn random_accessories(edit rng: Rng) -> Catalog {
+// Nothing in this catalog can feed a chain.
+pub fn only_accessories(edit rng: Rng, count: Int) -> Catalog {
   var catalog = Catalog()
-  for id in 0..3 + rng.below(6) { catalog[id] = Frozen.of(random_accessory(edit rng)) }
-  slots = chain_connectors.flat_map(connector => headers(connector, 1 + rng.below(3)))
+  for id in 0..count { catalog[id] = Frozen.of(random_accessory(edit rng)) }
+  catalog
+}
+
+// At least three parts, of which one is a board with headers for each connector.
+pub fn random_accessories(edit rng: Rng, most_parts: Int = 8, most_headers: Int = 3) -> Catalog {
+  count = 3 + rng.below(most_parts - 2)
+  var catalog = only_accessories(edit rng, count)
+  slots = chain_connectors.flat_map(connector => headers(connector, 1 + rng.below(most_headers)))
   board = rng.below(catalog.size)
   catalog[board] = Frozen.of(Part { name: "Board", kind: "board", slots })
   catalog
