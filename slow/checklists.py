@@ -8,7 +8,8 @@ import sys
 
 sys.dont_write_bytecode = True
 sys.path.insert(0, str(pathlib.Path(__file__).resolve().parent.parent / "test"))
-from largest import add_part, call, largest_part, plugs, prompt_page, run, save_build
+from harness import add_part, call, prompt_page, run, save_build
+from sample_parts import largest_part, plugs
 
 
 def largest_checklists():

@@ -6,7 +6,8 @@ import sys
 import time
 
 sys.dont_write_bytecode = True
-from largest import add_part, call, plugs, run, save_build, slots
+from harness import add_part, call, run, save_build
+from sample_parts import plugs, slots
 
 PWM, RGB = plugs("pwm", 1), plugs("rgb", 1)
 PARTS = {
@@ -21,12 +22,27 @@ PARTS = {
 }
 IDS = range(1, 2001)
 
+entered = {}  # what the server has under each id, so that only changes are sent
 
-def describe(names, first=1):
-    """Gives the parts from `first` on these descriptions, and returns each name's id."""
-    for part_id, name in enumerate(names, first):
-        call("PUT", f"/parts/{part_id}", {"name": name, **PARTS[name]})
-    return {name: part_id for part_id, name in enumerate(names, first)}
+
+def set_catalog(first_parts, filler):
+    """Makes the catalog these parts, and then copies of `filler`, whatever it was before."""
+    for part_id, part in zip(IDS, itertools.chain(first_parts, itertools.repeat(filler))):
+        if part_id not in entered:
+            assert add_part(**part) == part_id
+        elif entered[part_id] != part:
+            call("PUT", f"/parts/{part_id}", part)
+        entered[part_id] = part
+
+
+def named(name):
+    return {"name": name, **PARTS[name]}
+
+
+def set_named_catalog(names, filler):
+    """Returns each name's id."""
+    set_catalog([named(name) for name in names], named(filler))
+    return {name: part_id for part_id, name in enumerate(names, 1)}
 
 
 def whole_list(path):
@@ -48,19 +64,14 @@ def expect_all_but_half_and_comet(ids):
     assert added == [part_id for part_id in IDS if part_id not in (ids["Half"], ids["Comet"])]
 
 
-def each_order_of_the_six():
+def each_order_of_the_six(filler):
     for order in itertools.permutations(["Breeze", "Board", "Half", "Halo"]):
-        yield describe([*order, "Comet", "River"])
-
-
-def fill_catalog():
-    for _ in IDS:
-        add_part(**PARTS["Plain"])
+        yield set_named_catalog([*order, "Comet", "River"], filler)
 
 
 def fans_with_no_board():
     for order in itertools.permutations(["Breeze", "Halo", "Strip"]):
-        ids = describe(order)
+        ids = set_named_catalog(order, filler="Plain")
         build = save_build([ids["Breeze"]] * 3 + [ids["Halo"]] * 6 + [ids["Strip"]] * 2)
         shortfalls = call("GET", f"{build}/verdict")["shortfalls"]
         assert sorted(it["connector"] for it in shortfalls) == ["pwm", "rgb"]
@@ -69,15 +80,14 @@ def fans_with_no_board():
 
 
 def the_ten_among_supplies():
-    for ids in each_order_of_the_six():
+    for ids in each_order_of_the_six(filler="Plain"):
         expect_all_but_half_and_comet(ids)
         swaps = whole_list(save_build(the_ten(ids) + [ids["Comet"], 7]) + "/replacements")
         assert [(it["remove"]["id"], it["add"]["id"]) for it in swaps] == [(7, ids["River"])]
 
 
 def the_ten_among_fans():
-    describe(["Breeze"] * 1994, first=7)
-    for ids in each_order_of_the_six():
+    for ids in each_order_of_the_six(filler="Breeze"):
         expect_all_but_half_and_comet(ids)
 
 
@@ -94,11 +104,10 @@ def builds_like_them():
     """At this pace, a list of 2,000 parts takes under ten seconds."""
     rng = random.Random(1)
     for _ in range(150):
-        parts = [random_accessory(rng) for _ in range(5)] + [PARTS["Board"]]
+        parts = [random_accessory(rng) for _ in range(5)] + [named("Board")]
         rng.shuffle(parts)
-        for part_id, part in enumerate(parts, 1):
-            call("PUT", f"/parts/{part_id}", {"name": "Any", **part})
-        board = 1 + parts.index(PARTS["Board"])
+        set_catalog(parts, filler=named("Breeze"))
+        board = 1 + parts.index(named("Board"))
         chosen = rng.choices([part_id for part_id in range(1, 7) if part_id != board], k=rng.randint(8, 16))
         build = save_build(chosen + [board] * rng.randint(0, 1))
 
@@ -107,4 +116,4 @@ def builds_like_them():
         assert page["next"] == 200 and not page["undecided"] and time.monotonic() - started < 1, (parts, chosen)
 
 
-run(fill_catalog, fans_with_no_board, the_ten_among_supplies, the_ten_among_fans, builds_like_them)
+run(fans_with_no_board, the_ten_among_supplies, the_ten_among_fans, builds_like_them)

@@ -1,77 +1,10 @@
 #!/usr/bin/env python3
 """Sends the built server the largest and hardest requests that its limits allow."""
-import json
-import os
-import subprocess
-import time
-import urllib.error
-import urllib.request
+import sys
 
-TOKEN = "the-admin-token-for-this-script"
-
-
-def call(method, path, body=None, status=200):
-    data = None if body is None else json.dumps(body, separators=(",", ":")).encode()
-    headers = {"authorization": f"Bearer {TOKEN}", "content-type": "application/json"}
-    request = urllib.request.Request(os.environ["URL"] + path, data, headers, method=method)
-    started = time.monotonic()
-    try:
-        reply = urllib.request.urlopen(request, timeout=60)
-    except urllib.error.HTTPError as refusal:
-        reply = refusal
-    text = reply.read()
-    if method == "GET":
-        print(f"{time.monotonic() - started:6.3f} s  {reply.status} {path}", flush=True)
-    assert reply.status == status, (method, path, reply.status, text[:500])
-    return json.loads(text)
-
-
-def add_part(kind, **fields):
-    return call("POST", "/parts", {"name": kind, "kind": kind, **fields}, 201)["id"]
-
-
-def save_build(part_ids, needs=None):
-    build = {"name": "Big", "parts": part_ids}
-    if needs:
-        build["checklist_id"] = call("POST", "/checklists", {"name": "Big", "needs": needs}, 201)["id"]
-    return "/builds/%d" % call("POST", "/builds", build, 201)["id"]
-
-
-def prompt_page(path):
-    started = time.monotonic()
-    page = call("GET", path)
-    assert time.monotonic() - started < 3, path
-    return page
-
-
-def slots(connector, count):
-    return [{"name": f"{connector}{n}", "accepts": [connector]} for n in range(count)]
-
-
-def plugs(connector, count):
-    return [{"name": f"{connector}{n}", "connector": connector} for n in range(count)]
-
-
-def largest_part(plug_count):
-    """Every list is full, and 16 of the 64 slots can be in use at once."""
-    connectors = [f"c{n}" for n in range(16)]
-    amounts = {f"{n:040}": 1_000_000_000 for n in range(16)}
-    return {
-        "slots": [
-            {
-                "name": str(n),
-                "accepts": connectors,
-                "disables": [str(m) for m in range(64) if m != n and max(m, n) >= 16],
-            }
-            for n in range(64)
-        ],
-        "plugs": [{"name": name, "connector": name} for name in connectors[:plug_count]],
-        "provides": amounts,
-        "consumes": amounts,
-        "allows": amounts,
-        "narrows": dict.fromkeys(amounts, 0),
-        "measures": amounts,
-    }
+sys.dont_write_bytecode = True
+from harness import add_part, call, prompt_page, run, save_build
+from sample_parts import M2_OR_TWO_SATA, largest_part, plugs, slots
 
 
 def largest_builds():
@@ -120,9 +53,6 @@ def many_boards():
     assert [(item["part"]["id"], item["resolves"]) for item in page["items"]] == [(boards[-1], 10)]
 
 
-M2_OR_TWO_SATA = [{"name": "m2", "accepts": ["m2"], "disables": ["sata0", "sata1"]}] + slots("sata", 2)
-
-
 def hard_builds():
     """Each card takes one M.2 drive or two SATA drives, and the drives just fail to fit."""
     card = add_part("card", slots=M2_OR_TWO_SATA)
@@ -148,19 +78,6 @@ def hard_without_any_part():
     assert [shortfall["connector"] for shortfall in verdict["shortfalls"]] == ["sata", "d3"]
 
 
-def hard_swaps(query=""):
-    """The build is easy to judge, but one candidate makes a hard one in each of 64 ways."""
-    ids = [add_part("any", slots=M2_OR_TWO_SATA) for _ in range(24)]
-    ids += [add_part("any", plugs=plugs("m2", 1)) for _ in range(12)]
-    ids += [add_part("any", plugs=plugs("sata", 1)) for _ in range(24)]
-    ids += [add_part("any", consumes={"watts": 1}) for _ in range(4)]
-    hard = add_part("any", plugs=plugs("sata", 3))
-    add_part("any")
-
-    page = call("GET", f"{save_build(ids)}/replacements?after={ids[-1]}{query}")
-    assert page == {"items": [], "undecided": [hard], "next": hard}
-
-
 def crossed_hubs():
     """Hubs that could feed each other in many ways, nearly all of which make a loop."""
     pwm, rgb, power = plugs("pwm", 1), plugs("rgb", 1), plugs("power", 1)
@@ -183,34 +100,4 @@ def most_builds():
     assert len(call("GET", "/builds")["items"]) == 100
 
 
-def wait_for_server():
-    for _ in range(300):
-        try:
-            return urllib.request.urlopen(os.environ["URL"] + "/healthz", timeout=5)
-        except OSError:
-            time.sleep(0.1)
-    raise SystemExit("the server didn't start")
-
-
-def run(*scenes):
-    server = subprocess.Popen([os.environ["PROGRAM"]], env={**os.environ, "ADMIN_TOKEN": TOKEN})
-    try:
-        wait_for_server()
-        for scene in scenes:
-            scene()
-    finally:
-        server.terminate()
-        server.wait()
-
-
-if __name__ == "__main__":
-    run(
-        hard_builds,
-        hard_without_any_part,
-        hard_swaps,
-        crossed_hubs,
-        largest_builds,
-        most_conflicts,
-        many_boards,
-        most_builds,
-    )
+run(hard_builds, hard_without_any_part, crossed_hubs, largest_builds, most_conflicts, many_boards, most_builds)

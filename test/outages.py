@@ -12,7 +12,7 @@ import urllib.parse
 import urllib.request
 
 sys.dont_write_bytecode = True
-from largest import call, run, save_build
+from harness import call, run, save_build
 
 
 class Proxy:
