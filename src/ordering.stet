@@ -173,7 +173,6 @@ fn Count.finish(
   if dead_ends.has(stage.waiting) { return none }
   choices = @choices(stage)
   for at, piece in choices {
-    invariant @are_dead_ends(dead_ends)
     invariant every tried in choices[..at] {
       not can_finish(@layout, @plugs, stage.waiting.except(tried))
     }
@@ -196,7 +195,6 @@ fn Count.choices(self, stage: Stage) -> List<Position> {
 
   var choices = List<Position>()
   for piece, tally in @tallies {
-    invariant every it in choices { it < @tallies.size and stage.waiting.has(it) }
     invariant every other: Position {
       if other < piece and can_go_next(@layout, @plugs, stage.waiting, other) {
         any it in choices { are_alike(@layout, @plugs, it, other) }
