@@ -22,22 +22,16 @@
 - A build is saved whether or not it fits. Its verdict is worked out when it's asked for, so it changes if an editor changes one of its parts, its checklist, or any part of a kind that it lacks.
 - A build needn't be a whole computer to fit. An empty one fits, and so does a case by itself.
 - A checklist may need a kind that no part has. That kind is lacking, and nothing awaits it.
-- Each check of a build with a checklist reads every part of the kinds that it lacks, and that time shortens a page of advice. At worst, with 1,024 different 40-character connectors on every part, 2,000 parts take about 2 s to read and the server peaks near 330 MB, so many more of those would pass a request's memory limit (507).
 - A wanted part needn't leave room for the rest of what's lacking. An unwanted one that leaves no room isn't tried, so it's never `undecided`.
-- A part that's in any build can't be deleted (409). A build can't name a part that isn't in the catalog (422).
-- So an editor can learn that some build has a part or a checklist, though not whose. Builds are numbered in sequence, so an id shows how many have been saved.
+- A part that's in any build can't be deleted (409). A build can't name a part that isn't in the catalog (422), but adding any part to a full build gets 409.
+- A refused delete tells an editor that some build has a part or a checklist, though not whose. Builds are numbered in sequence, so an id shows how many have been saved.
 - An account can't be removed or given another role. To shut one out, give it a new token and hand that to nobody.
 - Disabling works both ways, whichever slot lists the other, and only within one copy of a part.
-- Parts can't plug into themselves, or into each other in a loop, so splitters can't make power from nothing. So describe a case's lead to the board as a part of its own, which plugs into both.
-- When not every plug can be seated, these decide which goes without. The shortfalls are real, but may not be the fewest possible.
+- When not every plug can be seated, these decide which goes without.
   - A plug comes first if its own part has a slot for the same connector, as a splitter does. Next come the other plugs of parts that have slots, and then the rest. Ties go to the lower part id, and then to the plug that's listed first.
   - The search gives up on a plug if finding it a slot takes too long. If the build then fits without one part that has no slots, that part's plugs come last, whatever its id. That's skipped if each plug that was given up on comes after one of that part's with the same connector.
   - A copy of a part plugs into an earlier copy. It only plugs into a later one if the plug would otherwise be left out, and the slot is free and makes no loop. Nothing is moved to make room for that.
 - A part's slots and amounts count even if it has no place itself, so one fault is reported once.
-- A resource that nothing provides has 0 available. A clearance that nothing `allows` has no limit. A part doesn't limit or narrow its own clearance, and what's available can be negative.
-- Everything that provides a resource adds to one pool, as two power supplies do.
-- A replacement swaps one copy for a different part of the same `kind`, and a build with no conflict gets none. A swap can renumber the copies of a part, so a conflict that it moves to another copy isn't new, unless more copies have it than before.
-- The search has a fixed budget. `too_complex` can happen to a build that would fit, as it does to about 1 in 100 of up to 30 parts, if nearly every part can plug into every other and has slots that disable others. Such a build gets no advice either, and isn't told what it lacks, or of a shortfall of power or space.
+- Everything that provides a resource adds to one pool, as two power supplies do. A resource that nothing provides has 0 available.
+- A part doesn't limit or narrow its own clearance, and what's available can be negative.
 - `/healthz` opens one more connection to the database, beyond `SQL_POOL`, if the pool doesn't answer within a second. So a copy that's only busy stays ready.
-- A caller's rate isn't limited. So one account can keep the spare cores busy with hard builds, and store any number of idempotency keys for a day each.
-- A customer can save 1,000 builds of 64 parts each, and nothing is listed as an addition to a full one. A part can have 64 slots, 16 plugs, 16 connectors for each slot, and 16 amounts of each sort, from 0 to 1,000,000,000. A name has up to 100 characters, a label 40, and a request's body 64 KiB.
